@@ -1,0 +1,136 @@
+// The pieces that a word is built from, and how the spelling key writes each of them.
+import json { Json }
+
+// A dot goes before each letter that's said with the tongue curled back. Other keys use capitals
+// for those, but people begin a name with a capital without meaning anything by it.
+pub table Letter | char: Char | spelling: Str = name {
+  a              | 'अ'
+  aa             | 'आ'
+  i              | 'इ'
+  ii             | 'ई'
+  u              | 'उ'
+  uu             | 'ऊ'
+  e              | 'ए'
+  ai             | 'ऐ'
+  o              | 'ओ'
+  au             | 'औ'
+  k              | 'क'
+  kh             | 'ख'
+  g              | 'ग'
+  gh             | 'घ'
+  ch             | 'च'
+  chh            | 'छ'
+  j              | 'ज'
+  jh             | 'झ'
+  dot_t          | 'ट'        | ".t"
+  dot_th         | 'ठ'        | ".th"
+  dot_d          | 'ड'        | ".d"
+  dot_dh         | 'ढ'        | ".dh"
+  dot_n          | 'ण'        | ".n"
+  t              | 'त'
+  th             | 'थ'
+  d              | 'द'
+  dh             | 'ध'
+  n              | 'न'
+  p              | 'प'
+  ph             | 'फ'
+  b              | 'ब'
+  bh             | 'भ'
+  m              | 'म'
+  y              | 'य'
+  r              | 'र'
+  l              | 'ल'
+  v              | 'व'
+  sh             | 'श'
+  dot_sh         | 'ष'        | ".sh"
+  s              | 'स'
+  h              | 'ह'
+}
+
+pub fn Letter.is_vowel(self) -> Bool {
+  self is :a | :aa | :i | :ii | :u | :uu | :e | :ai | :o | :au
+}
+
+// After a consonant, a vowel is written as a sign. The vowel "a" has none, since it's built in.
+pub table Sign | char: Char | vowel: Letter {
+  aa           | '\u{093e}' | :aa
+  i            | '\u{093f}' | :i
+  ii           | '\u{0940}' | :ii
+  u            | '\u{0941}' | :u
+  uu           | '\u{0942}' | :uu
+  e            | '\u{0947}' | :e
+  ai           | '\u{0948}' | :ai
+  o            | '\u{094b}' | :o
+  au           | '\u{094c}' | :au
+}
+
+// The ways that two consonants are joined, when no vowel comes between them.
+pub type Join = half_letter | r_below | r_above | new_shape
+
+pub table Cluster | first: Letter | second: Letter | join: Join {
+  st              | :s            | :t             | :half_letter
+  sv              | :s            | :v             | :half_letter
+  nd              | :n            | :d             | :half_letter
+  nt              | :n            | :t             | :half_letter
+  mb              | :m            | :b             | :half_letter
+  ll              | :l            | :l             | :half_letter
+  ty              | :t            | :y             | :half_letter
+  dhy             | :dh           | :y             | :half_letter
+  chchh           | :ch           | :chh           | :half_letter
+  shn             | :dot_sh       | :dot_n         | :half_letter
+  pr              | :p            | :r             | :r_below
+  kr              | :k            | :r             | :r_below
+  gr              | :g            | :r             | :r_below
+  dr              | :d            | :r             | :r_below
+  rm              | :r            | :m             | :r_above
+  rg              | :r            | :g             | :r_above
+  rv              | :r            | :v             | :r_above
+  tr              | :t            | :r             | :new_shape
+  shr             | :sh           | :r             | :new_shape
+  ksh             | :k            | :dot_sh        | :new_shape
+  tt              | :t            | :t             | :new_shape
+  ddh             | :d            | :dh            | :new_shape
+  dy              | :d            | :y             | :new_shape
+}
+
+pub type Piece = letter(Letter) | cluster(Cluster) | sign(Sign) | nasal_dot
+pub Piece is Json
+
+pub const all_pieces: List<Piece> = Letter.all.map(letter => Piece.letter(letter))
+  + Sign.all.map(sign => Piece.sign(sign))
+  + [Piece.nasal_dot]
+  + Cluster.all.map(cluster => Piece.cluster(cluster))
+
+// Unicode stores this between the consonants of a cluster. It's never drawn there.
+pub const virama = '\u{094d}'
+pub const nasal_dot_char = '\u{0902}'
+
+// A base can begin a syllable. Every other piece has to be attached to a base.
+pub fn Piece.is_base(self) -> Bool { self is :letter(_) | :cluster(_) }
+
+pub fn Piece.is_vowel_letter(self) -> Bool { self is :letter(letter) and letter.is_vowel() }
+
+pub fn Piece.is_consonant(self) -> Bool { self is :letter(letter) and not letter.is_vowel() }
+
+pub fn Piece.chars(self) -> List<Char> {
+  match self {
+    :letter(letter) => [letter.char]
+    :cluster(cluster) => [cluster.first.char, virama, cluster.second.char]
+    :sign(sign) => [sign.char]
+    :nasal_dot => [nasal_dot_char]
+  }
+}
+
+// The letters that someone types for this piece.
+pub fn Piece.letters(self) -> List<Letter> {
+  match self {
+    :letter(letter) => [letter]
+    :cluster(cluster) => [cluster.first, cluster.second]
+    :sign(sign) => [sign.vowel]
+    :nasal_dot => [:n]
+  }
+}
+
+pub fn Piece.spelling(self) -> Text { spell(@letters()) }
+
+pub fn spell(letters: [Letter]) -> Text { letters.map(letter => letter.spelling).join("") }

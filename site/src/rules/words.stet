@@ -1,0 +1,90 @@
+// A word is a row of syllables, and a syllable holds a base together with all that's attached to
+// it.
+import json { Json }
+import ./pieces { Cluster, Letter, Piece, Sign, nasal_dot_char, virama }
+
+pub type Base = Piece where it.is_base()
+
+// No value of this type is a vowel sign without its consonant or cluster. So whatever works a
+// syllable at a time, as highlighting does, can't pull them apart.
+pub data Syllable { base: Base, sign: Sign? = none, is_nasal: Bool = false }
+  where sign is none or not base.is_vowel_letter()
+
+pub data Word { syllables: List<Syllable> }
+pub Word is Json
+
+pub fn Syllable.pieces(self) -> List<Piece> {
+  var pieces: List<Piece> = [@base]
+  if @sign is some(sign) { pieces.push(:sign(sign)) }
+  if @is_nasal { pieces.push(:nasal_dot) }
+  pieces
+}
+
+pub fn Syllable.has_built_in_a(self) -> Bool { @sign is none and not @base.is_vowel_letter() }
+
+pub fn Syllable.chars(self) -> List<Char> {
+  var chars = @base.chars()
+  if @sign is some(sign) { chars.push(sign.char) }
+  if @is_nasal { chars.push(nasal_dot_char) }
+  chars
+}
+
+pub fn Syllable.text(self) -> Text { @chars().map(char => "{char}").join("") }
+
+pub fn Syllable.spelling(self) -> Text {
+  vowel = if @has_built_in_a() { "a" } else { @sign?.vowel.spelling else "" }
+  "{@base.spelling()}{vowel}{if @is_nasal { "n" } else { "" }}"
+}
+
+pub fn Word.pieces(self) -> List<Piece> { @syllables.flat_map(syllable => syllable.pieces()) }
+
+pub fn Word.text(self) -> Text { @syllables.map(syllable => syllable.text()).join("") }
+
+// Hindi doesn't say the built-in "a" of a word's last consonant.
+pub fn Word.ends_in_unspoken_a(self) -> Bool {
+  @syllables.last() is some(last) and last.has_built_in_a() and not last.is_nasal
+}
+
+// The word as the key spells it, without the unspoken final vowel.
+pub fn Word.spelling(self) -> Text {
+  full = @syllables.map(syllable => syllable.spelling()).join("")
+  if @ends_in_unspoken_a() { full.trim_suffix("a") } else { full }
+}
+
+// Breaks Devanagari text into pieces. The result is none if it has a piece that isn't taught here.
+pub fn Word.read(text: Str) -> Word? {
+  var rest = text, syllables = List<Syllable>()
+  while not rest.is_empty() { syllables.push(try read_syllable(edit rest)) }
+  Word { syllables }
+}
+
+// For words that are written in the source.
+pub fn Word.of(text: Str) -> Word { Word.read(text) else panic("a piece that isn't taught") }
+
+fn read_syllable(edit rest: Str) -> Syllable? {
+  base = try read_base(edit rest)
+  sign = Sign.all.first_where(sign => rest.starts_with("{sign.char}"))
+  if sign is not none {
+    if base.is_vowel_letter() { return none }
+    _ = rest.next_char()
+  }
+
+  Syllable { base, sign, is_nasal: skip_char(edit rest, nasal_dot_char) }
+}
+
+fn read_base(edit rest: Str) -> Base? {
+  first = try read_letter(edit rest)
+  if not skip_char(edit rest, virama) { return :letter(first) }
+  second = try read_letter(edit rest)
+  :cluster(try Cluster.all.first_where(known => known.first == first and known.second == second))
+}
+
+fn read_letter(edit rest: Str) -> Letter? {
+  char = try rest.next_char()
+  Letter.all.first_where(letter => letter.char == char)
+}
+
+fn skip_char(edit rest: Str, char: Char) -> Bool {
+  rest = rest.strip_prefix("{char}") else return false
+  true
+}
