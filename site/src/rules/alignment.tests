@@ -1,0 +1,60 @@
+import ./answers { read_answer }
+import ./pieces { spell }
+import ./slots { slots_of }
+import ./words { Word }
+
+// Shows what each slot was given, with "_" for nothing and with strays in brackets.
+fn shared_out(word: Str, answer: Str) -> Text {
+  alignment = align(slots_of(Word.of(word)), read_answer(answer))
+  var shown = List<Text>()
+  for fill in alignment.fills {
+    if not fill.strays.is_empty() { shown.push("[{spell(fill.strays)}]") }
+    shown.push(if fill.typed.is_empty() { "_" } else { spell(fill.typed) })
+  }
+
+  if not alignment.left_over.is_empty() { shown.push("[{spell(alignment.left_over)}]") }
+  shown.join(" ")
+}
+
+test "a right answer fills each slot in turn" {
+  expect shared_out("प्रियंका", "priyankaa") == "pr i y a n k aa"
+}
+
+test "a slip doesn't push the rest of the word out of line" {
+  expect shared_out("कमला", "kalaa") == "k a _ _ l aa"
+  expect shared_out("कमला", "kamlaa") == "k a m _ l aa"
+  expect shared_out("कमला", "skamalaaji") == "[s] k a m a l aa [ji]"
+  expect shared_out("किरन", "ikaran") == "[i] k a r a n _"
+}
+
+test "a cluster keeps the letters that were typed for it" {
+  expect shared_out("प्रभा", "parabhaa") == "par a bh aa"
+  expect shared_out("प्रभा", "pabhaa") == "p a bh aa"
+  expect shared_out("शर्मा", "shamraa") == "sh a mr aa"
+}
+
+fn cost_of(alignment: Alignment) -> Int {
+  alignment.left_over.sum(gap_cost) + alignment.fills.sum(fill => {
+    fill.strays.sum(gap_cost) + (fill_cost(fill.slot.part, fill.typed) else panic("a bad fill"))
+  })
+}
+
+// Tries every way of sharing out the letters.
+fn least_cost(slots: [Slot], letters: [Letter]) -> Int {
+  slot = slots.first() else return letters.sum(gap_cost)
+  var costs = List<Int>()
+  for start in 0..=letters.size {
+    for end in start..=letters.size {
+      cost = fill_cost(slot.part, letters[start..end]) else continue
+      costs.push(letters[..start].sum(gap_cost) + cost + least_cost(slots[1..], letters[end..]))
+    }
+  }
+
+  costs.min() else panic("no way to fill a slot")
+}
+
+test "no other way of sharing out the letters is cheaper" (word: Word, letters: List<Letter>) {
+  slots = slots_of(word)
+  (few_slots, few_letters) = (slots[..min(slots.size, 5)], letters[..min(letters.size, 6)])
+  expect cost_of(align(few_slots, few_letters)) == least_cost(few_slots, few_letters)
+}

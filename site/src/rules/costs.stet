@@ -1,0 +1,57 @@
+// How unlikely each slip is. Alignment looks for the cheapest account of an answer, so a slip that
+// learners often make costs less than one that they seldom do. Consonants cost more to drop or add
+// than vowels, which makes them the anchors that the vowels fall between.
+import ./lookalikes { Lookalike, is_kh_in_halves }
+import ./pieces { Cluster, Letter }
+import ./slots { Part }
+
+const dropped_built_in_a = 2
+const likely_slip = 3
+const vowel_gap = 4
+const wrong_consonant = 5
+const consonant_gap = 6
+
+// The most letters that a slip can put in one slot, as when the cluster "pr" is typed "par".
+pub const longest_fill = 3
+
+// The cost of typing a letter that belongs to no slot, or of leaving one out.
+pub fn gap_cost(letter: Letter) -> Int {
+  if letter.is_vowel() { vowel_gap } else { consonant_gap }
+}
+
+// The result is none if nobody would type these letters for this part.
+pub fn fill_cost(part: Part, typed: [Letter]) -> Int? {
+  if part.accepts(typed) { return 0 }
+
+  match (part, typed) {
+    (:built_in_a, []) => dropped_built_in_a
+    (:piece(:nasal_dot), []) => likely_slip
+    (_, []) => part.letters().sum(gap_cost)
+    (:piece(:nasal_dot), [:dot_n]) => likely_slip
+    (:piece(:nasal_dot), _) => none
+    (:piece(:cluster(cluster)), _) => cluster_cost(cluster, typed)
+    (:piece(:letter(shown)), _) => letter_cost(shown, typed)
+    (_, [letter]) if letter.is_vowel() => likely_slip
+    else => none
+  }
+}
+
+fn letter_cost(shown: Letter, typed: [Letter]) -> Int? {
+  if is_kh_in_halves(shown, typed) { return likely_slip }
+  [letter] = typed else return none
+  if Lookalike.between(shown, letter) is not none { return likely_slip }
+  if shown.is_vowel() != letter.is_vowel() { return none }
+  if shown.is_vowel() { likely_slip } else { wrong_consonant }
+}
+
+fn cluster_cost(cluster: Cluster, typed: [Letter]) -> Int? {
+  consonants = typed.filter(letter => not letter.is_vowel())
+  strangers = consonants.count(letter => letter != cluster.first and letter != cluster.second)
+
+  match typed.map(letter => letter.is_vowel()) {
+    [false] | [false, false] => likely_slip + 2 * strangers
+    [false, true, false] if strangers == 0 and consonants[0] != consonants[1] => likely_slip
+    [false, true, false] if consonants == [cluster.first, cluster.second] => likely_slip
+    else => none
+  }
+}
