@@ -44,14 +44,14 @@ fn letter_cost(shown: Letter, typed: [Letter]) -> Int? {
   if shown.is_vowel() { likely_slip } else { wrong_consonant }
 }
 
+// Only a plain "a" can be taken to split a cluster. Any other vowel there was read from a sign,
+// which should get the credit for it.
 fn cluster_cost(cluster: Cluster, typed: [Letter]) -> Int? {
-  consonants = typed.filter(letter => not letter.is_vowel())
-  strangers = consonants.count(letter => letter != cluster.first and letter != cluster.second)
-
-  match typed.map(letter => letter.is_vowel()) {
-    [false] | [false, false] => likely_slip + 2 * strangers
-    [false, true, false] if strangers == 0 and consonants[0] != consonants[1] => likely_slip
-    [false, true, false] if consonants == [cluster.first, cluster.second] => likely_slip
+  members = [cluster.first, cluster.second]
+  match typed {
+    [one, :a, two] if [one, two] == members or [two, one] == members => likely_slip
+    [_] | [_, _] if typed.all(letter => not letter.is_vowel()) =>
+      likely_slip + 2 * typed.count(letter => not members.has(letter))
     else => none
   }
 }

@@ -1,0 +1,95 @@
+// Marks an answer piece by piece.
+import ./alignment { Alignment, Fill, align }
+import ./pieces { Letter, Piece }
+import ./slips { Slip, diagnose, is_missed_i }
+import ./slots { slots_of }
+import ./words { Word }
+
+pub type Mark { pub readonly fill: Fill, pub readonly slip: Slip? }
+  // A slot is marked wrong exactly when the letters that it was given don't spell it.
+  claim (@slip is none) == @fill.slot.part.accepts(@fill.typed)
+
+pub data Marking { word: Word, marks: List<Mark>, left_over: List<Letter> }
+
+// An answer is `nearly` right if it gave every piece, but added a letter or slipped at a built-in
+// "a".
+pub type Outcome = right | nearly | misread
+
+pub fn mark(word: Word, answer: [Letter]) -> Marking {
+  mark_letters(word, without_unspoken_a(word, answer))
+}
+
+// Typing the unspoken final vowel changes nothing at all, whatever else is right or wrong.
+pub proof fn final_vowel_is_optional(word: Word, answer: List<Letter>, with_vowel: List<Letter>) {
+  require word.ends_in_unspoken_a()
+  require answer.last() is some(last) and not last.is_vowel()
+  require with_vowel == answer + [:a]
+  claim if mark(word, with_vowel) returns typed {
+    if mark(word, answer) returns left_off { identical(typed, left_off) }
+  }
+}
+
+fn without_unspoken_a(word: Word, answer: [Letter]) -> [Letter] {
+  if word.ends_in_unspoken_a() and answer is [.., before, :a] and not before.is_vowel() {
+    return answer[..answer.size - 1]
+  }
+
+  answer
+}
+
+fn mark_letters(word: Word, letters: [Letter]) -> Marking {
+  claim result.word == word
+  claim result.marks.map(mark => mark.fill.slot) == slots_of(word)
+
+  slots = slots_of(word)
+  alignment = align(slots, with_early_i_apart(align(slots, letters)))
+
+  var marks = List<Mark>()
+  for index, fill in alignment.fills {
+    is_right = fill.slot.part.accepts(fill.typed)
+    marks.push(Mark { fill, slip: if is_right { none } else { diagnose(alignment, index) } })
+  }
+
+  Marking { word, marks, left_over: alignment.left_over }
+}
+
+// An "i" that's typed too early can run into the vowel before it, as when "anil" is typed "ainal".
+// That vowel was read correctly, so this gives the answer's letters with the two parted again.
+fn with_early_i_apart(alignment: Alignment) -> List<Letter> {
+  var letters = List<Letter>()
+  for index, fill in alignment.fills {
+    letters.extend(fill.strays)
+    expected = fill.slot.part.letters()
+    has_run_together = (expected, fill.typed) is ([:a], [:ai]) | ([:i], [:ii])
+    if has_run_together and is_missed_i(alignment.fills, index + 2) {
+      letters.extend(expected + [:i])
+    } else {
+      letters.extend(fill.typed)
+    }
+  }
+
+  letters + alignment.left_over
+}
+
+pub fn Mark.piece(self) -> Piece? {
+  if @fill.slot.part is :piece(piece) { piece } else { none }
+}
+
+pub fn Mark.is_misread_piece(self) -> Bool { @slip is not none and @piece() is not none }
+
+pub fn Marking.has_piece(self, piece: Piece) -> Bool { @marks.any(mark => mark.piece() == piece) }
+
+pub fn Marking.is_misread(self, piece: Piece) -> Bool {
+  @marks.any(mark => mark.piece() == piece and mark.slip is not none)
+}
+
+// All the letters that belong to no slot.
+pub fn Marking.strays(self) -> List<Letter> {
+  @marks.flat_map(mark => mark.fill.strays) + @left_over
+}
+
+pub fn Marking.outcome(self) -> Outcome {
+  if @marks.any(mark => mark.is_misread_piece()) { return :misread }
+  if @marks.any(mark => mark.slip is not none) or not @strays().is_empty() { return :nearly }
+  :right
+}

@@ -1,0 +1,78 @@
+import ./answers { read_answer }
+
+fn marked(word: Str, answer: Str) -> Marking { mark(Word.of(word), read_answer(answer)) }
+
+// Each misread piece by its spelling, with the slip that was found.
+fn misread(word: Str, answer: Str) -> List<(Text, Slip)> {
+  marked(word, answer).marks.filter_map(mark => (try mark.piece()?.spelling(), try mark.slip))
+}
+
+fn slips(word: Str, answer: Str) -> List<Slip> {
+  marked(word, answer).marks.filter_map(mark => mark.slip)
+}
+
+test "the unspoken final vowel may be typed or left off" {
+  expect marked("कमल", each("kamal", "kamala", "Kamal")).outcome() == :right
+  expect marked("मित्र", each("mitr", "mitra")).outcome() == :right
+}
+
+test "a final vowel that is spoken can't be left off" {
+  expect misread("कमला", each("kamal", "kamala")) == [("aa", :left_out)]
+}
+
+test "a slip at a built-in a blames no piece" {
+  expect slips("कमला", "kamlaa") == [:a_dropped]
+  expect slips("कमल", "kamalaa") == [:sign_imagined]
+  expect marked("कमल", each("kamalaa", "kaml", "kimal", "kamals")).outcome() == :nearly
+}
+
+test "a lookalike consonant is noticed, in a cluster too" {
+  expect misread("धनराज", "ghanaraaj") == [("dh", :lookalike(:gh_dh))]
+  expect misread("भीम", "miim") == [("bh", :lookalike(:m_bh))]
+  expect misread("स्वाती", "sbaatii") == [("sv", :lookalike(:v_b))]
+  expect misread("डोली", "iolii") == [(".d", :lookalike(:d_i))]
+  expect misread("खान", each("ravaan", "rvaan")) == [("kh", :kh_in_halves)]
+  expect misread("धन", "jan") == [("dh", :other_letters)]
+}
+
+test "a vowel sign that's typed where it's drawn is the only piece blamed" {
+  early: List<(Text, Slip)> = [("i", :drawn_before)]
+  expect misread("किरन", each("ikran", "ikaran")) == early
+  expect misread("कविता", each("kaivtaa", "kaivataa", "kivataa", "kivtaa")) == early
+  expect misread("अनिल", each("ainl", "ainal")) == early
+  expect misread("इति", "iit") == early
+  expect misread("सुनिल", "suinal") == early
+  expect misread("प्रिया", "iprayaa") == early
+  expect slips("कविता", "kivataa") == [:took_next_sign, :drawn_before]
+}
+
+test "an i that's missing or is really another vowel isn't called early" {
+  expect misread("किरन", "karan") == [("i", :left_out)]
+  expect misread("किरन", "kiiran") == [("i", :other_letters)]
+  expect misread("अनिल", "ainil") == [("a", :other_letters)]
+}
+
+test "a missed cluster is noticed" {
+  expect misread("प्रभा", "parabhaa") == [("pr", :cluster_split)]
+  expect misread("प्रिया", "piryaa") == [("pr", :cluster_split)]
+  expect misread("प्रभा", "pabhaa") == [("pr", :cluster_halved(:r))]
+  expect misread("शर्मा", "shamaa") == [("rm", :cluster_halved(:r))]
+  expect misread("शर्मा", each("shamraa", "shamaar")) == [("rm", :cluster_reversed)]
+  expect misread("धर्म", "dhamar") == [("rm", :cluster_reversed)]
+  expect misread("दिल्ली", "dilii") == [("ll", :cluster_halved(:l))]
+}
+
+test "two slips in one word are told apart" {
+  expect misread("भिला", "imalaa") == [("bh", :lookalike(:m_bh)), ("i", :drawn_before)]
+}
+
+test "the nasal dot may be typed as n or m, but not left out" {
+  expect marked("चंपा", each("champaa", "chanpaa")).outcome() == :right
+  expect misread("चंपा", "chapaa") == [("n", :left_out)]
+}
+
+fn letters_of(word: Word) -> List<Letter> { slots_of(word).flat_map(slot => slot.part.letters()) }
+
+test "a word's own letters are always right" (word: Word) {
+  expect mark(word, letters_of(word)).outcome() == :right
+}

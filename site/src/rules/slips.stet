@@ -1,0 +1,79 @@
+// Works out what kind of slip put the wrong letters in a slot.
+import ./alignment { Alignment, Fill }
+import ./lookalikes { Lookalike, is_kh_in_halves }
+import ./pieces { Cluster, Letter }
+
+pub type Slip =
+  | left_out
+  | other_letters
+  | lookalike(Lookalike)
+  | kh_in_halves
+  | drawn_before
+  | cluster_split
+  | cluster_halved(missed: Letter)
+  | cluster_reversed
+  // The last three are slips at a built-in "a", where there's no piece to misread.
+  | a_dropped
+  | sign_imagined
+  | took_next_sign
+
+// Explains the fill at `index`, which its slot doesn't accept.
+pub fn diagnose(alignment: Alignment, index: Int) -> Slip {
+  fills = alignment.fills
+  typed = fills[index].typed
+  match fills[index].slot.part {
+    :piece(:sign(:i)) if is_i_typed_early(fills, index) => :drawn_before
+    :piece(:sign(_)) if typed is [] | [:a] => :left_out
+    :piece(_) if typed.is_empty() => :left_out
+    :piece(:letter(shown)) => letter_slip(shown, typed)
+    :piece(:cluster(cluster)) => cluster_slip(cluster, typed, strays_after(alignment, index))
+    :piece(_) => :other_letters
+    _ if typed.is_empty() => :a_dropped
+    _ if typed == [:i] and is_missed_i(fills, index + 2) => :took_next_sign
+    else => :sign_imagined
+  }
+}
+
+// Whether the slot at `index` is a sign for "i" that wasn't typed in its place.
+pub fn is_missed_i(fills: [Fill], index: Int) -> Bool {
+  fills.get(index) is some(fill) and fill.slot.part == :piece(:sign(:i)) and fill.typed != [:i]
+}
+
+// The sign for "i" is drawn to the left of its base. Someone who reads it there types it just
+// before the base, or gives it to the consonant before.
+fn is_i_typed_early(fills: [Fill], sign_index: Int) -> Bool {
+  if fills[sign_index - 1].strays.has(:i) { return true }
+  fills.get(sign_index - 2) is some(before)
+    and before.typed == [:i]
+    and not before.slot.part.accepts(before.typed)
+}
+
+fn letter_slip(shown: Letter, typed: [Letter]) -> Slip {
+  if is_kh_in_halves(shown, typed) { return :kh_in_halves }
+  if typed is [letter] and Lookalike.between(shown, letter) is some(pair) {
+    return :lookalike(pair)
+  }
+
+  :other_letters
+}
+
+// The strays between a base's vowel and the slot that follows it.
+fn strays_after(alignment: Alignment, base_index: Int) -> List<Letter> {
+  alignment.fills.get(base_index + 2)?.strays else alignment.left_over
+}
+
+// Half of a cluster may have been typed after the vowel, so `later` has the strays from there.
+fn cluster_slip(cluster: Cluster, typed: [Letter], later: [Letter]) -> Slip {
+  (first, second) = (cluster.first, cluster.second)
+  match typed.filter(letter => not letter.is_vowel()) {
+    [one, two] if (one, two) == (first, second) => :cluster_split
+    [one, two] if (one, two) == (second, first) => :cluster_reversed
+    [one, two] if one == first => letter_slip(second, [two])
+    [one, two] if two == second => letter_slip(first, [one])
+    [only] if only == first and later.has(second) => :cluster_split
+    [only] if only == second and later.has(first) => :cluster_reversed
+    [only] if only == first => :cluster_halved(second)
+    [only] if only == second => :cluster_halved(first)
+    else => :other_letters
+  }
+}
