@@ -1,6 +1,4 @@
-import ./answers { read_answer }
-
-fn marked(word: Str, answer: Str) -> Marking { mark(Word.of(word), read_answer(answer)) }
+import ./helpers { marked }
 
 // Each misread piece by its spelling, with the slip that was found.
 fn misread(word: Str, answer: Str) -> List<(Text, Slip)> {

@@ -1,0 +1,18 @@
+import ./helpers { marked }
+
+fn lit(word: Str, answer: Str) -> List<Text> {
+  light_misread(marked(word, answer)).filter(span => span.is_lit).map(span => span.syllable.text())
+}
+
+test "a misread vowel sign is lit with its whole cluster, and the other way round" {
+  expect lit("बस्ति", "bastaa") == ["स्ति"]
+  expect lit("प्रिया", "piyaa") == ["प्रि"]
+}
+
+test "an early i lights the syllable that it belongs to" {
+  expect lit("कविता", "kivataa") == ["वि"]
+}
+
+test "nothing is lit unless a piece was misread" {
+  expect lit("कमला", each("kamalaa", "kamlaa")).is_empty()
+}

@@ -1,0 +1,71 @@
+// How well the reader knows each piece.
+import json { Json }
+import ./marking { Marking }
+import ./pieces { Piece }
+
+pub const top_level = 4
+pub const familiar_level = 3
+pub type Level = Int where 0 <= it <= top_level
+
+// A word needs familiar pieces to go with its weak one, so a new reader is lent these.
+pub const starter_pieces: List<Piece> = [
+  :letter(:m), :letter(:n), :letter(:r), :letter(:l), :sign(:aa),
+]
+
+// `times_right` and `times_misread` count words, however often the piece came up in each.
+pub data Standing { level: Level, times_right: Size = 0, times_misread: Size = 0 }
+
+pub type Standings { met: Map<Piece, Standing> = Map() }
+pub Standings is Json
+
+pub fn Standings.new() -> Standings { Standings {} }
+
+pub fn Standings.of(self, piece: Piece) -> Standing {
+  @met.get(piece)
+    else Standing { level: if starter_pieces.has(piece) { familiar_level } else { 0 } }
+}
+
+pub fn Standings.level(self, piece: Piece) -> Level { @of(piece).level }
+
+pub fn Standings.is_familiar(self, piece: Piece) -> Bool { @level(piece) >= familiar_level }
+
+pub fn Standings.has_met(self, piece: Piece) -> Bool { @met.has(piece) }
+
+// Each piece moves once. One that comes up twice, and is misread either time, counts as misread.
+pub fn Standings.record(edit self, marking: Marking) {
+  // Only the pieces that were misread lose standing.
+  claim every piece: Piece {
+    @level(piece) >= old @level(piece) or marking.is_misread(piece)
+  }
+
+  // A misread piece always does, if it has any to lose, and is no longer familiar.
+  claim every piece: Piece {
+    if marking.is_misread(piece) {
+      @level(piece) == max(old @level(piece) - 2, 0) and not @is_familiar(piece)
+    }
+  }
+
+  // The rest of the word earns credit.
+  claim every piece: Piece {
+    if marking.has_piece(piece) and not marking.is_misread(piece) {
+      @level(piece) == min(old @level(piece) + 1, top_level)
+    }
+  }
+
+  // Nothing happens to a piece that wasn't in the word.
+  claim every piece: Piece { marking.has_piece(piece) or @of(piece) == old @of(piece) }
+
+  before = copy self
+  for mark in marking.marks {
+    piece = mark.piece() else continue
+    @met[piece] = before.of(piece).after(marking.is_misread(piece))
+  }
+}
+
+fn Standing.after(self, is_misread: Bool) -> Standing {
+  if is_misread {
+    return Standing { ..self, level: max(@level - 2, 0), times_misread: @times_misread + 1 }
+  }
+
+  Standing { ..self, level: min(@level + 1, top_level), times_right: @times_right + 1 }
+}
