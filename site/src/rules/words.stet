@@ -20,6 +20,14 @@ pub fn Syllable.pieces(self) -> List<Piece> {
   pieces
 }
 
+pub fn Syllable.has(self, piece: Piece) -> Bool {
+  match piece {
+    :sign(sign) => @sign == sign
+    :nasal_dot => @is_nasal
+    else => @base == piece
+  }
+}
+
 pub fn Syllable.has_built_in_a(self) -> Bool { @sign is none and not @base.is_vowel_letter() }
 
 pub fn Syllable.chars(self) -> List<Char> {
@@ -37,6 +45,8 @@ pub fn Syllable.spelling(self) -> Text {
 }
 
 pub fn Word.pieces(self) -> List<Piece> { @syllables.flat_map(syllable => syllable.pieces()) }
+
+pub fn Word.has(self, piece: Piece) -> Bool { @syllables.any(syllable => syllable.has(piece)) }
 
 pub fn Word.text(self) -> Text { @syllables.map(syllable => syllable.text()).join("") }
 

@@ -1,0 +1,84 @@
+import random
+import ./answers { read_answer }
+import ./helpers { knowing, marked }
+import ./marking { mark }
+import ./pieces { Sign, all_pieces }
+
+fn drill_for(wanted: Piece, known: [Piece], seed: u32) -> Drill {
+  var rng = random.new(seed)
+  make_drill(wanted, knowing(known), [], edit rng)
+}
+
+test "even a new reader gets a whole name for any piece" {
+  wanted = each(all_pieces)
+  drill = drill_for(wanted, [], 1)
+  expect drill.focus == wanted and drill.name.word.syllables.size >= 2
+  expect drill.name.word.pieces().any(piece => piece != wanted)
+}
+
+test "every name is plausible, and its spelling by the key is marked right" (
+  wanted: Piece,
+  known: List<Piece>,
+  seed: u32,
+) {
+  word = drill_for(wanted, known, seed).name.word
+  expect is_plausible(word) and 2 <= word.syllables.size <= 5
+  expect mark(word, read_answer(word.spelling())).outcome() == :right
+  if word.ends_in_unspoken_a() {
+    expect mark(word, read_answer("{word.spelling()}a")).outcome() == :right
+  }
+}
+
+// Every word that differs from `word` in one consonant or one vowel sign, with the piece it lost.
+fn one_piece_off(word: Word, letter: Letter, sign: Sign?) -> List<(Word, Piece)> {
+  var variants = List<(Word, Piece)>()
+  for at, syllable in word.syllables {
+    if syllable.base.is_vowel_letter() { continue }
+    if not letter.is_vowel() and syllable.base != :letter(letter) {
+      var changed = copy word
+      changed.syllables[at].base = :letter(letter)
+      variants.push((changed, syllable.base))
+    }
+
+    if syllable.sign is some(shown) and sign != shown {
+      var changed = copy word
+      changed.syllables[at].sign = sign
+      variants.push((changed, :sign(shown)))
+    }
+  }
+
+  variants
+}
+
+test "misreading one piece of a name blames that piece and no other" (
+  wanted: Piece,
+  known: List<Piece>,
+  seed: u32,
+  letter: Letter,
+  sign: Sign?,
+) {
+  word = drill_for(wanted, known, seed).name.word
+  for (read_as, lost) in one_piece_off(word, letter, sign) {
+    marking = mark(word, read_answer(read_as.spelling()))
+    blamed = marking.marks.filter(mark => mark.is_misread_piece()).map(mark => mark.piece())
+    expect (word.spelling(), read_as.spelling(), blamed)
+      == (word.spelling(), read_as.spelling(), [lost])
+  }
+}
+
+test "a reader with no familiar consonant is given a consonant by itself" {
+  var standings = Standings(), rng = random.new(1)
+  standings.record(marked("मनरल", "kakakak"))
+  drill = make_drill(:sign(:ii), standings, [], edit rng)
+  expect drill.focus == :letter(:m)
+  expect drill.name.word.pieces().all(piece => piece is :letter(:m) | :sign(:aa))
+}
+
+test "recent names aren't repeated" {
+  var recent = List<Word>(), rng = random.new(1)
+  for _ in 0..30 {
+    word = make_drill(:letter(:k), Standings(), recent, edit rng).name.word
+    expect not recent.has(word)
+    recent.push(word)
+  }
+}

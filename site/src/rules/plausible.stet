@@ -1,0 +1,49 @@
+// Whether an invented word could pass for a name, and is fit to put in front of someone at work.
+import ./pieces { Piece }
+import ./words { Syllable, Word }
+
+// Random syllables sometimes spell an obscenity, an insult or a slur. These are the stems of the
+// common ones, without dots or long vowels, so that near misses are caught too.
+const offensive: List<Text> = [
+  "bhadav", "bhangi", "bhos", "chamar", "chhinal", "chod", "chud", "chut", "gadha", "gand",
+  "harami", "hijad", "hijar", "jhant", "kamin", "katu", "kuti", "kutt", "land", "laud", "lod",
+  "lund", "madar", "mull", "mut", "namard", "randi", "sala", "sali", "suvar", "tatti",
+]
+
+pub fn is_plausible(word: Word) -> Bool {
+  [first, ..] = word.syllables else return false
+  can_begin(first.base)
+    and word.syllables.last()?.is_nasal == false
+    and every at in 1..word.syllables.size {
+      can_follow(word.syllables[at - 1], word.syllables[at])
+    }
+    and not is_offensive(word)
+}
+
+fn can_begin(base: Piece) -> Bool {
+  match base {
+    :cluster(cluster) => cluster.second is :r | :y | :dot_sh or cluster.first is :s
+    else => base is not :letter(:dot_n | :dot_sh)
+  }
+}
+
+fn can_follow(before: Syllable, next: Syllable) -> Bool {
+  if next.base.is_vowel_letter() { return false }
+
+  // With two signs for "i" in a row, an answer couldn't show which of them had been typed early.
+  if before.sign == :i and next.sign == :i { return false }
+  not before.is_nasal or next.base is :letter(letter) and letter is not :n | :m | :dot_n
+}
+
+fn is_offensive(word: Word) -> Bool {
+  rough = word.spelling().replace(".", "").replace("aa", "a").replace("ii", "i").replace("uu", "u")
+  offensive.any(stem => rough.contains(stem))
+}
+
+test "ordinary names are plausible" {
+  expect is_plausible(Word.of(each("कमला", "प्रियंका", "अनिल", "रामगंज", "स्वाती", "शर्मा")))
+}
+
+test "words that Hindi wouldn't have, or that would offend, aren't" {
+  expect not is_plausible(Word.of(each("", "र्मल", "णाम", "रामं", "मंना", "किरिन", "मअन", "हरामी")))
+}
