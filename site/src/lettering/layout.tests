@@ -1,0 +1,34 @@
+import ../rules/pieces { all_pieces }
+import ../rules/words { Word }
+
+fn drawing_of(text: Str) -> Drawing { draw(Word.of(text).syllables[0]) }
+
+test "a syllable's strokes are those of its pieces, and every piece has some" (syllable: Syllable) {
+  strokes = draw(syllable).strokes
+  expect strokes.all(stroke => syllable.has(stroke.piece))
+  expect syllable.pieces().all(piece => strokes.any(stroke => stroke.piece == piece))
+}
+
+test "no two letters or clusters are drawn alike" {
+  bases = all_pieces.filter(piece => piece.is_base())
+  paths = bases.map(base => draw(Syllable { base }).strokes.map(stroke => stroke.path))
+  expect Set.of(paths).size == bases.size
+}
+
+test "no two signs are drawn alike" {
+  base = each(Piece.letter(:k), Piece.letter(:r))
+  paths = Sign.all.map(sign => draw(Syllable { base, sign }).strokes[1].path)
+  expect Set.of(paths).size == Sign.all.size
+}
+
+test "the sign for i is drawn before the whole cluster, and the sign for ii after it" {
+  expect drawing_of("स्ति").strokes.map(stroke => stroke.x) == [34, 110, 0]
+  expect drawing_of("स्ति").strokes[2].path.contains("M16 100 V0")
+  expect drawing_of("स्ती").strokes.map(stroke => stroke.x) == [0, 76, 0]
+  expect drawing_of("स्ती").strokes[2].path.contains("M176 100 V0")
+}
+
+test "the hook for r stands on the syllable's last stem" {
+  expect drawing_of("र्म").strokes.last()?.path == top_hook(72)
+  expect drawing_of("र्मा").strokes.last()?.path == top_hook(106)
+}
