@@ -1,11 +1,8 @@
-import ./rules/pieces { all_pieces }
-import ./script { DrawnPiece }
+import ./form_card { FormCard }
 
 view Page() {
   <main class="flow">
     <h1>"Reading Names in Devanagari"</h1>
-    <div>
-      for index, piece in all_pieces key index { <DrawnPiece piece={piece}/> }
-    </div>
+    <FormCard/>
   </main>
 }

@@ -1,6 +1,57 @@
-import test_tabs { css, open_tab }
+import test_tabs { css, open_tab, role }
+import ./helpers { answer_with, saved_progress, shown_word }
 
-test "every piece is drawn" with test_tabs {
+with test_tabs
+
+test "a name can be answered, and the next one reached, with Enter alone" {
   tab = open_tab("/")
-  expect tab.count(css("svg.script")) == 74
+  first = shown_word(tab)
+  expect first.has(:letter(:k)) and tab.is_focused(css("#answer"))
+  answer_with(tab, first.spelling())
+  expect tab.is_visible("Read correctly") and tab.count(css(".highlight")) == 0
+  expect tab.texts(css(".reading")) == [first.spelling()]
+
+  tab.press("enter")
+  expect shown_word(tab) != first
+  expect tab.value(css("#answer")) == "" and tab.is_focused(css("#answer"))
+  expect saved_progress(tab).names_read == 1
+}
+
+test "holding Enter down doesn't skip the verdict" {
+  tab = open_tab("/")
+  tab.type(css("#answer"), shown_word(tab).spelling())
+  tab.key_down("enter")
+  tab.key_repeat("enter")
+  expect tab.is_visible("Read correctly") and saved_progress(tab).names_read == 1
+}
+
+test "an answer that's blank or outside the key isn't marked, and can be mended" {
+  tab = open_tab("/")
+  tab.click("Check")
+  expect tab.texts(role(:alert)) == ["Type the name first, or choose “Show me”."]
+  answer_with(tab, "laxmi")
+  expect tab.texts(role(:alert)) == ["The key has no “x”. Nothing has been marked yet."]
+  expect tab.value(css("#answer")) == "laxmi" and saved_progress(tab).names_read == 0
+
+  tab.type(css("#answer"), shown_word(tab).spelling())
+  expect tab.count(role(:alert)) == 0
+  tab.click("Check")
+  expect tab.is_visible("Read correctly")
+}
+
+test "asking to be shown the answer changes no standing" {
+  tab = open_tab("/")
+  tab.type(css("#answer"), "bha")
+  tab.click("Show me")
+  expect tab.texts(css(".reading")) == [shown_word(tab).spelling()]
+  expect tab.stored(:local, "progress") is none
+  tab.click("Next name")
+  expect tab.value(css("#answer")) == ""
+}
+
+test "answers in two tabs are both counted" {
+  (one, other) = (open_tab("/"), open_tab("/"))
+  answer_with(one, shown_word(one).spelling())
+  answer_with(other, shown_word(other).spelling())
+  expect saved_progress(one).standings.level(:letter(:k)) == 2
 }

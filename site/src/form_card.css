@@ -1,0 +1,53 @@
+.form-card {
+  display: grid;
+  grid-template-columns: minmax(0, 1fr);
+  gap: 0.75rem;
+}
+
+header {
+  display: flex;
+  align-items: center;
+  justify-content: space-between;
+  gap: 1rem;
+}
+
+.name {
+  --script-height: clamp(8rem, 24vh, 12.5rem);
+  display: flex;
+  justify-content: center;
+  padding: 0.5rem 1rem;
+  border: 1.5px solid var(--rule);
+  border-radius: 0.3rem;
+  color: var(--ink);
+}
+
+form { display: grid; gap: 0.4rem; max-width: none; }
+form p { margin: 0; font-size: 0.875rem; }
+.refusal { color: var(--misread); font-weight: 600; }
+
+.answer-row { display: flex; flex-wrap: wrap; gap: 0.5rem; }
+.answer-row input { flex: 1 1 12rem; min-width: 0; height: 3rem; font-size: 1.35rem; }
+button { height: 3rem; padding-inline: 1.25rem; }
+
+.verdict {
+  display: flex;
+  flex-wrap: wrap;
+  align-items: center;
+  justify-content: space-between;
+  gap: 0.5rem 1rem;
+}
+
+.verdict h3 { margin: 0; font-size: 1.35rem; }
+.verdict p { margin: 0; overflow-wrap: anywhere; }
+.verdict-right h3 { color: var(--right); }
+.verdict-misread h3 { color: var(--misread); }
+.reading { font-size: 1.15rem; }
+
+@media (prefers-reduced-motion: no-preference) {
+  .name > :global(*) { animation: write-in 450ms ease-out; }
+}
+
+@keyframes write-in {
+  from { clip-path: inset(0 100% 0 0); }
+  to { clip-path: inset(0); }
+}

@@ -1,0 +1,98 @@
+// The name to read, shown as a box on a form, with the answer and its verdict beneath.
+import icons { Icon }
+import ./rules/answers { Refusal, max_answer_size }
+import ./rules/highlights { light_misread, unlit }
+import ./rules/marking { Outcome }
+import ./script { DrawnWord }
+import ./session
+
+pub view FormCard() {
+  live name = session.drill.name
+  live spans = match session.stage {
+    :marked(review) => light_misread(review.marking)
+    else => unlit(@name.word)
+  }
+
+  <section class="sheet form-card" aria-label="The name to read">
+    <header>
+      <h2 class="caption">{@name.field.label}</h2>
+    </header>
+    <div class="name" key={@name.word.text()}><DrawnWord spans={@spans}/></div>
+    match session.stage {
+      :asking => <AnswerForm/>
+      :marked(review) => <Verdict outcome={review.marking.outcome()}/>
+      :revealed => <Verdict outcome={none}/>
+    }
+  </section>
+}
+
+view AnswerForm() {
+  <form on.submit={session.check_answer()}>
+    <label for="answer">"Type this name, letter for letter"</label>
+    <div class="answer-row">
+      <input
+        id="answer"
+        class="spelling"
+        autofocus
+        autocomplete="off"
+        autocapitalize="none"
+        autocorrect="off"
+        spellcheck="false"
+        aria-describedby="answer-help"
+        aria-invalid={if session.refusal is not none { "true" }}
+        value={session.answer}
+        on.input={session.type_answer(value)}
+      />
+      <button class="primary">"Check"</button>
+      <button type="button" class="ghost" on.click={session.reveal_answer()}>"Show me"</button>
+    </div>
+    if session.refusal is some(refusal) {
+      <p id="answer-help" class="refusal" role="alert">{explain_refusal(refusal)}</p>
+    } else {
+      <p id="answer-help" class="muted">
+        "A consonant with no vowel sign is followed by “a”. At the end of a name, that “a” is optional."
+      </p>
+    }
+  </form>
+}
+
+table explain_refusal(refusal: Refusal) -> Text {
+  :empty            => "Type the name first, or choose “Show me”."
+  :too_long         => "No name here takes more than {max_answer_size} letters."
+  :not_in_key('.')  => "A dot only goes before t, th, d, dh, n or sh. Nothing has been marked yet."
+  :not_in_key('c')  => "The key has “ch” and “chh”, but no “c” by itself. Nothing has been marked yet."
+  :not_in_key(char) => "The key has no “{char}”. Nothing has been marked yet."
+}
+
+// There's no outcome if the reader asked to be shown the answer.
+view Verdict(outcome: Outcome?) {
+  <div class="verdict verdict-{outcome?.name else "revealed"}">
+    <div id="verdict">
+      <h3>{headline(outcome)}</h3>
+      <p>
+        "It reads " <b class="spelling reading">{session.drill.name.word.spelling()}</b>
+        if outcome is some(:nearly | :misread) {
+          ", and you typed " <span class="spelling">{session.answer.trim()}</span>
+        }
+        "."
+      </p>
+    </div>
+    // This appears where the form was, so a held Enter or a double click would skip the verdict.
+    <button
+      class="primary"
+      autofocus
+      aria-describedby="verdict"
+      on.keydown.enter={if event.repeat { event.prevent_default() }}
+      on.click={if event.click_count < 2 { session.next_name() }}
+    >
+      "Next name" <Icon name={icons.corner_down_left}/>
+    </button>
+  </div>
+}
+
+table headline(outcome: Outcome?) -> Str {
+  some(:right)   => "Read correctly"
+  some(:nearly)  => "Nearly, and no piece was misread"
+  some(:misread) => "Look again at what's highlighted"
+  none           => "Skipped, with no change in standing"
+}

@@ -1,0 +1,67 @@
+// The page's state: the saved progress, and the name that's being read.
+import random
+import storage
+import ./rules/answers { Refusal, read_answer }
+import ./rules/course { next_drill }
+import ./rules/drills { Drill }
+import ./rules/marking { mark }
+import ./rules/pieces { Piece }
+import ./rules/progress { Progress, Review }
+import ./rules/standings { Standings }
+import ./rules/words { Word }
+
+// How many names go by before one may be repeated.
+const names_remembered = 30
+
+pub type Stage = asking | marked(Review) | revealed
+
+live saved = storage.slot("progress", Progress {})
+pub live progress = @saved.value
+pub live standings = @progress.standings
+
+pub var drill = deal(@standings, none, [])
+pub var stage = Stage.asking
+pub var answer = ""
+pub var refusal: Refusal? = none
+var recent: List<Word> = []
+
+pub fn type_answer(text: Str) {
+  @answer = text
+  @refusal = none
+}
+
+pub fn check_answer() {
+  if @stage is not :asking { return }
+
+  letters = read_answer(@answer) catch reason {
+    @refusal = reason
+    return
+  }
+
+  marking = mark(@drill.name.word, letters)
+  @stage = :marked(@saved.change(it => it.record(marking)))
+}
+
+// Nothing was misread if nothing was typed, so giving up changes no standing.
+pub fn reveal_answer() {
+  if @stage is :asking { @stage = :revealed }
+}
+
+pub fn next_name() {
+  @recent.push(@drill.name.word)
+  if @recent.size > names_remembered { _ = @recent.remove(0) }
+  begin(deal(@standings, @drill.focus, @recent))
+}
+
+fn begin(next: Drill) {
+  @drill = next
+  @stage = :asking
+  type_answer("")
+}
+
+fn deal(known: Standings, last_focus: Piece?, to_avoid: [Word]) -> Drill {
+  var rng = new_rng()
+  next_drill(known, last_focus, to_avoid, edit rng)
+}
+
+fn new_rng() -> random.Rng { random.new(Random.bytes(8).load_le64(0)) }
