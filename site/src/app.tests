@@ -1,5 +1,7 @@
 import test_tabs { css, open_tab, role }
 import ./helpers { answer_with, saved_progress, shown_word }
+import ./rules/pieces { Piece }
+import ./rules/words { Word }
 
 with test_tabs
 
@@ -54,4 +56,21 @@ test "answers in two tabs are both counted" {
   answer_with(one, shown_word(one).spelling())
   answer_with(other, shown_word(other).spelling())
   expect saved_progress(one).standings.level(:letter(:k)) == 2
+}
+
+// The syllables of `word` that have `piece` in them.
+fn syllables_with(word: Word, piece: Piece) -> List<Text> {
+  word.syllables.filter(syllable => syllable.has(piece)).map(syllable => syllable.text())
+}
+
+test "a lookalike is explained, and its whole syllable is highlighted" {
+  tab = open_tab("/")
+  word = shown_word(tab)
+  answer_with(tab, word.spelling().replace("k", "ph"))
+  expect tab.texts(css(".notes h4")) == ["Lookalike letters"]
+  expect tab.texts(css(".notes figcaption")) == ["k", "ph"] and tab.count(css(".ring")) == 2
+
+  lit = syllables_with(word, :letter(:k))
+  expect tab.count(css(".highlight")) == lit.size and tab.count(css(".lit")) == lit.size
+  for text in lit { expect tab.count(css(".lit[data-text='{text}']")) > 0 }
 }

@@ -1,10 +1,12 @@
 // The name to read, shown as a box on a form, with the answer and its verdict beneath.
 import icons { Icon }
+import ./note_list { NoteList }
 import ./rules/answers { Refusal, max_answer_size }
 import ./rules/highlights { light_misread, unlit }
 import ./rules/marking { Outcome }
 import ./script { DrawnWord }
 import ./session
+import ./wording/notes { notes_for }
 
 pub view FormCard() {
   live name = session.drill.name
@@ -20,7 +22,10 @@ pub view FormCard() {
     <div class="name" key={@name.word.text()}><DrawnWord spans={@spans}/></div>
     match session.stage {
       :asking => <AnswerForm/>
-      :marked(review) => <Verdict outcome={review.marking.outcome()}/>
+      :marked(review) => {
+        <Verdict outcome={review.marking.outcome()}/>
+        <NoteList notes={notes_for(review.marking)}/>
+      }
       :revealed => <Verdict outcome={none}/>
     }
   </section>

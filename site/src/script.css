@@ -14,3 +14,4 @@
 .faint { stroke: var(--faint-ink); }
 .lit { stroke: var(--misread); }
 .highlight { fill: var(--misread-wash); stroke: none; }
+.ring { fill: var(--marigold); fill-opacity: 0.3; stroke: var(--marigold); stroke-width: 3; }

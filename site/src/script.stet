@@ -1,5 +1,6 @@
 // The views that draw Devanagari. Each takes whole syllables, so none can show a sign by itself.
 import ./lettering/layout { Drawing, draw }
+import ./lettering/tells { Spot }
 import ./rules/drills { plainest_syllable }
 import ./rules/highlights { Span }
 import ./rules/pieces { Piece }
@@ -48,7 +49,7 @@ pub view DrawnWord(spans: List<Span>) {
 }
 
 // One syllable. If `piece` is given, the rest of the syllable is still there, in fainter ink.
-pub view DrawnSyllable(syllable: Syllable, piece: Piece? = none) {
+pub view DrawnSyllable(syllable: Syllable, piece: Piece? = none, ring: Spot? = none) {
   live drawing = draw(syllable)
 
   <svg
@@ -58,6 +59,7 @@ pub view DrawnSyllable(syllable: Syllable, piece: Piece? = none) {
     aria-label={syllable.text()}
     viewBox="{-margin} {top} {@drawing.width + 2 * margin} {height}"
   >
+    if ring is some((x, y)) { <circle class="ring" cx={x} cy={y} r="30"/> }
     <Strokes drawing={@drawing} piece={piece}/>
   </svg>
 }

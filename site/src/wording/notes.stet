@@ -1,0 +1,107 @@
+// Turns each slip into a note that explains it, with figures to compare.
+import ../lettering/tells { Spot, tell_on }
+import ../rules/lookalikes { Lookalike }
+import ../rules/marking { Mark, Marking }
+import ../rules/pieces { Letter, Piece, Sign, spell }
+import ../rules/slips { Slip }
+import ../rules/words { Syllable }
+import ./tips { kind_of, tip_for }
+
+// A syllable with a caption. `piece` is the part to ink in, and `ring` a spot to draw a ring round.
+pub data Figure { syllable: Syllable, caption: Text, piece: Piece? = none, ring: Spot? = none }
+pub data Note { title: Text, text: Text, figures: List<Figure> = [] }
+
+pub fn notes_for(marking: Marking) -> List<Note> {
+  var notes = List<Note>()
+  for mark in marking.marks {
+    slip = mark.slip else continue
+    syllable = marking.word.syllables[mark.fill.slot.syllable]
+    note = match mark.piece() {
+      some(piece) => piece_note(slip, piece, syllable, mark.fill.typed)
+
+      // A misread piece often takes a built-in "a" with it, which isn't worth a note of its own.
+      none if marking.outcome() == :misread => continue
+      none => built_in_a_note(syllable, mark)
+    }
+
+    if not notes.has(note) { notes.push(note) }
+  }
+
+  if marking.outcome() == :nearly and not marking.strays().is_empty() {
+    text = "Nothing in the name spells “{spell(marking.strays())}” where you typed it."
+    notes.push(Note { title: "Extra letters", text })
+  }
+
+  notes
+}
+
+pub table title_for(slip: Slip) -> Str {
+  :lookalike(_) or :kh_in_halves                  => "Lookalike letters"
+  :drawn_before                                   => "Drawn before, read after"
+  :cluster_split or :cluster_halved(_) or :cluster_reversed => "A missed cluster"
+  :left_out                                       => "Left out"
+  :other_letters                                  => "Read as something else"
+  :a_dropped or :sign_imagined or :took_next_sign => "The built-in “a”"
+}
+
+fn piece_note(slip: Slip, piece: Piece, syllable: Syllable, typed: [Letter]) -> Note {
+  in_place = Figure { syllable, caption: piece.spelling(), piece }
+  what = "{kind_of(piece)} “{piece.spelling()}”"
+  (text, figures): (Text, List<Figure>) = match slip {
+    :lookalike(pair) => (pair.tell, lookalike_figures(pair))
+    :kh_in_halves => (
+      "This is the one letter “kh”, and not “r” and “v”. Its tail sweeps across to join its stem.",
+      [in_place, letter_figure(:r), letter_figure(:v)],
+    )
+    :drawn_before => (
+      "The sign for “i” stands to the left of “{syllable.base.spelling()}”, and its hook reaches over to it. Read it afterward: “{syllable.spelling()}”.",
+      [Figure { ..in_place, caption: syllable.spelling() }],
+    )
+    :cluster_split | :cluster_reversed =>
+      ("This is the {what}. {tip_for(piece)}", [in_place] + piece.letters().map(letter_figure))
+    :cluster_halved(missed) => (
+      "You missed {if typed == [missed] { "one" } else { "the" }} “{missed.spelling}” in the {what}. {tip_for(piece)}",
+      [in_place] + piece.letters().map(letter_figure),
+    )
+    :left_out => ("You passed over the {what}. {tip_for(piece)}", [in_place])
+    else => (
+      "This is the {what}, and you typed “{spell(typed)}”. {tip_for(piece)}",
+      [in_place] + typed_figures(piece, syllable, typed),
+    )
+  }
+
+  Note { title: title_for(slip), text, figures }
+}
+
+fn built_in_a_note(syllable: Syllable, mark: Mark) -> Note {
+  base = syllable.base.spelling()
+  text = if mark.fill.typed.is_empty() {
+    "This “{base}” isn't joined to the next letter, so it keeps its “a”. Speakers often swallow that, but the key spells it."
+  } else {
+    "This “{base}” has no vowel sign, so its vowel is a plain “a” and not “{spell(mark.fill.typed)}”."
+  }
+
+  Note {
+    title: title_for(:a_dropped),
+    text,
+    figures: [Figure { syllable, caption: syllable.spelling() }],
+  }
+}
+
+pub fn lookalike_figures(pair: Lookalike) -> List<Figure> {
+  [pair.one, pair.other].map(letter => Figure {
+    ..letter_figure(letter),
+    ring: tell_on(letter, pair),
+  })
+}
+
+fn letter_figure(letter: Letter) -> Figure {
+  Figure { syllable: Syllable { base: :letter(letter) }, caption: letter.spelling }
+}
+
+// How the letters that were typed would have looked in the place of `piece`.
+fn typed_figures(piece: Piece, syllable: Syllable, typed: [Letter]) -> List<Figure> {
+  if piece.is_base() { return typed.map(letter_figure) }
+  sign = Sign.all.first_where(sign => typed == [sign.vowel]) else return []
+  [Figure { syllable: Syllable { ..syllable, sign }, caption: spell(typed), piece: :sign(sign) }]
+}

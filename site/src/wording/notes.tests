@@ -1,0 +1,54 @@
+import ../rules/helpers { marked }
+import ../rules/marking { mark }
+import ../rules/words { Word }
+
+fn only_note(word: Str, answer: Str) -> Note {
+  [note] = notes_for(marked(word, answer)) else panic("there should be one note")
+  note
+}
+
+fn figures_in(note: Note) -> List<Text> {
+  note.figures.map(figure => "{figure.syllable.text()} {figure.caption}")
+}
+
+test "a right answer has no notes" { expect notes_for(marked("प्रिया", "priyaa")).is_empty() }
+
+test "lookalikes are set side by side, once however often they were confused" {
+  note = only_note("धाधा", "ghaaghaa")
+  expect note.title == "Lookalike letters" and figures_in(note) == ["घ gh", "ध dh"]
+  expect note.figures.map(figure => figure.ring) == [(34, 6), (40, 6)]
+}
+
+test "an early i is shown on its cluster" {
+  note = only_note("कप्रिया", "kiprayaa")
+  expect note.title == "Drawn before, read after" and figures_in(note) == ["प्रि pri"]
+  expect note.text.ends_with("Read it afterward: “pri”.")
+}
+
+test "a missed cluster is shown beside its letters" {
+  note = only_note("शर्मा", "shamaa")
+  expect figures_in(note) == ["र्मा rm", "र r", "म m"]
+  expect note.text.starts_with("You missed the “r” in the cluster “rm”. The hook above")
+  expect only_note("दिल्ली", "dilii").text.starts_with("You missed one “l” in the cluster “ll”.")
+}
+
+test "a wrong sign is shown beside the one that was typed" {
+  expect figures_in(only_note("मोर", "maur")) == ["मो o", "मौ au"]
+}
+
+test "a forgotten dot is pointed out" {
+  note = only_note("पटेल", "patel")
+  expect note.text.ends_with("Type the dot too.") and figures_in(note) == ["टे .t", "त t"]
+}
+
+test "an answer that's nearly right is told why" {
+  expect only_note("कमला", "kamlaa").text.starts_with("This “m” isn't joined to the next letter")
+  expect only_note("कमल", "kamalaa").text.ends_with("a plain “a” and not “aa”.")
+  expect only_note("कमला", "kamalaaji").text
+    == "Nothing in the name spells “ji” where you typed it."
+}
+
+test "every answer that isn't right has a note" (word: Word, answer: List<Letter>) {
+  marking = mark(word, answer)
+  expect notes_for(marking).is_empty() == (marking.outcome() == :right)
+}
