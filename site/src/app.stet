@@ -1,8 +1,8 @@
-import ./form_card { FormCard }
+import ./drill_screen { DrillScreen }
 
 view Page() {
   <main class="flow">
     <h1>"Reading Names in Devanagari"</h1>
-    <FormCard/>
+    <DrillScreen/>
   </main>
 }

@@ -26,7 +26,7 @@ pub view FormCard() {
         <Verdict outcome={review.marking.outcome()}/>
         <NoteList notes={notes_for(review.marking)}/>
       }
-      :revealed => <Verdict outcome={none}/>
+      :revealed(_) => <Verdict outcome={none}/>
     }
   </section>
 }

@@ -1,11 +1,18 @@
 import json
-import test_tabs { BrowserTab, css }
+import test_tabs { BrowserTab, css, open_tab }
 import ./rules/progress { Progress }
 import ./rules/words { Word }
 
 // The name on the form, read back from the syllables that are drawn there.
 pub fn shown_word(tab: BrowserTab) -> Word {
   Word.of(tab.attribute(css(".name svg"), "aria-label") else panic("no name is drawn"))
+}
+
+// A test's random numbers are the same on every run, so a new reader's first name is known.
+pub fn open_at_naakalaal() -> BrowserTab {
+  tab = open_tab("/")
+  expect shown_word(tab).text() == "नाकलाल"
+  tab
 }
 
 pub fn answer_with(tab: BrowserTab, text: Str) {

@@ -7,13 +7,14 @@ import ./rules/drills { Drill }
 import ./rules/marking { mark }
 import ./rules/pieces { Piece }
 import ./rules/progress { Progress, Review }
+import ./rules/slots { slots_of }
 import ./rules/standings { Standings }
 import ./rules/words { Word }
 
 // How many names go by before one may be repeated.
 const names_remembered = 30
 
-pub type Stage = asking | marked(Review) | revealed
+pub type Stage = asking | marked(Review) | revealed(Review)
 
 live saved = storage.slot("progress", Progress {})
 pub live progress = @saved.value
@@ -44,7 +45,11 @@ pub fn check_answer() {
 
 // Nothing was misread if nothing was typed, so giving up changes no standing.
 pub fn reveal_answer() {
-  if @stage is :asking { @stage = :revealed }
+  if @stage is not :asking { return }
+
+  word = @drill.name.word
+  marking = mark(word, slots_of(word).flat_map(slot => slot.part.letters()))
+  @stage = :revealed(Review { marking, before: @standings, after: @standings })
 }
 
 pub fn next_name() {

@@ -1,0 +1,89 @@
+// The name taken apart: a box for each syllable, with a column for each piece, in reading order.
+import ./meter { Meter }
+import ./rules/marking { Mark }
+import ./rules/pieces { Letter, Piece, spell }
+import ./rules/progress { Review }
+import ./rules/words { Syllable }
+import ./script { DrawnSyllable }
+import ./wording/tips { kind_of }
+
+// If the name wasn't answered, there's only its spelling to show.
+pub view Breakdown(review: Review, is_answered: Bool) {
+  live marking = review.marking
+
+  <section class="sheet breakdown" aria-label="Piece by piece">
+    <h2 class="caption">"Piece by piece, in reading order"</h2>
+    <ol class="syllables">
+      for index, syllable in @marking.word.syllables key index {
+        marks = @marking.marks.filter(mark => mark.fill.slot.syllable == index)
+        <li class="box" class.misread={marks.any(mark => mark.is_misread_piece())}>
+          for place, mark in marks key place {
+            <Strays letters={mark.fill.strays}/>
+            <Column mark={mark} syllable={syllable} review={review} is_answered={is_answered}/>
+          }
+        </li>
+      }
+      if not @marking.left_over.is_empty() {
+        <li class="box"><Strays letters={@marking.left_over}/></li>
+      }
+    </ol>
+  </section>
+}
+
+view Column(mark: Mark, syllable: Syllable, review: Review, is_answered: Bool) {
+  live part = mark.fill.slot.part
+
+  <div class="column" class.wrong={mark.slip is not none}>
+    <div class="drawing">
+      if mark.piece() is some(piece) { <DrawnSyllable syllable={syllable} piece={piece}/> }
+    </div>
+    <b class="spelling expected">
+      if @part == :unspoken_a { "(a)" } else { {spell(@part.letters())} }
+    </b>
+    <small class="kind">
+      match @part {
+        :piece(piece) => "{kind_of(piece)}"
+        :built_in_a => "built in"
+        :unspoken_a => "unspoken"
+      }
+    </small>
+    if is_answered {
+      <Typed mark={mark}/>
+      if mark.piece() is some(piece) { <Change piece={piece} review={review}/> }
+    }
+  </div>
+}
+
+view Typed(mark: Mark) {
+  <span class="spelling typed">
+    if mark.fill.slot.part == :unspoken_a and mark.slip is none {
+      "✓"
+    } else if mark.slip is none {
+      "✓ {spell(mark.fill.typed)}"
+    } else if mark.fill.typed.is_empty() {
+      "✗ –"
+    } else {
+      "✗ {spell(mark.fill.typed)}"
+    }
+  </span>
+}
+
+view Change(piece: Piece, review: Review) {
+  live was = review.before.level(piece)
+  live now = review.after.level(piece)
+
+  <span class="change" class.fell={@now < @was}>
+    <Meter level={@now} was={@was}/>
+    if @now > @was { <small>"+{@now - @was}"</small> }
+    if @now < @was { <small>"−{@was - @now}"</small> }
+  </span>
+}
+
+view Strays(letters: List<Letter>) {
+  if not letters.is_empty() {
+    <div class="column wrong">
+      <small class="kind">"extra"</small>
+      <span class="spelling typed">"✗ {spell(letters)}"</span>
+    </div>
+  }
+}

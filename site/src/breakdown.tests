@@ -1,0 +1,45 @@
+import test_tabs { css }
+import ./helpers { answer_with, open_at_naakalaal }
+
+with test_tabs
+
+test "each piece is shown with what was typed for it, and how its standing moved" {
+  tab = open_at_naakalaal()
+  answer_with(tab, "taakalaal")
+  expect tab.texts(css(".expected")) == ["n", "aa", "k", "a", "l", "aa", "l", "(a)"]
+  expect tab.texts(css(".typed")) == ["✗ t", "✓ aa", "✓ k", "✓ a", "✓ l", "✓ aa", "✓ l", "✓"]
+  expect tab.texts(css(".change")) == ["−2", "+1", "+1", "+1", "+1", "+1"]
+  expect tab.texts(css(".box.misread .expected")) == ["n", "aa"]
+  expect tab.attribute(css(".fell .meter"), "aria-label") == "Standing 1 of 4"
+  expect tab.count(css(".fell .full")) == 1 and tab.count(css(".fell .lost")) == 2
+}
+
+test "the final vowel earns the same whether it's typed or not" {
+  tab = open_at_naakalaal()
+  answer_with(tab, each("naakalaal", "Naakalaala"))
+  expect tab.is_visible("Read correctly")
+  expect tab.texts(css(".change")) == ["+1", "+1", "+1", "+1", "+1", "+1"]
+}
+
+test "letters that are missing or extra are shown where they fell" {
+  tab = open_at_naakalaal()
+  answer_with(tab, "snaaklaalaji")
+  expect tab.is_visible("Nearly, and no piece was misread")
+  expect tab.texts(css(".wrong .typed")) == ["✗ s", "✗ –", "✗ ji"]
+  expect tab.texts(css(".change")) == ["+1", "+1", "+1", "+1", "+1", "+1"]
+}
+
+test "a name that's skipped is taken apart without marks" {
+  tab = open_at_naakalaal()
+  tab.click("Show me")
+  expect tab.count(css(".expected")) == 8 and tab.count(css(".typed, .change")) == 0
+}
+
+test "a piece is introduced until it has been read once" {
+  tab = open_at_naakalaal()
+  expect tab.texts(css(".new-pieces b")) == ["n", "aa", "k", "l"]
+  answer_with(tab, "naakalaal")
+  tab.click("Next name")
+  introduced = tab.texts(css(".new-pieces b"))
+  expect introduced.has("ii") and not introduced.any(spelling => spelling is "n" | "aa" | "k" | "l")
+}

@@ -1,0 +1,17 @@
+import ./breakdown { Breakdown }
+import ./form_card { FormCard }
+import ./new_pieces { NewPieces }
+import ./session
+
+pub view DrillScreen() {
+  <div class="drill">
+    <div class="work">
+      <FormCard/>
+      match session.stage {
+        :asking => <NewPieces/>
+        :marked(review) => <Breakdown review={review} is_answered={true}/>
+        :revealed(review) => <Breakdown review={review} is_answered={false}/>
+      }
+    </div>
+  </div>
+}
