@@ -1,8 +1,41 @@
+import widgets/tabs
 import ./drill_screen { DrillScreen }
+import ./key_screen { KeyScreen }
+import ./navigation { Screen }
+import ./piece_dialog { PieceDialog }
+import ./rules/words { Word }
+import ./script { DrawnSyllable }
 
 view Page() {
-  <main class="flow">
-    <h1>"Reading Names in Devanagari"</h1>
-    <DrillScreen/>
-  </main>
+  <div class="desk">
+    <header>
+      <div class="brand">
+        <span class="seal" aria-hidden="true">
+          <DrawnSyllable syllable={Word.of("ना").syllables[0]}/>
+        </span>
+        <hgroup>
+          <h1>"Reading Names in Devanagari"</h1>
+          <p>"Read an invented name, and find out which piece tripped you up."</p>
+        </hgroup>
+      </div>
+      <tabs.Tabs
+        id="screens"
+        aria-label="Screens"
+        items={Screen.all}
+        selected={navigation.screen}
+        on.select={navigation.go_to(value)}
+      >
+        view label(screen) { {screen.label} }
+      </tabs.Tabs>
+    </header>
+    <main>
+      <tabs.Panel id="screens">
+        match navigation.screen {
+          :drill => <DrillScreen/>
+          :key => <KeyScreen/>
+        }
+      </tabs.Panel>
+    </main>
+    if navigation.opened_piece is some(piece) { <PieceDialog piece={piece}/> }
+  </div>
 }

@@ -3,7 +3,7 @@ import random
 import storage
 import ./rules/answers { Refusal, read_answer }
 import ./rules/course { next_drill }
-import ./rules/drills { Drill }
+import ./rules/drills { Drill, make_drill }
 import ./rules/marking { mark }
 import ./rules/pieces { Piece }
 import ./rules/progress { Progress, Review }
@@ -53,9 +53,19 @@ pub fn reveal_answer() {
 }
 
 pub fn next_name() {
+  remember_name()
+  begin(deal(@standings, @drill.focus, @recent))
+}
+
+pub fn practise(piece: Piece) {
+  remember_name()
+  var rng = new_rng()
+  begin(make_drill(piece, @standings, @recent, edit rng))
+}
+
+fn remember_name() {
   @recent.push(@drill.name.word)
   if @recent.size > names_remembered { _ = @recent.remove(0) }
-  begin(deal(@standings, @drill.focus, @recent))
 }
 
 fn begin(next: Drill) {

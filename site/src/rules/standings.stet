@@ -31,6 +31,10 @@ pub fn Standings.is_familiar(self, piece: Piece) -> Bool { @level(piece) >= fami
 
 pub fn Standings.has_met(self, piece: Piece) -> Bool { @met.has(piece) }
 
+pub fn Standings.is_introduced(self, piece: Piece) -> Bool {
+  @has_met(piece) or starter_pieces.has(piece)
+}
+
 // Each piece moves once. One that comes up twice, and is misread either time, counts as misread.
 pub fn Standings.record(edit self, marking: Marking) {
   // Only the pieces that were misread lose standing.

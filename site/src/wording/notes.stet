@@ -88,7 +88,20 @@ fn built_in_a_note(syllable: Syllable, mark: Mark) -> Note {
   }
 }
 
-pub fn lookalike_figures(pair: Lookalike) -> List<Figure> {
+// A note for each letter that `piece` might be taken for.
+pub fn lookalike_notes(piece: Piece) -> List<Note> {
+  :letter(letter) = piece else return []
+  Lookalike.all.filter_map(pair => {
+    partner = try pair.partner_of(letter)
+    Note {
+      title: "Not to be confused with “{partner.spelling}”",
+      text: pair.tell,
+      figures: lookalike_figures(pair),
+    }
+  })
+}
+
+fn lookalike_figures(pair: Lookalike) -> List<Figure> {
   [pair.one, pair.other].map(letter => Figure {
     ..letter_figure(letter),
     ring: tell_on(letter, pair),

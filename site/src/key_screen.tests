@@ -1,0 +1,45 @@
+import test_tabs { css, open_tab, role }
+import ./helpers { answer_with, open_at_naakalaal, shown_word }
+
+with test_tabs
+
+test "the key lists every piece in its group" {
+  tab = open_tab("/")
+  tab.click("Spelling key")
+  expect tab.texts(css(".group-signs .tile"))
+    == ["aa", "i", "ii", "u", "uu", "e", "ai", "o", "au", "n"]
+  expect tab.count(css(".group-consonants .tile")) == 31
+  expect tab.count(css(".group-vowels .tile")) == 10
+  expect tab.count(css(".group-clusters .tile")) == 23
+  expect tab.count(css(".tile.unmet")) == 74 - 5
+  expect tab.texts(css(".rules b")) == ["kamal", "kiran", "prabhaa", "pa.tel"]
+}
+
+test "a half-typed answer outlasts a look at the key" {
+  tab = open_at_naakalaal()
+  tab.type(css("#answer"), "naa")
+  tab.click("Spelling key")
+  tab.click("Read names")
+  expect shown_word(tab).text() == "नाकलाल" and tab.value(css("#answer")) == "naa"
+}
+
+test "a piece's page has its record and its lookalikes" {
+  tab = open_at_naakalaal()
+  answer_with(tab, "taakalaal")
+  tab.click("Spelling key")
+  tab.click("About the consonant n")
+  expect tab.texts(css(".record")) == ["Still weak. Read correctly in 0 names, and misread in 1."]
+  expect tab.texts(css("dialog figcaption")) == ["t", "n", "m", "n"]
+  tab.press("escape")
+  expect tab.count(role(:dialog)) == 0
+}
+
+test "any piece can be practised at once" {
+  tab = open_tab("/")
+  tab.type(css("#answer"), "naa")
+  tab.click("Spelling key")
+  tab.click("About the cluster k.sh")
+  tab.click("Read a name with it")
+  expect shown_word(tab).has(:cluster(:ksh)) and tab.count(role(:dialog)) == 0
+  expect tab.value(css("#answer")) == "" and tab.is_focused(css("#answer"))
+}
