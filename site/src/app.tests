@@ -1,5 +1,5 @@
 import test_tabs { css, open_tab, role }
-import ./helpers { answer_with, saved_progress, shown_word }
+import ./helpers { answer_with, open_at_naakalaal, saved_progress, shown_word }
 import ./rules/pieces { Piece }
 import ./rules/words { Word }
 
@@ -73,4 +73,12 @@ test "a lookalike is explained, and its whole syllable is highlighted" {
   lit = syllables_with(word, :letter(:k))
   expect tab.count(css(".highlight")) == lit.size and tab.count(css(".lit")) == lit.size
   for text in lit { expect tab.count(css(".lit[data-text='{text}']")) > 0 }
+}
+
+test "in the device's font, a misread vowel sign is highlighted with its consonant" {
+  tab = open_at_naakalaal()
+  tab.click("Device font")
+  answer_with(tab, "nikalaal")
+  expect tab.texts(css(".printed .syllable")) == ["ना", "क", "ला", "ल"]
+  expect tab.texts(css(".printed .lit")) == ["ना"]
 }

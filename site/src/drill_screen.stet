@@ -2,6 +2,7 @@ import ./breakdown { Breakdown }
 import ./form_card { FormCard }
 import ./new_pieces { NewPieces }
 import ./session
+import ./side_key { SideKey }
 
 pub view DrillScreen() {
   <div class="drill">
@@ -13,5 +14,6 @@ pub view DrillScreen() {
         :revealed(review) => <Breakdown review={review} is_answered={false}/>
       }
     </div>
+    <SideKey/>
   </div>
 }

@@ -11,6 +11,8 @@ header {
   gap: 1rem;
 }
 
+header label { font-size: 0.85rem; font-weight: 400; }
+
 .name {
   --script-height: clamp(8rem, 24vh, 12.5rem);
   display: flex;

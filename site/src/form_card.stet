@@ -1,10 +1,11 @@
 // The name to read, shown as a box on a form, with the answer and its verdict beneath.
 import icons { Icon }
 import ./note_list { NoteList }
+import ./preferences
 import ./rules/answers { Refusal, max_answer_size }
 import ./rules/highlights { light_misread, unlit }
 import ./rules/marking { Outcome }
-import ./script { DrawnWord }
+import ./script { DrawnWord, PrintedWord }
 import ./session
 import ./wording/notes { notes_for }
 
@@ -18,8 +19,26 @@ pub view FormCard() {
   <section class="sheet form-card" aria-label="The name to read">
     <header>
       <h2 class="caption">{@name.field.label}</h2>
+      <label>
+        <input
+          type="checkbox"
+          role="switch"
+          checked={preferences.uses_device_font}
+          on.change={preferences.use_device_font(checked)}
+        />
+        "Device font"
+      </label>
     </header>
-    <div class="name" key={@name.word.text()}><DrawnWord spans={@spans}/></div>
+    <div class="name" key={@name.word.text()}>
+      if preferences.uses_device_font {
+        <PrintedWord spans={@spans}/>
+      } else {
+        <DrawnWord spans={@spans}/>
+      }
+    </div>
+    if preferences.uses_device_font {
+      <small class="muted">"If you see empty boxes, this device has no Devanagari font."</small>
+    }
     match session.stage {
       :asking => <AnswerForm/>
       :marked(review) => {

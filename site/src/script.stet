@@ -48,6 +48,15 @@ pub view DrawnWord(spans: List<Span>) {
   </svg>
 }
 
+// The same word as text, in whatever Devanagari font the device has.
+pub view PrintedWord(spans: List<Span>) {
+  <p class="printed" lang="hi" translate="no">
+    for index, span in spans key index {
+      <span class="syllable" class.lit={span.is_lit}>{span.syllable.text()}</span>
+    }
+  </p>
+}
+
 // One syllable. If `piece` is given, the rest of the syllable is still there, in fainter ink.
 pub view DrawnSyllable(syllable: Syllable, piece: Piece? = none, ring: Spot? = none) {
   live drawing = draw(syllable)

@@ -1,7 +1,7 @@
 // How well the reader knows each piece.
 import json { Json }
 import ./marking { Marking }
-import ./pieces { Piece }
+import ./pieces { Piece, all_pieces }
 
 pub const top_level = 4
 pub const familiar_level = 3
@@ -28,6 +28,8 @@ pub fn Standings.of(self, piece: Piece) -> Standing {
 pub fn Standings.level(self, piece: Piece) -> Level { @of(piece).level }
 
 pub fn Standings.is_familiar(self, piece: Piece) -> Bool { @level(piece) >= familiar_level }
+
+pub fn Standings.familiar_count(self) -> Int { all_pieces.count(piece => @is_familiar(piece)) }
 
 pub fn Standings.has_met(self, piece: Piece) -> Bool { @met.has(piece) }
 

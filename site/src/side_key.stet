@@ -1,0 +1,37 @@
+// The part of the key that the reader has reached, to glance at while reading.
+import ./preferences
+import ./rules/pieces { all_pieces }
+import ./rules/standings { familiar_level }
+import ./session
+import ./tiles { Tiles }
+
+pub view SideKey() {
+  live known = all_pieces.filter(piece => {
+    session.standings.is_introduced(piece) or session.drill.name.word.has(piece)
+  })
+
+  live familiar = session.standings.familiar_count()
+
+  <aside class="sheet" aria-label="Your pieces">
+    <header>
+      <h2 class="caption">"Your pieces"</h2>
+      <label>
+        <input
+          type="checkbox"
+          role="switch"
+          checked={preferences.hides_spellings}
+          on.change={preferences.hide_spellings(checked)}
+        />
+        "Hide spellings"
+      </label>
+    </header>
+    <progress aria-labelledby="familiar" max={all_pieces.size} value={@familiar}></progress>
+    <p id="familiar">"{@familiar} of {all_pieces.size} pieces are familiar"</p>
+    <div class="scroller">
+      <Tiles pieces={@known} hides_spellings={preferences.hides_spellings}/>
+    </div>
+    <p class="muted">
+      "A piece gains a pip when you read it, and loses two when you misread it. With {familiar_level} it's familiar. Each new name has one piece that isn't."
+    </p>
+  </aside>
+}
