@@ -1,8 +1,10 @@
+import widgets/dialog
 import widgets/tabs
 import ./drill_screen { DrillScreen }
 import ./key_screen { KeyScreen }
 import ./navigation { Screen }
 import ./piece_dialog { PieceDialog }
+import ./progress_screen { ProgressScreen }
 import ./rules/words { Word }
 import ./script { DrawnSyllable }
 
@@ -33,9 +35,11 @@ view Page() {
         match navigation.screen {
           :drill => <DrillScreen/>
           :key => <KeyScreen/>
+          :progress => <ProgressScreen/>
         }
       </tabs.Panel>
     </main>
     if navigation.opened_piece is some(piece) { <PieceDialog piece={piece}/> }
+    <dialog.ConfirmDialog/>
   </div>
 }

@@ -1,5 +1,6 @@
 import json
 import test_tabs { BrowserTab, css, open_tab }
+import ./rules/helpers { marked }
 import ./rules/progress { Progress }
 import ./rules/words { Word }
 
@@ -22,4 +23,12 @@ pub fn answer_with(tab: BrowserTab, text: Str) {
 
 pub fn saved_progress(tab: BrowserTab) -> Progress {
   json.decode<Progress>(tab.stored(:local, "progress") else "\{}")
+}
+
+// Saves the progress of someone who gave these answers to these words, and loads the page again.
+pub fn save_progress_after(tab: BrowserTab, answers: [(Str, Str)]) {
+  var progress = Progress {}
+  for (word, answer) in answers { _ = progress.record(marked(word, answer)) }
+  tab.store(:local, "progress", json.encode(progress))
+  tab.reload()
 }

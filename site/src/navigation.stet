@@ -4,6 +4,7 @@ import ./rules/pieces { Piece }
 pub table Screen | label: Str {
   drill          | "Read names"
   key            | "Spelling key"
+  progress       | "Progress"
 }
 
 pub var screen = Screen.drill

@@ -63,6 +63,11 @@ pub fn practise(piece: Piece) {
   begin(make_drill(piece, @standings, @recent, edit rng))
 }
 
+pub fn start_over() {
+  @saved.set(Progress {})
+  begin(deal(Standings(), none, @recent))
+}
+
 fn remember_name() {
   @recent.push(@drill.name.word)
   if @recent.size > names_remembered { _ = @recent.remove(0) }

@@ -83,6 +83,12 @@ pub fn Marking.is_misread(self, piece: Piece) -> Bool {
   @marks.any(mark => mark.piece() == piece and mark.slip is not none)
 }
 
+// A misread piece often takes a built-in "a" with it, which isn't then a slip worth reporting.
+pub fn Marking.marks_to_explain(self) -> List<Mark> {
+  misread = @marks.filter(mark => mark.is_misread_piece())
+  if misread.is_empty() { @marks.filter(mark => mark.slip is not none) } else { misread }
+}
+
 // All the letters that belong to no slot.
 pub fn Marking.strays(self) -> List<Letter> {
   @marks.flat_map(mark => mark.fill.strays) + @left_over

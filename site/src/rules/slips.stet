@@ -17,6 +17,26 @@ pub type Slip =
   | sign_imagined
   | took_next_sign
 
+// The slips as they're named and counted for the reader.
+pub type SlipKind =
+  | lookalike
+  | drawn_before
+  | missed_cluster
+  | left_out
+  | other_letters
+  | built_in_a
+
+pub fn Slip.kind(self) -> SlipKind {
+  match self {
+    :lookalike(_) | :kh_in_halves => :lookalike
+    :drawn_before => :drawn_before
+    :cluster_split | :cluster_halved(_) | :cluster_reversed => :missed_cluster
+    :left_out => :left_out
+    :other_letters => :other_letters
+    :a_dropped | :sign_imagined | :took_next_sign => :built_in_a
+  }
+}
+
 // Explains the fill at `index`, which its slot doesn't accept.
 pub fn diagnose(alignment: Alignment, index: Int) -> Slip {
   fills = alignment.fills

@@ -3,7 +3,7 @@ import ../lettering/tells { Spot, tell_on }
 import ../rules/lookalikes { Lookalike }
 import ../rules/marking { Mark, Marking }
 import ../rules/pieces { Letter, Piece, Sign, spell }
-import ../rules/slips { Slip }
+import ../rules/slips { Slip, SlipKind }
 import ../rules/words { Syllable }
 import ./tips { kind_of, tip_for }
 
@@ -13,14 +13,11 @@ pub data Note { title: Text, text: Text, figures: List<Figure> = [] }
 
 pub fn notes_for(marking: Marking) -> List<Note> {
   var notes = List<Note>()
-  for mark in marking.marks {
+  for mark in marking.marks_to_explain() {
     slip = mark.slip else continue
     syllable = marking.word.syllables[mark.fill.slot.syllable]
     note = match mark.piece() {
       some(piece) => piece_note(slip, piece, syllable, mark.fill.typed)
-
-      // A misread piece often takes a built-in "a" with it, which isn't worth a note of its own.
-      none if marking.outcome() == :misread => continue
       none => built_in_a_note(syllable, mark)
     }
 
@@ -35,13 +32,13 @@ pub fn notes_for(marking: Marking) -> List<Note> {
   notes
 }
 
-pub table title_for(slip: Slip) -> Str {
-  :lookalike(_) or :kh_in_halves                  => "Lookalike letters"
-  :drawn_before                                   => "Drawn before, read after"
-  :cluster_split or :cluster_halved(_) or :cluster_reversed => "A missed cluster"
-  :left_out                                       => "Left out"
-  :other_letters                                  => "Read as something else"
-  :a_dropped or :sign_imagined or :took_next_sign => "The built-in “a”"
+pub table title_for(kind: SlipKind) -> Str {
+  :lookalike      => "Lookalike letters"
+  :drawn_before   => "Drawn before, read after"
+  :missed_cluster => "A missed cluster"
+  :left_out       => "Left out"
+  :other_letters  => "Read as something else"
+  :built_in_a     => "The built-in “a”"
 }
 
 fn piece_note(slip: Slip, piece: Piece, syllable: Syllable, typed: [Letter]) -> Note {
@@ -70,7 +67,7 @@ fn piece_note(slip: Slip, piece: Piece, syllable: Syllable, typed: [Letter]) -> 
     )
   }
 
-  Note { title: title_for(slip), text, figures }
+  Note { title: title_for(slip.kind()), text, figures }
 }
 
 fn built_in_a_note(syllable: Syllable, mark: Mark) -> Note {
@@ -82,7 +79,7 @@ fn built_in_a_note(syllable: Syllable, mark: Mark) -> Note {
   }
 
   Note {
-    title: title_for(:a_dropped),
+    title: title_for(:built_in_a),
     text,
     figures: [Figure { syllable, caption: syllable.spelling() }],
   }

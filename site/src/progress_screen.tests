@@ -1,0 +1,56 @@
+import test_tabs { BrowserTab, css, open_tab }
+import ./helpers { answer_with, open_at_naakalaal, save_progress_after, saved_progress }
+
+with test_tabs
+
+fn open_after_five_names() -> BrowserTab {
+  tab = open_tab("/")
+  save_progress_after(tab, [
+    ("धाधा", "ghaaghaa"),
+    ("धन", "jan"),
+    ("धनिक", "ghainak"),
+    ("प्रभा", "prabhaa"),
+    ("कमला", "kamlaa"),
+  ])
+  tab.click("Progress")
+  tab
+}
+
+test "the totals count names" {
+  tab = open_after_five_names()
+  expect tab.texts(css(".stats dd")) == ["5", "1", "5 of 74"]
+  expect tab.texts(css(".slips b"))
+    == ["2 names", "1 name", "0 names", "0 names", "1 name", "1 name"]
+  expect tab.texts(css(".slips li > span:first-child"))[..2]
+    == ["Lookalike letters", "Drawn before, read after"]
+  expect tab.attribute(css(".slips li:nth-child(2) .bar"), "style")?.contains("50%") == true
+}
+
+test "the misread pieces are listed, with the worst first" {
+  tab = open_after_five_names()
+  expect tab.texts(css("tbody td"))
+    == ["consonant dh", "gh", "", "0", "3", "vowel sign i", "a", "", "0", "1"]
+  tab.click("About the consonant dh")
+  expect tab.texts(css("dialog figcaption")) == ["gh", "dh"]
+}
+
+test "a new reader is told what will go here" {
+  tab = open_tab("/")
+  tab.click("Progress")
+  expect tab.is_visible("None so far. Any piece that trips you up will be listed here.")
+  expect tab.texts(css(".stats dd")) == ["0", "0", "5 of 74"] and tab.is_disabled("Start over")
+}
+
+test "starting over asks first, and then erases everything" {
+  tab = open_at_naakalaal()
+  answer_with(tab, "taakalaal")
+  tab.click("Progress")
+  tab.click("Start over")
+  tab.press("escape")
+  expect saved_progress(tab).names_read == 1
+
+  tab.click("Start over")
+  tab.click("Erase my progress")
+  expect saved_progress(tab).names_read == 0 and tab.is_visible("5 of 74 pieces are familiar")
+  expect tab.value(css("#answer")) == ""
+}
