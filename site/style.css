@@ -19,10 +19,10 @@
   --right: light-dark(#1e6b45, #7fd8a6);
   --right-wash: light-dark(#e2f2e4, #1d3a2e);
   --marigold: light-dark(#dd8a0c, #f2b544);
-  --marigold-wash: light-dark(#fdf1d3, #382f1d);
+  --marigold-wash: light-dark(#fdf1d3, #2f2b36);
 }
 
-body { background: var(--desk); }
+html, body { background: var(--desk); }
 
 /* Letters as the key spells them. */
 .spelling {

@@ -6,6 +6,7 @@ header {
   align-items: center;
   justify-content: space-between;
   gap: 0.5rem 2rem;
+  margin-bottom: 1rem;
 }
 
 .brand { display: flex; align-items: center; gap: 0.75rem; }
@@ -23,7 +24,7 @@ header {
 }
 
 h1 { margin: 0; color: var(--ink); font-size: clamp(1.2rem, 4vw, 1.6rem); }
-hgroup p { margin: 0; }
+hgroup p { margin: 0; font: 400 0.9rem/1.4 var(--font-sans); letter-spacing: 0; }
 main { max-width: none; margin: 0; padding: 0; }
 
 @media (max-width: 40rem) {

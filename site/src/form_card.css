@@ -28,7 +28,7 @@ form p { margin: 0; font-size: 0.875rem; }
 .refusal { color: var(--misread); font-weight: 600; }
 
 .answer-row { display: flex; flex-wrap: wrap; gap: 0.5rem; }
-.answer-row input { flex: 1 1 12rem; min-width: 0; height: 3rem; font-size: 1.35rem; }
+.answer-row input { flex: 1 1 12rem; width: 0; min-width: 0; height: 3rem; font-size: 1.35rem; }
 button { height: 3rem; padding-inline: 1.25rem; }
 
 .verdict {
@@ -44,6 +44,12 @@ button { height: 3rem; padding-inline: 1.25rem; }
 .verdict-right h3 { color: var(--right); }
 .verdict-misread h3 { color: var(--misread); }
 .reading { font-size: 1.15rem; }
+
+@media (max-width: 40rem) {
+  .name { --script-height: 8rem; padding: 0.25rem; }
+  .answer-row input { flex-basis: 100%; }
+  button.primary { flex-grow: 1; }
+}
 
 @media (prefers-reduced-motion: no-preference) {
   .name > :global(*) { animation: write-in 450ms ease-out; }

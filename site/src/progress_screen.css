@@ -2,6 +2,8 @@
 
 h2 { margin: 0 0 0.75rem; }
 .stats { margin: 0; }
+.stats > div { padding-top: 0; border: 0; }
+.sheet { --background: var(--paper); }
 
 .slips { display: grid; gap: 0.4rem; margin: 0; padding: 0; list-style: none; }
 

@@ -79,7 +79,8 @@ pub view DrawnPiece(piece: Piece) {
 }
 
 view Strokes(drawing: Drawing, piece: Piece? = none) {
-  for index, stroke in drawing.strokes key index {
+  // The inked strokes go last, so that no faint one crosses them.
+  for index, stroke in drawing.strokes.sorted_by(stroke => stroke.piece == piece) key index {
     <path
       class.faint={piece is not none and stroke.piece != piece}
       d={stroke.path}

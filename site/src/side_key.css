@@ -1,6 +1,6 @@
 aside {
   --script-height: 3.2rem;
-  --tile-width: 3.6rem;
+  --tile-width: 3.5rem;
   display: flex;
   flex-direction: column;
   gap: 0.5rem;
