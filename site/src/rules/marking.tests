@@ -69,6 +69,12 @@ test "the nasal dot may be typed as n or m, but not left out" {
   expect misread("चंपा", "chapaa") == [("n", :left_out)]
 }
 
+test "a dot is only needed where it tells two pieces apart" {
+  expect marked("रक्षा", each("rak.shaa", "rakshaa")).outcome() == :right
+  expect marked("विष्णु", each("vi.sh.nu", "vishnu")).outcome() == :right
+  expect misread("पटेल", "patel") == [(".t", :other_letters)]
+}
+
 fn letters_of(word: Word) -> List<Letter> { slots_of(word).flat_map(slot => slot.part.letters()) }
 
 test "a word's own letters are always right" (word: Word) {

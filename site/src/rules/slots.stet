@@ -18,6 +18,9 @@ pub fn Part.accepts(self, typed: [Letter]) -> Bool {
     :unspoken_a => typed is [] | [:a]
     // The dot takes its sound from the consonant after it, so names spell it both ways.
     :piece(:nasal_dot) => typed is [:n] | [:m]
+    // No other cluster is spelled like these two, so their dots tell us nothing.
+    :piece(:cluster(:ksh)) => typed is [:k, :dot_sh | :sh]
+    :piece(:cluster(:shn)) => typed is [:dot_sh | :sh, :dot_n | :n]
     else => typed == @letters()
   }
 }
