@@ -82,3 +82,27 @@ test "in the device's font, a misread vowel sign is highlighted with its consona
   expect tab.texts(css(".printed .syllable")) == ["ना", "क", "ला", "ल"]
   expect tab.texts(css(".printed .lit")) == ["ना"]
 }
+
+test "every screen fits a phone, even with a long wrong answer" {
+  tab = open_tab("/")
+  tab.resize(340, 700)
+  answer_with(tab, "chh".repeat(13))
+  for screen in ["Read names", "Spelling key", "Progress"] {
+    tab.click(screen)
+    expect not tab.overflows_horizontally(css("html"))
+  }
+}
+
+test "saved progress that's damaged gives a fresh start" {
+  tab = open_tab("/")
+  tab.store(:local, "progress", `{"names_read": -3}`)
+  tab.reload()
+  answer_with(tab, shown_word(tab).spelling())
+  expect saved_progress(tab).names_read == 1
+}
+
+test "nothing that's clicked or typed breaks the page" {
+  set_time_limit(120s)
+  tab = open_tab("/")
+  expect tab.run_random_steps(60) succeeds
+}

@@ -1,5 +1,6 @@
 // The name to read, shown as a box on a form, with the answer and its verdict beneath.
 import icons { Icon }
+import ./milestones { Milestones }
 import ./note_list { NoteList }
 import ./preferences
 import ./rules/answers { Refusal, max_answer_size }
@@ -43,6 +44,7 @@ pub view FormCard() {
       :asking => <AnswerForm/>
       :marked(review) => {
         <Verdict outcome={review.marking.outcome()}/>
+        <Milestones review={review}/>
         <NoteList notes={notes_for(review.marking)}/>
       }
       :revealed(_) => <Verdict outcome={none}/>

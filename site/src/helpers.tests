@@ -26,7 +26,7 @@ pub fn saved_progress(tab: BrowserTab) -> Progress {
 }
 
 // Saves the progress of someone who gave these answers to these words, and loads the page again.
-pub fn save_progress_after(tab: BrowserTab, answers: [(Str, Str)]) {
+pub fn save_progress_after(tab: BrowserTab, answers: [(Text, Text)]) {
   var progress = Progress {}
   for (word, answer) in answers { _ = progress.record(marked(word, answer)) }
   tab.store(:local, "progress", json.encode(progress))

@@ -31,7 +31,12 @@ pub view SideKey() {
       <Tiles pieces={@known} hides_spellings={preferences.hides_spellings}/>
     </div>
     <p class="muted">
-      "A piece gains a pip when you read it, and loses two when you misread it. With {familiar_level} it's familiar. Each new name has one piece that isn't."
+      "A piece gains a pip when you read it, and loses two when you misread it. With {familiar_level} it's familiar. "
+      if @familiar < all_pieces.size {
+        "Each name is built round one piece that isn't."
+      } else {
+        "They all are, so each name now reviews one that stands lowest."
+      }
     </p>
   </aside>
 }

@@ -1,7 +1,7 @@
 // All that's remembered about a reader between visits.
 import json { Json }
 import ./marking { Marking }
-import ./pieces { Piece, spell }
+import ./pieces { Piece, all_pieces, spell }
 import ./slips { SlipKind }
 import ./standings { Standings }
 
@@ -17,6 +17,11 @@ pub Progress is Json
 
 // A marked answer, with the standings on either side of it.
 pub data Review { marking: Marking, before: Standings, after: Standings }
+
+// The pieces that this answer made familiar.
+pub fn Review.newly_familiar(self) -> List<Piece> {
+  all_pieces.filter(piece => @after.is_familiar(piece) and not @before.is_familiar(piece))
+}
 
 pub fn Progress.record(edit self, marking: Marking) -> Review {
   before = copy @standings

@@ -1,0 +1,26 @@
+import test_tabs { css, open_tab }
+import ./helpers { answer_with, save_progress_after, shown_word }
+import ./rules/drills { plainest_syllable }
+import ./rules/pieces { all_pieces }
+
+with test_tabs
+
+test "reading the last weak piece for the third time finishes the course" {
+  syllables =
+    all_pieces.filter(piece => piece != :letter(:jh)).map(piece => plainest_syllable(piece, :m))
+  once = syllables.map(syllable => (syllable.text(), syllable.spelling()))
+  tab = open_tab("/")
+  save_progress_after(tab, once + once + once)
+
+  for _ in 0..2 {
+    answer_with(tab, shown_word(tab).spelling())
+    expect tab.count(css(".milestone")) == 0
+    tab.click("Next name")
+  }
+
+  answer_with(tab, shown_word(tab).spelling())
+  expect tab.texts(css(".milestone b")) == ["The consonant jh is now familiar."]
+  expect tab.has_text(css(".milestone"), "That's all 74 pieces.")
+  tab.click("Next name")
+  expect tab.is_visible("74 of 74 pieces are familiar") and tab.is_focused(css("#answer"))
+}
