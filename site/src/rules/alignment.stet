@@ -1,23 +1,34 @@
 // Shares out an answer's letters among a word's slots, in the way that costs least.
 import ./costs { fill_cost, gap_cost, longest_fill }
 import ./pieces { Letter }
-import ./slots { Slot }
+import ./slots { Slot, spells }
 
 // `strays` are the letters just before `typed` that belong to no slot.
 pub data Fill { slot: Slot, strays: List<Letter>, typed: List<Letter> }
 pub data Alignment { fills: List<Fill>, left_over: List<Letter> }
 
+pub fn Fill.is_exact(self) -> Bool { @strays.is_empty() and @slot.part.accepts(@typed) }
+
 // The best way on from some slot and letter: skip `strays` letters, and give the slot `taken` more.
-data Route { cost: Int, strays: Size = 0, taken: Size = 0 }
+data Route { cost: Size, strays: Size = 0, taken: Size = 0 }
 
 pub fn align(slots: [Slot], letters: [Letter]) -> Alignment {
   // Each slot is there once, in order, and so is each letter that was typed.
   claim result.fills.map(fill => fill.slot) == slots
   claim result.fills.flat_map(fill => fill.strays + fill.typed) + result.left_over == letters
 
+  // A right answer gives every slot letters that it accepts, with none to spare.
+  claim if spells(slots, letters) {
+    result.left_over.is_empty() and every fill in result.fills { fill.is_exact() }
+  }
+
   routes = plan_routes(slots, letters)
   var fills = List<Fill>(), at = 0
   for index, slot in slots {
+    invariant if spells(slots, letters) {
+      routes[index][at].cost == 0 and every fill in fills { fill.is_exact() }
+    }
+
     route = routes[index][at]
     start = at + route.strays
     end = start + route.taken
@@ -30,33 +41,108 @@ pub fn align(slots: [Slot], letters: [Letter]) -> Alignment {
 
 // The route at [slot][letter] covers all the slots and letters from those two onward.
 fn plan_routes(slots: [Slot], letters: [Letter]) -> List<List<Route>> {
-  past_the_end = List.filled_by(letters.size + 1, at => Route { cost: letters[at..].sum(gap_cost) })
-  var rows: List<List<Route>> = [past_the_end]
-  for slot in reverse slots { rows.insert(0, plan_row(slot, letters, rows[0])) }
-  rows
+  claim result.size == slots.size + 1
+  claim every index in 0..=slots.size { is_row_for(result[index], slots[index..], letters) }
+  claim every index in 0..slots.size {
+    every at in 0..=letters.size {
+      is_exact_if_free(result[index][at], slots[index], letters, at, result[index + 1])
+    }
+  }
+
+  slot = slots.first() else return [past_the_end(letters)]
+  later = plan_routes(slots[1..], letters)
+  [plan_row(slot, letters, later[0])] + later
+}
+
+fn past_the_end(letters: [Letter]) -> List<Route> {
+  claim result.size == letters.size + 1
+  claim every at in 0..=letters.size { (result[at].cost == 0) == (at == letters.size) }
+
+  var row = List.filled(letters.size + 1, Route { cost: 0 })
+  for at in reverse 0..letters.size { row[at] = row[at + 1].after_stray(letters[at]) }
+  row
 }
 
 fn plan_row(slot: Slot, letters: [Letter], next_row: [Route]) -> List<Route> {
+  require next_row.size == letters.size + 1
+  claim result.size == letters.size + 1
+  claim every at in 0..=letters.size { is_exact_if_free(result[at], slot, letters, at, next_row) }
+  claim every at in 0..=letters.size { is_free_if_exact(result[at], slot, letters, at, next_row) }
+
   var row = List.filled(letters.size + 1, Route { cost: 0 })
   for at in reverse 0..=letters.size {
-    // A tie goes to the earliest option, so a slot would sooner take letters than leave them.
-    var options = List<Route>()
-    for taken in reverse 0..=min(longest_fill, letters.size - at) {
-      cost = fill_cost(slot.part, letters[at..at + taken]) else continue
-      options.push(Route { cost: cost + next_row[at + taken].cost, taken })
-    }
-
+    var best = best_fill(slot, letters, at, next_row)
     if at < letters.size {
-      later = row[at + 1]
-      options.push(Route {
-        ..later,
-        cost: later.cost + gap_cost(letters[at]),
-        strays: later.strays + 1,
-      })
+      skipping = row[at + 1].after_stray(letters[at])
+      if skipping.cost < best.cost { best = skipping }
     }
 
-    row[at] = options.min_by(option => option.cost) else panic("any slot can be left empty")
+    row[at] = best
   }
 
   row
+}
+
+// A tie goes to the longest fill, so a slot would sooner take letters than leave them.
+fn best_fill(slot: Slot, letters: [Letter], at: Size, next_row: [Route]) -> Route {
+  require at <= letters.size and next_row.size == letters.size + 1
+  claim is_exact_if_free(result, slot, letters, at, next_row)
+  claim is_free_if_exact(result, slot, letters, at, next_row)
+
+  var best: Route? = none
+  for taken in 0..=min(longest_fill, letters.size - at) {
+    cost = fill_cost(slot.part, letters[at..at + taken]) else continue
+    route = Route { cost: cost + next_row[at + taken].cost, taken }
+    if best is some(rival) and rival.cost < route.cost { continue }
+    best = route
+  }
+
+  best else panic("any slot can be left empty")
+}
+
+fn Route.after_stray(self, letter: Letter) -> Route {
+  Route { ..self, cost: @cost + gap_cost(letter), strays: @strays + 1 }
+}
+
+// The rest of this file is for the proof that a right answer is aligned without a slip.
+
+spec fn is_row_for(row: [Route], slots: [Slot], letters: [Letter]) -> Bool {
+  row.size == letters.size + 1
+    and every at in 0..=letters.size {
+      if spells(slots, letters[at..]) { row[at].cost == 0 }
+    }
+    and if slots.is_empty() {
+      every at in 0..letters.size { row[at].cost > 0 }
+    }
+}
+
+spec fn fits_exactly(slot: Slot, letters: [Letter], at: Int, end: Int, next_row: [Route]) -> Bool {
+  0 <= at <= end <= letters.size
+    and end < next_row.size
+    and slot.part.accepts(letters[at..end])
+    and next_row[end].cost == 0
+}
+
+spec fn is_exact_if_free(
+  route: Route,
+  slot: Slot,
+  letters: [Letter],
+  at: Int,
+  next_row: [Route],
+) -> Bool {
+  if route.cost == 0 {
+    route.strays == 0 and fits_exactly(slot, letters, at, at + route.taken, next_row)
+  }
+}
+
+spec fn is_free_if_exact(
+  route: Route,
+  slot: Slot,
+  letters: [Letter],
+  at: Int,
+  next_row: [Route],
+) -> Bool {
+  every end in at..=letters.size {
+    if fits_exactly(slot, letters, at, end, next_row) { route.cost == 0 }
+  }
 }

@@ -21,6 +21,9 @@ pub fn gap_cost(letter: Letter) -> Int {
 
 // The result is none if nobody would type these letters for this part.
 pub fn fill_cost(part: Part, typed: [Letter]) -> Int? {
+  claim (result == 0) == part.accepts(typed)
+  claim if result is some(cost) { cost >= 0 }
+
   if part.accepts(typed) { return 0 }
 
   match (part, typed) {

@@ -2,7 +2,7 @@
 import ./alignment { Alignment, Fill, align }
 import ./pieces { Letter, Piece }
 import ./slips { Slip, diagnose, is_missed_i }
-import ./slots { slots_of }
+import ./slots { slots_of, spells }
 import ./words { Word }
 
 pub type Mark { pub readonly fill: Fill, pub readonly slip: Slip? }
@@ -41,6 +41,11 @@ fn mark_letters(word: Word, letters: [Letter]) -> Marking {
   claim result.word == word
   claim result.marks.map(mark => mark.fill.slot) == slots_of(word)
 
+  // A right answer is marked right, so it can't cost any piece its standing.
+  claim if spells(slots_of(word), letters) {
+    result.left_over.is_empty() and every mark in result.marks { mark.fill.is_exact() }
+  }
+
   slots = slots_of(word)
   alignment = align(slots, with_early_i_apart(align(slots, letters)))
 
@@ -56,6 +61,10 @@ fn mark_letters(word: Word, letters: [Letter]) -> Marking {
 // An "i" that's typed too early can run into the vowel before it, as when "anil" is typed "ainal".
 // That vowel was read correctly, so this gives the answer's letters with the two parted again.
 fn with_early_i_apart(alignment: Alignment) -> List<Letter> {
+  claim if every fill in alignment.fills { fill.is_exact() } {
+    result == alignment.fills.flat_map(fill => fill.strays + fill.typed) + alignment.left_over
+  }
+
   var letters = List<Letter>()
   for index, fill in alignment.fills {
     letters.extend(fill.strays)
@@ -80,6 +89,10 @@ pub fn Mark.is_misread_piece(self) -> Bool { @slip is not none and @piece() is n
 pub fn Marking.has_piece(self, piece: Piece) -> Bool { @marks.any(mark => mark.piece() == piece) }
 
 pub fn Marking.is_misread(self, piece: Piece) -> Bool {
+  claim result == any mark in @marks {
+    mark.fill.slot.part == :piece(piece) and not mark.fill.slot.part.accepts(mark.fill.typed)
+  }
+
   @marks.any(mark => mark.piece() == piece and mark.slip is not none)
 }
 
@@ -95,6 +108,9 @@ pub fn Marking.strays(self) -> List<Letter> {
 }
 
 pub fn Marking.outcome(self) -> Outcome {
+  claim (result == :right)
+    == (@left_over.is_empty() and every mark in @marks { mark.fill.is_exact() })
+
   if @marks.any(mark => mark.is_misread_piece()) { return :misread }
   if @marks.any(mark => mark.slip is not none) or not @strays().is_empty() { return :nearly }
   :right

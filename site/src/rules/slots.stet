@@ -14,19 +14,61 @@ pub fn Part.letters(self) -> List<Letter> {
 }
 
 pub fn Part.accepts(self, typed: [Letter]) -> Bool {
+  claim if typed == @letters() { result }
+  claim if result { typed.size <= 2 }
+
+  // Only the unspoken vowel may be left off.
+  claim if typed.is_empty() { result == (self == :unspoken_a) }
+
+  typed == @letters() or @has_other_spelling(typed)
+}
+
+fn Part.has_other_spelling(self, typed: [Letter]) -> Bool {
   match self {
-    :unspoken_a => typed is [] | [:a]
+    :unspoken_a => typed.is_empty()
     // The dot takes its sound from the consonant after it, so names spell it both ways.
-    :piece(:nasal_dot) => typed is [:n] | [:m]
+    :piece(:nasal_dot) => typed is [:m]
     // No other cluster is spelled like these two, so their dots tell us nothing.
-    :piece(:cluster(:ksh)) => typed is [:k, :dot_sh | :sh]
+    :piece(:cluster(:ksh)) => typed is [:k, :sh]
     :piece(:cluster(:shn)) => typed is [:dot_sh | :sh, :dot_n | :n]
-    else => typed == @letters()
+    else => false
   }
+}
+
+// Whether `letters` spell all of `slots` in turn, with nothing left over.
+pub spec fn spells(slots: [Slot], letters: [Letter]) -> Bool {
+  if slots.is_empty() { return letters.is_empty() }
+  any size in 0..=letters.size {
+    slots[0].part.accepts(letters[..size]) and spells(slots[1..], letters[size..])
+  }
+}
+
+// A word's own letters are always a right answer to it.
+pub proof fn own_letters_spell(slots: [Slot], letters: List<Letter>) {
+  require letters == slots.flat_map(slot => slot.part.letters())
+  claim spells(slots, letters)
+
+  if slots.is_empty() { return }
+  spec size = slots[0].part.letters().size
+  prove letters == slots[0].part.letters() + slots[1..].flat_map(slot => slot.part.letters())
+  own_letters_spell(slots[1..], letters[size..])
+  prove slots[0].part.accepts(letters[..size]) and spells(slots[1..], letters[size..])
 }
 
 // The slots come in the order that they're typed, which isn't always the order that they're drawn.
 pub fn slots_of(word: Word) -> List<Slot> {
+  // The slots have just the word's pieces, and each knows its own syllable.
+  claim every piece: Piece {
+    if word.has(piece) {
+      any slot in result { slot.part == :piece(piece) }
+    }
+  }
+
+  claim every slot in result {
+    0 <= slot.syllable < word.syllables.size
+      and if slot.part is :piece(piece) { word.syllables[slot.syllable].has(piece) }
+  }
+
   var slots = List<Slot>()
   for index, syllable in word.syllables {
     slots.push(Slot { syllable: index, part: :piece(syllable.base) })
