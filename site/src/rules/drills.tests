@@ -66,6 +66,40 @@ test "misreading one piece of a name blames that piece and no other" (
   }
 }
 
+// The spelling of `word` by someone who reads the sign for "i" at `at` where it's drawn.
+fn spelled_with_early_i(word: Word, at: Int) -> Text {
+  var spelled = word.syllables.map(syllable => syllable.spelling())
+  spelled[at] = "i{Syllable { ..word.syllables[at], sign: none }.spelling()}"
+  spelled.join("")
+}
+
+test "in any name, an i that's read where it's drawn is the only piece blamed" (
+  known: List<Piece>,
+  seed: u32,
+) {
+  word = drill_for(:sign(:i), known, seed).name.word
+  for at, syllable in word.syllables {
+    if syllable.sign != :i { continue }
+    answer = spelled_with_early_i(word, at)
+    slips = mark(word, read_answer(answer)).marks_to_explain().map(mark => mark.slip)
+    expect (word.spelling(), answer, slips) == (word.spelling(), answer, [:drawn_before])
+  }
+}
+
+test "in any name, dropping a built-in a blames no piece" (
+  wanted: Piece,
+  known: List<Piece>,
+  seed: u32,
+) {
+  word = drill_for(wanted, known, seed).name.word
+  for at, syllable in word.syllables {
+    if not syllable.has_built_in_a() or syllable.is_nasal { continue }
+    var spelled = word.syllables.map(other => other.spelling())
+    spelled[at] = syllable.base.spelling()
+    expect mark(word, read_answer(spelled.join(""))).outcome() != :misread
+  }
+}
+
 test "a reader with no familiar consonant is given a consonant by itself" {
   var standings = Standings(), rng = random.new(1)
   standings.record(marked("मनरल", "kakakak"))

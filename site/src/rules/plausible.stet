@@ -1,5 +1,5 @@
 // Whether an invented word could pass for a name, and is fit to put in front of someone at work.
-import ./pieces { Piece }
+import ./pieces { Letter, Piece }
 import ./words { Syllable, Word }
 
 // Random syllables sometimes spell an obscenity, an insult or a slur. These are the stems of the
@@ -32,7 +32,15 @@ fn can_follow(before: Syllable, next: Syllable) -> Bool {
 
   // With two signs for "i" in a row, an answer couldn't show which of them had been typed early.
   if before.sign == :i and next.sign == :i { return false }
+  if next.base == :letter(:h) and would_merge_with_h(before) { return false }
   not before.is_nasal or next.base is :letter(letter) and letter is not :n | :m | :dot_n
+}
+
+// Someone who dropped the "a" from "kah" would type "kh", and be blamed for misreading the "k".
+fn would_merge_with_h(syllable: Syllable) -> Bool {
+  merged = "{syllable.base.spelling()}h"
+  syllable.has_built_in_a()
+    and Letter.all.any(letter => letter != :h and merged.ends_with(letter.spelling))
 }
 
 fn is_offensive(word: Word) -> Bool {
@@ -46,4 +54,9 @@ test "ordinary names are plausible" {
 
 test "words that Hindi wouldn't have, or that would offend, aren't" {
   expect not is_plausible(Word.of(each("", "र्मल", "णाम", "रामं", "मंना", "किरिन", "मअन", "हरामी")))
+}
+
+test "h only follows a letter that it couldn't merge with" {
+  expect is_plausible(Word.of(each("महेश", "काहान")))
+  expect not is_plausible(Word.of(each("कहान", "चहौली", "सहाय", "मन्दहा")))
 }
