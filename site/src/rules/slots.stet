@@ -52,7 +52,6 @@ pub proof fn own_letters_spell(slots: [Slot], letters: List<Letter>) {
   spec size = slots[0].part.letters().size
   prove letters == slots[0].part.letters() + slots[1..].flat_map(slot => slot.part.letters())
   own_letters_spell(slots[1..], letters[size..])
-  prove slots[0].part.accepts(letters[..size]) and spells(slots[1..], letters[size..])
 }
 
 // The slots come in the order that they're typed, which isn't always the order that they're drawn.
