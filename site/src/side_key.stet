@@ -10,6 +10,9 @@ pub view SideKey() {
     session.standings.is_introduced(piece) or session.drill.name.word.has(piece)
   })
 
+  // The weak pieces come first, since they're the ones that get looked up.
+  live weakest_first = @known.sorted_by(piece => session.standings.is_familiar(piece))
+
   live familiar = session.standings.familiar_count()
 
   <aside class="sheet" aria-label="Your pieces">
@@ -28,7 +31,7 @@ pub view SideKey() {
     <progress aria-labelledby="familiar" max={all_pieces.size} value={@familiar}></progress>
     <p id="familiar">"{@familiar} of {all_pieces.size} pieces are familiar"</p>
     <div class="scroller">
-      <Tiles pieces={@known} hides_spellings={preferences.hides_spellings}/>
+      <Tiles pieces={@weakest_first} hides_spellings={preferences.hides_spellings}/>
     </div>
     <p class="muted">
       "A piece gains a pip when you read it, and loses two when you misread it. With {familiar_level} it's familiar. "

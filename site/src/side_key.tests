@@ -22,3 +22,9 @@ test "spellings can be hidden, and stay hidden" {
   expect tab.is_checked("Hide spellings")
   expect tab.texts(css("aside .tile")) == ["·", "·", "·", "·", "·", "·"]
 }
+
+test "weak pieces move to the front" {
+  tab = open_at_naakalaal()
+  answer_with(tab, "nikalaal")
+  expect tab.texts(css("aside .tile"))[..2] == ["k", "aa"]
+}
