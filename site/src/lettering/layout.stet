@@ -12,6 +12,9 @@ pub data Drawing { strokes: List<Stroke>, width: Int }
 // A sign that has its own stem takes this much of the top bar.
 const sign_width = 34
 
+// A hook for "r" that's pushed aside by a sign needs this much more, to clear the next syllable.
+const hook_overhang = 14
+
 pub fn draw(syllable: Syllable) -> Drawing {
   joined = glyphs_for(syllable.base)
   base_x = if syllable.sign == :i { sign_width } else { 0 }
@@ -35,6 +38,11 @@ pub fn draw(syllable: Syllable) -> Drawing {
   }
 
   last_stem = if syllable.sign is some(:aa | :ii | :o | :au) { base_end + 16 } else { axis }
+  if has_r_hook(syllable) and is_crowded(syllable) {
+    strokes.push(Stroke { piece: syllable.base, path: "M{width} 0 h{hook_overhang}" })
+    width += hook_overhang
+  }
+
   Drawing { strokes: strokes + marks_above(syllable, last_stem), width }
 }
 
@@ -60,7 +68,7 @@ fn sign_path(sign: Sign, axis: Int, end: Int, foot: Int) -> (Text, Int) {
     :i => ("M0 0 h{sign_width} M16 100 V0 C-6 -56 {axis - 22} -58 {axis} 0", 0)
     :ii => ("{upright} C{stem - 6} -58 {axis - 26} -58 {axis} 0", sign_width)
     :u => ("M{axis - 14} {foot + 8} c24 -16 44 16 16 26 c-20 6 -40 -8 -50 -22", 0)
-    :uu => ("M{axis} {foot + 33} c-36 8 -36 -30 -6 -30 c20 0 32 18 42 34", 0)
+    :uu => ("M{axis} {foot + 33} c-36 8 -36 -30 -6 -30 c18 0 27 16 33 30", 0)
     :e => (one_flag(axis), 0)
     :ai => (two_flags(axis), 0)
     :o => ("{upright} {one_flag(stem)}", sign_width)
@@ -77,18 +85,26 @@ fn sign_beside_r(sign: Sign) -> (Text, Int) {
   ("M68 0 H122 M39 45 C56 40 84 46 84 66 C84 83 62 83 62 66 C62 32 112 30 112 62 q0 14 -10 25", 54)
 }
 
-// The hook for "r" and the nasal dot go over the last stem, and each moves right if it's crowded.
-fn marks_above(syllable: Syllable, last_stem: Int) -> List<Stroke> {
-  is_crowded = syllable.sign is some(:i | :ii | :e | :ai | :o | :au)
+fn has_r_hook(syllable: Syllable) -> Bool {
+  syllable.base is :cluster(cluster) and cluster.join == :r_above
+}
+
+// Whether a vowel has already put something above the bar.
+fn is_crowded(syllable: Syllable) -> Bool {
+  syllable.sign is some(:i | :ii | :e | :ai | :o | :au)
     or syllable.base is :letter(:ii | :ai | :o | :au)
-  var marks = List<Stroke>(), x = if is_crowded { last_stem + 14 } else { last_stem }
-  if syllable.base is :cluster(cluster) and cluster.join == :r_above {
-    marks.push(Stroke { piece: syllable.base, path: top_hook(x + if is_crowded { 4 } else { 0 }) })
-    x += 12
+}
+
+// The hook for "r" and the nasal dot go over the last stem, or to its right if that's crowded.
+fn marks_above(syllable: Syllable, last_stem: Int) -> List<Stroke> {
+  var marks = List<Stroke>(), x = if is_crowded(syllable) { last_stem + 17 } else { last_stem }
+  if has_r_hook(syllable) {
+    marks.push(Stroke { piece: syllable.base, path: top_hook(x) })
+    x += 10
   }
 
   if syllable.is_nasal {
-    marks.push(Stroke { piece: :nasal_dot, path: "M{x - 3} -26 a3 3 0 1 0 6 0 a3 3 0 1 0 -6 0" })
+    marks.push(Stroke { piece: :nasal_dot, path: "M{x - 3} -24 a3 3 0 1 0 6 0 a3 3 0 1 0 -6 0" })
   }
 
   marks

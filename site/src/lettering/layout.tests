@@ -32,3 +32,8 @@ test "the hook for r stands on the syllable's last stem" {
   expect drawing_of("र्म").strokes.last()?.path == top_hook(72)
   expect drawing_of("र्मा").strokes.last()?.path == top_hook(106)
 }
+
+test "a hook that a sign has pushed aside is given room" {
+  expect drawing_of("र्म").width == drawing_of("म").width
+  expect drawing_of("र्मे").width == drawing_of("मे").width + 14
+}
