@@ -106,3 +106,21 @@ test "nothing that's clicked or typed breaks the page" {
   tab = open_tab("/")
   expect tab.run_random_steps(60) succeeds
 }
+
+test "the highlight covers the syllable from its consonant to its vowel sign" {
+  tab = open_at_naakalaal()
+  answer_with(tab, "naakaliil")
+
+  // The first two syllables are 120 and 112 wide, and "l" is 104 before its sign adds 34.
+  expect tab.attribute(css(".highlight"), "x") == "232"
+  expect tab.attribute(css(".highlight"), "width") == "138"
+  expect tab.attribute(css(".name .lit"), "transform") == "translate(232)"
+  expect tab.count(css(".name .lit path")) == 2
+}
+
+test "the second half of a double click doesn't skip the verdict" {
+  tab = open_at_naakalaal()
+  tab.resize(1280, 800)
+  tab.double_click("Show me")
+  expect tab.texts(css(".reading")) == ["naakalaal"]
+}

@@ -1,5 +1,5 @@
 import test_tabs { css, open_tab, role }
-import ./helpers { answer_with, open_at_naakalaal, shown_word }
+import ./helpers { answer_with, open_at_naakalaal, save_progress_after, shown_word }
 
 with test_tabs
 
@@ -42,4 +42,17 @@ test "any piece can be practised at once" {
   tab.click("Read a name with it")
   expect shown_word(tab).has(:cluster(:ksh)) and tab.count(role(:dialog)) == 0
   expect tab.value(css("#answer")) == "" and tab.is_focused(css("#answer"))
+}
+
+test "a sign can't be practised until some consonant is familiar" {
+  tab = open_tab("/")
+  save_progress_after(tab, [("मनरल", "kakakak")])
+  expect shown_word(tab).syllables
+    .all(syllable => syllable.base == shown_word(tab).syllables[0].base)
+  tab.click("About the vowel sign aa")
+  expect tab.is_disabled("Read a name with it")
+  tab.click("Close")
+  tab.click("About the consonant r")
+  tab.click("Read a name with it")
+  expect shown_word(tab).has(:letter(:r))
 }
