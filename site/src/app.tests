@@ -41,6 +41,12 @@ test "an answer that's blank or outside the key isn't marked, and can be mended"
   expect tab.is_visible("Read correctly")
 }
 
+test "spaces don't matter, wherever they are and however many" {
+  tab = open_at_naakalaal()
+  answer_with(tab, each("na akala al", "naakalaal\u{a0}", "naakalaal{" ".repeat(40)}"))
+  expect tab.is_visible("Read correctly") and saved_progress(tab).names_right == 1
+}
+
 test "asking to be shown the answer changes no standing" {
   tab = open_tab("/")
   tab.type(css("#answer"), "bha")

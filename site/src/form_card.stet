@@ -1,5 +1,6 @@
 // The name to read, shown as a box on a form, with the answer and its verdict beneath.
 import icons { Icon }
+import unicode
 import ./milestones { Milestones }
 import ./note_list { NoteList }
 import ./preferences
@@ -98,7 +99,7 @@ view Verdict(outcome: Outcome?) {
       <p>
         "It reads " <b class="spelling reading">{session.drill.name.word.spelling()}</b>
         if outcome is some(:nearly | :misread) {
-          ", and you typed " <span class="spelling">{session.answer.trim()}</span>
+          ", and you typed " <span class="spelling">{unicode.trim(session.answer)}</span>
         }
         "."
       </p>

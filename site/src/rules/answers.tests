@@ -8,6 +8,24 @@ test "capitals, spaces, hyphens and the common other spellings are all accepted"
   expect read_answer("Foolwa") == [:ph, :uu, :l, :v, :a]
 }
 
+test "a space or a hyphen inside a letter's spelling doesn't split the letter" {
+  gap = each(" ", "-", "\t", "\u{a0}", "\u{202f}", "\u{3000}", "\u{200b}", "\u{200c}", "\u{feff}")
+  expect read_answer("b{gap}ha{gap}arat") == [:bh, :aa, :r, :a, :t]
+  expect read_answer("{gap}pa.{gap}tel{gap}") == [:p, :a, :dot_t, :e, :l]
+  expect read_answer(gap) fails Refusal.empty
+}
+
+test "spaces don't count toward the longest answer" {
+  expect read_answer("kamal{" ".repeat(each(40, 10_000))}") == [:k, :a, :m, :a, :l]
+  expect read_answer("k ".repeat(40)).size == 40
+  expect read_answer("k ".repeat(41)) fails Refusal.too_long
+}
+
+test "every capital reads as its small letter" {
+  spelling = each(spellings).0
+  expect read_answer(spelling.upper_ascii()) == read_answer(spelling)
+}
+
 test "every letter's spelling reads back as that letter" (letter: Letter) {
   expect read_answer(letter.spelling) == [letter]
 }
