@@ -1,7 +1,7 @@
 // A slot is a place in a word that an answer has to fill. Every piece has one, and so does each
 // built-in "a", which is typed although nothing is drawn for it.
 import ./pieces { Letter, Piece }
-import ./words { Word }
+import ./words { Syllable, Word }
 
 pub type Part = piece(Piece) | built_in_a | unspoken_a
 pub data Slot { syllable: Int, part: Part }
@@ -20,6 +20,19 @@ pub fn Part.accepts(self, typed: [Letter]) -> Bool {
   // Only the unspoken vowel may be left off.
   claim if typed.is_empty() { result == (self == :unspoken_a) }
 
+  // A letter or a vowel sign has one spelling, so its lookalike never passes for it.
+  claim if self is :piece(:letter(letter)) { result == (typed == [letter]) }
+  claim if self is :piece(:sign(sign)) { result == (typed == [sign.vowel]) }
+  claim if self == :piece(:nasal_dot) { result == (typed == [:n] or typed == [:m]) }
+  claim if self is :built_in_a | :unspoken_a and not typed.is_empty() { result == (typed == [:a]) }
+
+  // A cluster needs both of its consonants, in order and with nothing between them.
+  claim if result and self is :piece(:cluster(cluster)) {
+    typed is [first, second]
+      and undotted(first) == undotted(cluster.first)
+      and undotted(second) == undotted(cluster.second)
+  }
+
   typed == @letters() or @has_other_spelling(typed)
 }
 
@@ -32,6 +45,14 @@ fn Part.has_other_spelling(self, typed: [Letter]) -> Bool {
     :piece(:cluster(:ksh)) => typed is [:k, :sh]
     :piece(:cluster(:shn)) => typed is [:dot_sh | :sh, :dot_n | :n]
     else => false
+  }
+}
+
+spec fn undotted(letter: Letter) -> Letter {
+  match letter {
+    :dot_sh => :sh
+    :dot_n => :n
+    else => letter
   }
 }
 
@@ -54,6 +75,30 @@ pub proof fn own_letters_spell(slots: [Slot], letters: List<Letter>) {
   own_letters_spell(slots[1..], letters[size..])
 }
 
+// The key spells a syllable's base, then its vowel, and then its nasal dot.
+spec fn parts_in(syllable: Syllable) -> [Part] {
+  vowel: [Part] = match syllable.sign {
+    some(sign) => [:piece(:sign(sign))]
+    none => if syllable.base.is_vowel_letter() { [] } else { [:built_in_a] }
+  }
+
+  nasal: [Part] = if syllable.is_nasal { [:piece(:nasal_dot)] } else { [] }
+  [Part.piece(syllable.base)] + vowel + nasal
+}
+
+spec fn as_written(slot: Slot) -> Part {
+  if slot.part == :unspoken_a { :built_in_a } else { slot.part }
+}
+
+// Whether the last two slots are a consonant or a cluster, and its unspoken vowel.
+pub spec fn ends_unspoken(slots: [Slot]) -> Bool {
+  slots is [.., base, last]
+    and last.part == :unspoken_a
+    and base.part is :piece(piece)
+    and piece.is_base()
+    and not piece.is_vowel_letter()
+}
+
 // The slots come in the order that they're typed, which isn't always the order that they're drawn.
 pub fn slots_of(word: Word) -> List<Slot> {
   // The slots have just the word's pieces, and each knows its own syllable.
@@ -66,6 +111,13 @@ pub fn slots_of(word: Word) -> List<Slot> {
   claim every slot in result {
     0 <= slot.syllable < word.syllables.size
       and if slot.part is :piece(piece) { word.syllables[slot.syllable].has(piece) }
+  }
+
+  // Nothing is skipped, repeated or out of order, and only the final vowel is ever optional.
+  claim result.map(as_written) == word.syllables.flat_map(parts_in)
+  claim word.ends_in_unspoken_a() == ends_unspoken(result)
+  claim every index, slot in result {
+    if slot.part == :unspoken_a { index == result.size - 1 and word.ends_in_unspoken_a() }
   }
 
   var slots = List<Slot>()

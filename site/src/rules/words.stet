@@ -14,6 +14,8 @@ pub data Word { syllables: List<Syllable> }
 pub Word is Json
 
 pub fn Syllable.pieces(self) -> List<Piece> {
+  claim every piece: Piece { result.has(piece) == @has(piece) }
+
   var pieces: List<Piece> = [@base]
   if @sign is some(sign) { pieces.push(:sign(sign)) }
   if @is_nasal { pieces.push(:nasal_dot) }
@@ -31,6 +33,8 @@ pub fn Syllable.has(self, piece: Piece) -> Bool {
 pub fn Syllable.has_built_in_a(self) -> Bool { @sign is none and not @base.is_vowel_letter() }
 
 pub fn Syllable.chars(self) -> List<Char> {
+  claim result == @pieces().flat_map(piece => piece.chars())
+
   var chars = @base.chars()
   if @sign is some(sign) { chars.push(sign.char) }
   if @is_nasal { chars.push(nasal_dot_char) }
@@ -52,6 +56,10 @@ pub fn Word.text(self) -> Text { @syllables.map(syllable => syllable.text()).joi
 
 // Hindi doesn't say the built-in "a" of a word's last consonant.
 pub fn Word.ends_in_unspoken_a(self) -> Bool {
+  // Those are the words whose last character is a consonant, from क to ह in Unicode's chart.
+  claim result
+    == (@syllables.last() is some(last) and last.chars().last() is some('\u{0915}'..='\u{0939}'))
+
   @syllables.last() is some(last) and last.has_built_in_a() and not last.is_nasal
 }
 
