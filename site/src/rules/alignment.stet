@@ -9,6 +9,10 @@ pub data Alignment { fills: List<Fill>, left_over: List<Letter> }
 
 pub fn Fill.is_exact(self) -> Bool { @strays.is_empty() and @slot.part.accepts(@typed) }
 
+pub fn Alignment.is_exact(self) -> Bool {
+  @left_over.is_empty() and @fills.all(fill => fill.is_exact())
+}
+
 // The best way on from some slot and letter: skip `strays` letters, and give the slot `taken` more.
 data Route { cost: Size, strays: Size = 0, taken: Size = 0 }
 
@@ -17,10 +21,8 @@ pub fn align(slots: [Slot], letters: [Letter]) -> Alignment {
   claim result.fills.map(fill => fill.slot) == slots
   claim result.fills.flat_map(fill => fill.strays + fill.typed) + result.left_over == letters
 
-  // A right answer gives every slot letters that it accepts, with none to spare.
-  claim if spells(slots, letters) {
-    result.left_over.is_empty() and every fill in result.fills { fill.is_exact() }
-  }
+  // A right answer, and no other, gives every slot letters that it accepts with none to spare.
+  claim result.is_exact() == spells(slots, letters)
 
   routes = plan_routes(slots, letters)
   var fills = List<Fill>(), at = 0
@@ -36,6 +38,7 @@ pub fn align(slots: [Slot], letters: [Letter]) -> Alignment {
     at = end
   }
 
+  proof exact_fills_spell(fills, letters[..at])
   Alignment { fills, left_over: letters[at..] }
 }
 
@@ -104,7 +107,20 @@ fn Route.after_stray(self, letter: Letter) -> Route {
   Route { ..self, cost: @cost + gap_cost(letter), strays: @strays + 1 }
 }
 
-// The rest of this file is for the proof that a right answer is aligned without a slip.
+// The rest of this file is for the proof that a right answer is aligned without a slip, and that
+// a wrong one isn't.
+
+proof fn exact_fills_spell(fills: [Fill], letters: [Letter]) {
+  require letters.size <= Size.max_items()
+  require letters == fills.flat_map(fill => fill.strays + fill.typed)
+  claim if every fill in fills { fill.is_exact() } { spells(fills.map(fill => fill.slot), letters) }
+
+  if fills.is_empty() { return }
+  spec size = fills[0].strays.size + fills[0].typed.size
+  prove letters
+    == fills[0].strays + fills[0].typed + fills[1..].flat_map(fill => fill.strays + fill.typed)
+  exact_fills_spell(fills[1..], letters[size..])
+}
 
 spec fn is_row_for(row: [Route], slots: [Slot], letters: [Letter]) -> Bool {
   row.size == letters.size + 1

@@ -2,7 +2,7 @@
 import ./alignment { Alignment, Fill, align }
 import ./pieces { Letter, Piece }
 import ./slips { Slip, diagnose, is_missed_i }
-import ./slots { slots_of, spells }
+import ./slots { Slot, slots_of, spells, unspoken_a_changes_no_verdict }
 import ./words { Word }
 
 pub type Mark { pub readonly fill: Fill, pub readonly slip: Slip? }
@@ -16,6 +16,18 @@ pub data Marking { word: Word, marks: List<Mark>, left_over: List<Letter> }
 pub type Outcome = right | nearly | misread
 
 pub fn mark(word: Word, answer: [Letter]) -> Marking {
+  // Every piece of the word gets a mark, and nothing else does.
+  claim result.word == word
+  claim result.marks.map(mark => mark.fill.slot) == slots_of(word)
+  claim every piece: Piece { result.has_piece(piece) == word.has(piece) }
+
+  // An answer is marked right if it spells the word, and never otherwise.
+  claim (result.outcome() == :right) == spells(slots_of(word), answer)
+
+  proof if word.ends_in_unspoken_a() and answer is [.., before, :a] and not before.is_vowel() {
+    unspoken_a_changes_no_verdict(slots_of(word), answer)
+  }
+
   mark_letters(word, without_unspoken_a(word, answer))
 }
 
@@ -40,15 +52,10 @@ fn without_unspoken_a(word: Word, answer: [Letter]) -> [Letter] {
 fn mark_letters(word: Word, letters: [Letter]) -> Marking {
   claim result.word == word
   claim result.marks.map(mark => mark.fill.slot) == slots_of(word)
+  claim spells(slots_of(word), letters)
+    == (result.left_over.is_empty() and every mark in result.marks { mark.fill.is_exact() })
 
-  // A right answer is marked right, so it can't cost any piece its standing.
-  claim if spells(slots_of(word), letters) {
-    result.left_over.is_empty() and every mark in result.marks { mark.fill.is_exact() }
-  }
-
-  slots = slots_of(word)
-  alignment = align(slots, with_early_i_apart(align(slots, letters)))
-
+  alignment = align_answer(slots_of(word), letters)
   var marks = List<Mark>()
   for index, fill in alignment.fills {
     is_right = fill.slot.part.accepts(fill.typed)
@@ -56,6 +63,16 @@ fn mark_letters(word: Word, letters: [Letter]) -> Marking {
   }
 
   Marking { word, marks, left_over: alignment.left_over }
+}
+
+// Parting an early "i" may move the blame for a slip, but mustn't leave an answer with none.
+fn align_answer(slots: [Slot], letters: [Letter]) -> Alignment {
+  claim result.fills.map(fill => fill.slot) == slots
+  claim result.is_exact() == spells(slots, letters)
+
+  as_typed = align(slots, letters)
+  parted = align(slots, with_early_i_apart(as_typed))
+  if parted.is_exact() { as_typed } else { parted }
 }
 
 // An "i" that's typed too early can run into the vowel before it, as when "anil" is typed "ainal".

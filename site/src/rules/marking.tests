@@ -50,6 +50,11 @@ test "an i that's missing or is really another vowel isn't called early" {
   expect misread("अनिल", "ainil") == [("a", :other_letters)]
 }
 
+test "an early i is still a slip when it's typed in its own place too" {
+  expect marked("कविता", each("kaivitaa", "kivitaa", "ikavitaa")).outcome() != :right
+  expect marked("इति", "iiti").outcome() != :right
+}
+
 test "a missed cluster is noticed" {
   expect misread("प्रभा", "parabhaa") == [("pr", :cluster_split)]
   expect misread("प्रिया", "piryaa") == [("pr", :cluster_split)]

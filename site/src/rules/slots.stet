@@ -75,6 +75,42 @@ pub proof fn own_letters_spell(slots: [Slot], letters: List<Letter>) {
   own_letters_spell(slots[1..], letters[size..])
 }
 
+// Dropping the unspoken final vowel makes no answer right that was wrong, or wrong that was right.
+pub proof fn unspoken_a_changes_no_verdict(slots: [Slot], letters: [Letter]) {
+  require ends_unspoken(slots)
+  require letters.size <= Size.max_items()
+  require letters is [.., before, :a] and not before.is_vowel()
+  claim spells(slots, letters) == spells(slots, letters[..letters.size - 1])
+
+  spec spoken = slots[..slots.size - 1]
+  spec shorter = letters[..letters.size - 1]
+  prove slots == spoken + [slots[slots.size - 1]]
+  prove spoken == slots[..slots.size - 2] + [slots[slots.size - 2]]
+  spells_from_the_end(spoken, slots[slots.size - 1], letters)
+  spells_from_the_end(spoken, slots[slots.size - 1], shorter)
+  spells_from_the_end(slots[..slots.size - 2], slots[slots.size - 2], letters)
+  prove not spells(spoken, letters)
+  prove spells(slots, letters) == spells(spoken, shorter)
+  prove spells(slots, shorter) == spells(spoken, shorter)
+}
+
+// `spells` takes the first slot off a word. This takes off the last.
+proof fn spells_from_the_end(slots: [Slot], last: Slot, letters: [Letter]) {
+  claim spells(slots + [last], letters) == any at in 0..=letters.size {
+    spells(slots, letters[..at]) and last.part.accepts(letters[at..])
+  }
+
+  if slots.is_empty() { return }
+  prove (slots + [last])[1..] == slots[1..] + [last]
+  prove every size in 0..=letters.size {
+    spells(slots[1..] + [last], letters[size..]) == any at in 0..=letters.size - size {
+      spells(slots[1..], letters[size..][..at]) and last.part.accepts(letters[size..][at..])
+    }
+  } by {
+    spells_from_the_end(slots[1..], last, letters[size..])
+  }
+}
+
 // The key spells a syllable's base, then its vowel, and then its nasal dot.
 spec fn parts_in(syllable: Syllable) -> [Part] {
   vowel: [Part] = match syllable.sign {
