@@ -13,13 +13,17 @@ pub fn Alignment.is_exact(self) -> Bool {
   @left_over.is_empty() and @fills.all(fill => fill.is_exact())
 }
 
+pub spec fn Alignment.letters(self) -> [Letter] {
+  @fills.flat_map(fill => fill.strays + fill.typed) + @left_over
+}
+
 // The best way on from some slot and letter: skip `strays` letters, and give the slot `taken` more.
 data Route { cost: Size, strays: Size = 0, taken: Size = 0 }
 
 pub fn align(slots: [Slot], letters: [Letter]) -> Alignment {
   // Each slot is there once, in order, and so is each letter that was typed.
   claim result.fills.map(fill => fill.slot) == slots
-  claim result.fills.flat_map(fill => fill.strays + fill.typed) + result.left_over == letters
+  claim result.letters() == letters
 
   // A right answer, and no other, gives every slot letters that it accepts with none to spare.
   claim result.is_exact() == spells(slots, letters)

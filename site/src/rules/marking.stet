@@ -1,8 +1,9 @@
 // Marks an answer piece by piece.
-import ./alignment { Alignment, Fill, align }
+import ./alignment { Alignment, Fill }
+import ./early_i { align_answer, keys_for }
 import ./pieces { Letter, Piece }
-import ./slips { Slip, diagnose, is_missed_i }
-import ./slots { Slot, slots_of, spells, unspoken_a_changes_no_verdict }
+import ./slips { Slip, diagnose }
+import ./slots { slots_of, spells, unspoken_a_changes_no_verdict }
 import ./words { Word }
 
 pub type Mark { pub readonly fill: Fill, pub readonly slip: Slip? }
@@ -24,11 +25,27 @@ pub fn mark(word: Word, answer: [Letter]) -> Marking {
   // An answer is marked right if it spells the word, and never otherwise.
   claim (result.outcome() == :right) == spells(slots_of(word), answer)
 
+  // The marks hold what was typed, in order, apart from an unspoken final vowel.
+  claim is_record_of(result.letters(), answer, word)
+    or (word.ends_in_unspoken_a() and is_record_of(result.letters() + [:a], answer, word))
+
+  // However the answer is aligned, a consonant that's nowhere in it doesn't pass as read.
+  claim every letter: Letter {
+    if not letter.is_vowel() and word.has(:letter(letter)) and not answer.has(letter) {
+      result.is_misread(:letter(letter))
+    }
+  }
+
   proof if word.ends_in_unspoken_a() and answer is [.., before, :a] and not before.is_vowel() {
     unspoken_a_changes_no_verdict(slots_of(word), answer)
   }
 
   mark_letters(word, without_unspoken_a(word, answer))
+}
+
+// The letters are the same, except that a word with the sign for "i" may have some parted in two.
+spec fn is_record_of(held: [Letter], typed: [Letter], word: Word) -> Bool {
+  keys_for(held) == keys_for(typed) and (held == typed or word.has(:sign(:i)))
 }
 
 // Typing the unspoken final vowel changes nothing at all, whatever else is right or wrong.
@@ -52,49 +69,33 @@ fn without_unspoken_a(word: Word, answer: [Letter]) -> [Letter] {
 fn mark_letters(word: Word, letters: [Letter]) -> Marking {
   claim result.word == word
   claim result.marks.map(mark => mark.fill.slot) == slots_of(word)
+  claim is_record_of(result.letters(), letters, word)
+  claim every letter: Letter {
+    if not letter.is_vowel() and word.has(:letter(letter)) and not letters.has(letter) {
+      result.is_misread(:letter(letter))
+    }
+  }
+
   claim spells(slots_of(word), letters)
     == (result.left_over.is_empty() and every mark in result.marks { mark.fill.is_exact() })
 
   alignment = align_answer(slots_of(word), letters)
+  Marking { word, marks: marks_for(alignment), left_over: alignment.left_over }
+}
+
+fn marks_for(alignment: Alignment) -> List<Mark> {
+  claim result.size == alignment.fills.size
+  claim every index in 0..result.size { result[index].fill == alignment.fills[index] }
+  claim result.flat_map(mark => mark.fill.strays + mark.fill.typed)
+    == alignment.fills.flat_map(fill => fill.strays + fill.typed)
+
   var marks = List<Mark>()
   for index, fill in alignment.fills {
     is_right = fill.slot.part.accepts(fill.typed)
     marks.push(Mark { fill, slip: if is_right { none } else { diagnose(alignment, index) } })
   }
 
-  Marking { word, marks, left_over: alignment.left_over }
-}
-
-// Parting an early "i" may move the blame for a slip, but mustn't leave an answer with none.
-fn align_answer(slots: [Slot], letters: [Letter]) -> Alignment {
-  claim result.fills.map(fill => fill.slot) == slots
-  claim result.is_exact() == spells(slots, letters)
-
-  as_typed = align(slots, letters)
-  parted = align(slots, with_early_i_apart(as_typed))
-  if parted.is_exact() { as_typed } else { parted }
-}
-
-// An "i" that's typed too early can run into the vowel before it, as when "anil" is typed "ainal".
-// That vowel was read correctly, so this gives the answer's letters with the two parted again.
-fn with_early_i_apart(alignment: Alignment) -> List<Letter> {
-  claim if every fill in alignment.fills { fill.is_exact() } {
-    result == alignment.fills.flat_map(fill => fill.strays + fill.typed) + alignment.left_over
-  }
-
-  var letters = List<Letter>()
-  for index, fill in alignment.fills {
-    letters.extend(fill.strays)
-    expected = fill.slot.part.letters()
-    has_run_together = (expected, fill.typed) is ([:a], [:ai]) | ([:i], [:ii])
-    if has_run_together and is_missed_i(alignment.fills, index + 2) {
-      letters.extend(expected + [:i])
-    } else {
-      letters.extend(fill.typed)
-    }
-  }
-
-  letters + alignment.left_over
+  marks
 }
 
 pub fn Mark.piece(self) -> Piece? {
@@ -102,6 +103,10 @@ pub fn Mark.piece(self) -> Piece? {
 }
 
 pub fn Mark.is_misread_piece(self) -> Bool { @slip is not none and @piece() is not none }
+
+spec fn Marking.letters(self) -> [Letter] {
+  @marks.flat_map(mark => mark.fill.strays + mark.fill.typed) + @left_over
+}
 
 pub fn Marking.has_piece(self, piece: Piece) -> Bool { @marks.any(mark => mark.piece() == piece) }
 
