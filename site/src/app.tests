@@ -34,6 +34,7 @@ test "an answer that's blank or outside the key isn't marked, and can be mended"
   answer_with(tab, "laxmi")
   expect tab.texts(role(:alert)) == ["The key has no “x”. Nothing has been marked yet."]
   expect tab.value(css("#answer")) == "laxmi" and saved_progress(tab).names_read == 0
+  expect tab.stored(:local, "progress") is none
 
   tab.type(css("#answer"), shown_word(tab).spelling())
   expect tab.count(role(:alert)) == 0

@@ -1,6 +1,5 @@
 import json
 import test_tabs { BrowserTab, css, open_tab }
-import ./rules/helpers { marked }
 import ./rules/progress { Progress }
 import ./rules/words { Word }
 
@@ -28,7 +27,7 @@ pub fn saved_progress(tab: BrowserTab) -> Progress {
 // Saves the progress of someone who gave these answers to these words, and loads the page again.
 pub fn save_progress_after(tab: BrowserTab, answers: [(Text, Text)]) {
   var progress = Progress {}
-  for (word, answer) in answers { _ = progress.record(marked(word, answer)) }
+  for (word, answer) in answers { _ = progress.record_answer(Word.of(word), answer) }
   tab.store(:local, "progress", json.encode(progress))
   tab.reload()
 }

@@ -1,7 +1,7 @@
 // The page's state: the saved progress, and the name that's being read.
 import random
 import storage
-import ./rules/answers { Refusal, read_answer }
+import ./rules/answers { Refusal }
 import ./rules/course { next_drill }
 import ./rules/drills { Drill, make_drill }
 import ./rules/marking { mark }
@@ -34,13 +34,14 @@ pub fn type_answer(text: Str) {
 pub fn check_answer() {
   if @stage is not :asking { return }
 
-  letters = read_answer(@answer) catch reason {
+  word = @drill.name.word
+  typed = @answer
+  review = @saved.change(it => it.record_answer(word, typed)) catch reason {
     @refusal = reason
     return
   }
 
-  marking = mark(@drill.name.word, letters)
-  @stage = :marked(@saved.change(it => it.record(marking)))
+  @stage = :marked(review)
 }
 
 // Nothing was misread if nothing was typed, so giving up changes no standing.

@@ -1,9 +1,12 @@
 // All that's remembered about a reader between visits.
 import json { Json }
-import ./marking { Marking }
-import ./pieces { Piece, all_pieces, spell }
+import ./answers { Refusal, read_answer }
+import ./marking { Marking, mark }
+import ./pieces { Letter, Piece, all_pieces, spell }
 import ./slips { SlipKind }
+import ./slots { slots_of, spells }
 import ./standings { Standings }
+import ./words { Word }
 
 pub data Progress {
   standings: Standings = Standings(),
@@ -23,7 +26,74 @@ pub fn Review.newly_familiar(self) -> List<Piece> {
   all_pieces.filter(piece => @after.is_familiar(piece) and not @before.is_familiar(piece))
 }
 
-pub fn Progress.record(edit self, marking: Marking) -> Review {
+// Reads what was typed for `word`, marks it, and moves the standings.
+pub fn Progress.record_answer(edit self, word: Word, typed: Str) -> Review fails Refusal {
+  // Only an answer that can't be read is refused, and that changes nothing.
+  claim succeeds == (read_answer(typed) succeeds)
+  claim if fails { identical(self, old self) }
+
+  // The review that the reader sees is of this answer, and of the standings that are kept.
+  claim if succeeds {
+    identical(result.marking, mark(word, read_answer(typed)))
+      and identical(result.before, old @standings)
+      and identical(result.after, @standings)
+  }
+
+  // A misread piece loses 2, the rest of the word gains 1, and nothing else changes.
+  claim if succeeds {
+    every piece: Piece {
+      if not word.has(piece) {
+        @standings.of(piece) == old @standings.of(piece)
+      } else if result.marking.is_misread(piece) {
+        @standings.level(piece) == max(old @standings.level(piece) - 2, 0)
+      } else {
+        @standings.level(piece) == min(old @standings.level(piece) + 1, 4)
+      }
+    }
+  }
+
+  // A right answer never costs anything, and a wrong one is never counted as right.
+  claim if succeeds {
+    if spells(slots_of(word), read_answer(typed)) {
+      @names_right == old @names_right + 1 and every piece: Piece {
+        if word.has(piece) {
+          @standings.level(piece) == min(old @standings.level(piece) + 1, 4)
+        }
+      }
+    } else {
+      @names_right == old @names_right
+    }
+  }
+
+  // Nobody comes to be thought familiar with a consonant that they didn't type.
+  claim if succeeds {
+    every letter: Letter {
+      if not letter.is_vowel()
+          and word.has(:letter(letter))
+          and not read_answer(typed).has(letter) {
+        not @standings.is_familiar(:letter(letter))
+      }
+    }
+  }
+
+  @record(mark(word, read_answer(typed)))
+}
+
+fn Progress.record(edit self, marking: Marking) -> Review {
+  claim identical(result, Review { marking, before: old @standings, after: @standings })
+  claim every piece: Piece {
+    if not marking.has_piece(piece) {
+      @standings.of(piece) == old @standings.of(piece)
+    } else if marking.is_misread(piece) {
+      @standings.level(piece) == max(old @standings.level(piece) - 2, 0)
+    } else {
+      @standings.level(piece) == min(old @standings.level(piece) + 1, 4)
+    }
+  }
+
+  claim @names_read == old @names_read + 1
+  claim @names_right == old @names_right + if marking.outcome() == :right { 1 } else { 0 }
+
   before = copy @standings
   @standings.record(marking)
   @names_read += 1
@@ -31,11 +101,13 @@ pub fn Progress.record(edit self, marking: Marking) -> Review {
 
   marks = marking.marks_to_explain()
   for kind in SlipKind.all {
-    if marks.any(mark => mark.slip?.kind() == kind) { @names_by_slip.get_or_insert(kind, 0) += 1 }
+    if marks.any(slipped => slipped.slip?.kind() == kind) {
+      @names_by_slip.get_or_insert(kind, 0) += 1
+    }
   }
 
-  for mark in marks {
-    if mark.piece() is some(piece) { @last_taken_for[piece] = spell(mark.fill.typed) }
+  for slipped in marks {
+    if slipped.piece() is some(piece) { @last_taken_for[piece] = spell(slipped.fill.typed) }
   }
 
   Review { marking, before, after: @standings }
