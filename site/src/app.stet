@@ -7,6 +7,19 @@ import ./piece_dialog { PieceDialog }
 import ./progress_screen { ProgressScreen }
 import ./rules/words { Word }
 import ./script { DrawnSyllable }
+import ./preferences
+import ./session
+
+// Nothing moves a standing but a checked answer, or starting over after a yes.
+claim never uses Storage.set except [
+  session.check_answer,
+  session.erase_progress,
+  preferences.hide_spellings,
+  preferences.use_device_font,
+]
+
+claim before session.erase_progress() { dialog.confirm returned true }
+claim never uses session.erase_progress except [session.start_over]
 
 view Page() {
   <div class="desk">

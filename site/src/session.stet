@@ -8,7 +8,6 @@ import ./rules/marking { mark }
 import ./rules/pieces { Piece }
 import ./rules/progress { Progress, Review }
 import ./rules/slots { slots_of }
-import ./rules/standings { Standings }
 import ./rules/words { Word }
 
 // How many names go by before one may be repeated.
@@ -20,7 +19,7 @@ live saved = storage.slot("progress", Progress {})
 pub live progress = @saved.value
 pub live standings = @progress.standings
 
-pub var drill = deal(@standings, none, [])
+pub var drill = deal(none, [])
 pub var stage = Stage.asking
 pub var answer = ""
 pub var refusal: Refusal? = none
@@ -55,7 +54,7 @@ pub fn reveal_answer() {
 
 pub fn next_name() {
   remember_name()
-  begin(deal(@standings, @drill.focus, @recent))
+  begin(deal(@drill.focus, @recent))
 }
 
 pub fn practise(piece: Piece) {
@@ -65,9 +64,14 @@ pub fn practise(piece: Piece) {
 }
 
 pub fn start_over() {
-  @saved.set(Progress {})
-  begin(deal(Standings(), none, @recent))
+  // The name that was showing was made from pieces that are now forgotten.
+  claim after erase_progress() returned _ { begin called }
+
+  erase_progress()
+  begin(deal(none, @recent))
 }
+
+fn erase_progress() { @saved.set(Progress {}) }
 
 fn remember_name() {
   @recent.push(@drill.name.word)
@@ -75,14 +79,19 @@ fn remember_name() {
 }
 
 fn begin(next: Drill) {
+  // However a name is dealt, it's made for this reader as they stand now.
+  proved require next.suits(@standings)
+
   @drill = next
   @stage = :asking
   type_answer("")
 }
 
-fn deal(known: Standings, last_focus: Piece?, to_avoid: [Word]) -> Drill {
+fn deal(last_focus: Piece?, to_avoid: [Word]) -> Drill {
+  claim result.suits(@standings)
+
   var rng = new_rng()
-  next_drill(known, last_focus, to_avoid, edit rng)
+  next_drill(@standings, last_focus, to_avoid, edit rng)
 }
 
 fn new_rng() -> random.Rng { random.new(Random.bytes(8).load_le64(0)) }

@@ -48,11 +48,7 @@ pub fn next_drill(
   recent: [Word],
   edit rng: Rng,
 ) -> Drill {
-  claim result.name.word.has(result.focus)
-  claim every piece: Piece {
-    if result.name.word.has(piece) { piece == result.focus or standings.is_familiar(piece) }
-  }
-
+  claim result.suits(standings)
   claim if standings.is_familiar(result.focus) {
     every piece in teaching_order { standings.is_familiar(piece) }
   }

@@ -10,14 +10,17 @@ const attempts = 60
 
 pub data Drill { name: Name, focus: Piece }
 
+// Whether the name has the piece that it's for, and otherwise only pieces that the reader knows.
+pub spec fn Drill.suits(self, standings: Standings) -> Bool {
+  @name.word.has(@focus) and every piece: Piece {
+    if @name.word.has(piece) { piece == @focus or standings.is_familiar(piece) }
+  }
+}
+
 // Makes a word to practise `wanted` with, avoiding the `recent` ones where there's a choice. A
 // reader who has no familiar consonant has to begin with one, since the other pieces lean on them.
 pub fn make_drill(wanted: Piece, standings: Standings, recent: [Word], edit rng: Rng) -> Drill {
-  claim result.name.word.has(result.focus)
-  claim every piece: Piece {
-    if result.name.word.has(piece) { piece == result.focus or standings.is_familiar(piece) }
-  }
-
+  claim result.suits(standings)
   claim result.focus == wanted or not standings.is_familiar(result.focus)
   claim if has_familiar_consonant(standings) or wanted.is_consonant() { result.focus == wanted }
 
