@@ -1,16 +1,30 @@
 // Chooses which piece the next word is for.
 import random { Rng }
 import ./drills { Drill, make_drill }
-import ./pieces { Piece }
+import ./pieces { Cluster, Letter, Piece, Sign }
 import ./standings { Standings }
 import ./words { Word }
 
 // A new piece is only brought in while fewer than this many are being learned.
 const most_at_once = 3
 
+// The build checks this of the list below, which is too long for a proof to look through.
+type Course = List<Piece> where has_every_piece(it)
+
+fn has_every_piece(pieces: [Piece]) -> Bool {
+  claim if result {
+    every piece: Piece { pieces.has(piece) }
+  }
+
+  Letter.all.all(letter => pieces.has(:letter(letter)))
+    and Sign.all.all(sign => pieces.has(:sign(sign)))
+    and Cluster.all.all(cluster => pieces.has(:cluster(cluster)))
+    and pieces.has(:nasal_dot)
+}
+
 // Common pieces come first. Each lookalike comes after its partner, and each cluster after its
 // letters.
-pub const teaching_order: List<Piece> = [
+pub const teaching_order: Course = [
   :letter(:m), :letter(:n), :letter(:r), :letter(:l), :sign(:aa), :letter(:k), :sign(:ii),
   :letter(:s), :sign(:i), :letter(:p), :letter(:bh), :cluster(:pr), :letter(:t), :sign(:e),
   :letter(:v), :sign(:u), :letter(:d), :letter(:b), :cluster(:st), :letter(:g), :sign(:o),
@@ -25,10 +39,19 @@ pub const teaching_order: List<Piece> = [
   :cluster(:chchh), :cluster(:dy),
 ]
 
+spec fn being_learned(standings: Standings) -> [Piece] {
+  teaching_order
+    .filter(piece => not standings.is_familiar(piece))
+    .filter(piece => standings.has_met(piece))
+}
+
 // The weak pieces that are being learned, and the next new one if there's room for it.
 pub fn pieces_in_play(standings: Standings) -> List<Piece> {
   claim every piece in result { not standings.is_familiar(piece) }
   claim result.is_empty() == every piece in teaching_order { standings.is_familiar(piece) }
+  claim every piece in result {
+    standings.has_met(piece) or being_learned(standings).size < 3
+  }
 
   weak = teaching_order.filter(piece => not standings.is_familiar(piece))
   var in_play = weak.filter(piece => standings.has_met(piece))
@@ -50,7 +73,12 @@ pub fn next_drill(
 ) -> Drill {
   claim result.suits(standings)
   claim if standings.is_familiar(result.focus) {
-    every piece in teaching_order { standings.is_familiar(piece) }
+    every piece: Piece { standings.is_familiar(piece) }
+  }
+
+  // No new piece is brought in while three are being learned.
+  claim if not standings.is_familiar(result.focus) and not standings.has_met(result.focus) {
+    being_learned(standings).size < 3
   }
 
   in_play = pieces_in_play(standings)

@@ -21,7 +21,8 @@ pub spec fn Drill.suits(self, standings: Standings) -> Bool {
 // reader who has no familiar consonant has to begin with one, since the other pieces lean on them.
 pub fn make_drill(wanted: Piece, standings: Standings, recent: [Word], edit rng: Rng) -> Drill {
   claim result.suits(standings)
-  claim result.focus == wanted or not standings.is_familiar(result.focus)
+  claim result.focus == wanted
+    or (standings.has_met(result.focus) and not standings.is_familiar(result.focus))
   claim if has_familiar_consonant(standings) or wanted.is_consonant() { result.focus == wanted }
 
   carrier = familiar_consonant(standings)

@@ -108,6 +108,25 @@ test "a reader with no familiar consonant is given a consonant by itself" {
   expect drill.name.word.pieces().all(piece => piece is :letter(:m) | :sign(:aa))
 }
 
+test "whatever a reader knows, a name typed by the key is right" (
+  wanted: Piece,
+  standings: Standings,
+  seed: u32,
+) {
+  var rng = random.new(seed)
+  word = make_drill(wanted, standings, [], edit rng).name.word
+  expect is_plausible(word) or word.syllables.size == 1
+  expect mark(word, read_answer(word.spelling())).outcome() == :right
+}
+
+test "if no name can be made from what a reader knows, they get one syllable" {
+  // No name begins with the only consonant that this reader is left with.
+  var standings = knowing([:letter(:dot_n)]), rng = random.new(1)
+  for _ in 0..2 { standings.record(marked("मनरल", "kakakak")) }
+  expect make_drill(:sign(:ii), standings, [], edit rng).name.word.text() == "णी"
+  expect make_drill(:nasal_dot, standings, [], edit rng).name.word.text() == "णं"
+}
+
 test "recent names aren't repeated" {
   var recent = List<Word>(), rng = random.new(1)
   for _ in 0..30 {

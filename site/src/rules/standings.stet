@@ -27,7 +27,11 @@ pub fn Standings.of(self, piece: Piece) -> Standing {
 
 pub fn Standings.level(self, piece: Piece) -> Level { @of(piece).level }
 
-pub fn Standings.is_familiar(self, piece: Piece) -> Bool { @level(piece) >= familiar_level }
+pub fn Standings.is_familiar(self, piece: Piece) -> Bool {
+  claim result == (@level(piece) >= 3)
+
+  @level(piece) >= familiar_level
+}
 
 pub fn Standings.familiar_count(self) -> Int { all_pieces.count(piece => @is_familiar(piece)) }
 
