@@ -1,5 +1,5 @@
 import test_tabs { css, open_tab, role }
-import ./helpers { answer_with, open_at_naakalaal, saved_progress, shown_word }
+import ./helpers { answer_with, open_at_naakalaal, save_progress_after, saved_progress, shown_word }
 import ./rules/pieces { Piece }
 import ./rules/words { Word }
 
@@ -40,6 +40,19 @@ test "an answer that's blank or outside the key isn't marked, and can be mended"
   expect tab.count(role(:alert)) == 0
   tab.click("Check")
   expect tab.is_visible("Read correctly")
+}
+
+test "each other kind of refusal is explained, and saves nothing" {
+  tab = open_tab("/")
+  (typed, alert) = each(
+    ("ra.m", "A dot only goes before t, th, d, dh, n or sh. Nothing has been marked yet."),
+    ("cand", "The key has “ch” and “chh”, but no “c” by itself. Nothing has been marked yet."),
+  )
+  answer_with(tab, typed)
+  expect tab.texts(role(:alert)) == [alert]
+  answer_with(tab, "k".repeat(41))
+  expect tab.texts(role(:alert)) == ["No name here takes more than 40 letters."]
+  expect tab.stored(:local, "progress") is none
 }
 
 test "spaces don't matter, wherever they are and however many" {
@@ -88,6 +101,29 @@ test "in the device's font, a misread vowel sign is highlighted with its consona
   answer_with(tab, "nikalaal")
   expect tab.texts(css(".printed .syllable")) == ["ना", "क", "ला", "ल"]
   expect tab.texts(css(".printed .lit")) == ["ना"]
+}
+
+test "a cluster and the i that's drawn before it are lit together, whichever was misread" {
+  tab = open_tab("/")
+  lessons: List<(Text, Text)> = [("स्ति", "sti")]
+  save_progress_after(tab, lessons + lessons + lessons + [("मनरला", "papapapuu")])
+  for _ in 0..40 {
+    if syllables_with(shown_word(tab), :sign(:i)) == ["स्ति"] { break }
+    tab.click("Show me")
+    tab.click("Next name")
+  }
+
+  word = shown_word(tab)
+  expect syllables_with(word, :sign(:i)) == ["स्ति"]
+  answer_with(tab, word.spelling().replace("sti", each("ti", "ista")))
+  expect tab.count(css(".name .lit")) == 1 and tab.count(css(".highlight")) == 1
+  expect tab.attribute(css(".name .lit"), "data-text") == "स्ति"
+
+  // Its strokes are the half s, the t and the sign, and together they're 76 + 84 + 34 wide.
+  expect tab.count(css(".name .lit path")) == 3
+  expect tab.attribute(css(".highlight"), "width") == "194"
+  tab.click("Device font")
+  expect tab.texts(css(".printed .lit")) == ["स्ति"]
 }
 
 test "every screen fits a phone, even with a long wrong answer" {

@@ -1,3 +1,5 @@
+import ./pieces { all_pieces, spell }
+
 test "the longest spelling is read first" {
   expect read_answer("chhaayaa") == [:chh, :aa, :y, :aa]
   expect read_answer("pa.thaan") == [:p, :a, :dot_th, :aa, :n]
@@ -28,6 +30,14 @@ test "every capital reads as its small letter" {
 
 test "every letter's spelling reads back as that letter" (letter: Letter) {
   expect read_answer(letter.spelling) == [letter]
+}
+
+test "a word's spelling reads back as its letters, wherever two of them meet" {
+  base = each(all_pieces.filter(piece => piece.is_base() and not piece.is_vowel_letter()))
+  for vowel in Letter.all.filter(letter => letter.is_vowel()) {
+    letters = [vowel] + base.letters() + [vowel, :n] + base.letters()
+    expect read_answer(spell(letters)) == letters
+  }
 }
 
 test "what the key doesn't have is refused, and named" {

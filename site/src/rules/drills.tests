@@ -66,6 +66,42 @@ test "misreading one piece of a name blames that piece and no other" (
   }
 }
 
+// Every word that differs from `word` in a vowel letter, a cluster or a nasal dot, with the piece
+// it lost.
+fn other_piece_off(word: Word, other: Base) -> List<(Word, Piece)> {
+  var variants = List<(Word, Piece)>()
+  for at, syllable in word.syllables {
+    is_same_kind = syllable.base.is_vowel_letter() == other.is_vowel_letter()
+    if is_same_kind and not syllable.base.is_consonant() and syllable.base != other {
+      var changed = copy word
+      changed.syllables[at].base = other
+      variants.push((changed, syllable.base))
+    }
+
+    if syllable.is_nasal {
+      var changed = copy word
+      changed.syllables[at].is_nasal = false
+      variants.push((changed, :nasal_dot))
+    }
+  }
+
+  variants
+}
+
+test "misreading a vowel letter or a cluster, or missing the dot, blames that piece and no other" {
+  wanted = each(all_pieces.filter(piece => not piece.is_consonant() and piece is not :sign(_)))
+  word =
+    drill_for(wanted, [:letter(:k), :letter(:t), :sign(:i), :nasal_dot], each(1, 2, 3)).name.word
+  for other in all_pieces.filter_map(piece => Base.of(piece)) {
+    for (read_as, lost) in other_piece_off(word, other) {
+      marking = mark(word, read_answer(read_as.spelling()))
+      blamed = marking.marks.filter(mark => mark.is_misread_piece()).map(mark => mark.piece())
+      expect (word.spelling(), read_as.spelling(), blamed)
+        == (word.spelling(), read_as.spelling(), [lost])
+    }
+  }
+}
+
 // The spelling of `word` by someone who reads the sign for "i" at `at` where it's drawn.
 fn spelled_with_early_i(word: Word, at: Int) -> Text {
   var spelled = word.syllables.map(syllable => syllable.spelling())

@@ -16,3 +16,8 @@ test "an early i lights the syllable that it belongs to" {
 test "nothing is lit unless a piece was misread" {
   expect lit("कमला", each("kamalaa", "kamlaa")).is_empty()
 }
+
+test "where a piece comes up twice, only the syllable that it was misread in is lit" {
+  expect lit("कीमाके", "kiimaaphe") == ["के"]
+  expect lit("कीमाके", "phiimaake") == ["की"]
+}

@@ -156,6 +156,10 @@ pub fn slots_of(word: Word) -> List<Slot> {
     if slot.part == :unspoken_a { index == result.size - 1 and word.ends_in_unspoken_a() }
   }
 
+  // A highlight goes by this, so it has to be right even for a piece that's in two syllables.
+  claim result.map(slot => slot.syllable) == range_list(0, word.syllables.size)
+    .flat_map(index => parts_in(word.syllables[index]).map(_ => index))
+
   var slots = List<Slot>()
   for index, syllable in word.syllables {
     slots.push(Slot { syllable: index, part: :piece(syllable.base) })
