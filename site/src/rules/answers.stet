@@ -25,7 +25,6 @@ pub proof fn spaces_do_not_matter(before: Str, space: Char, after: Str, spaced: 
   utf8_one(Int(space))
   utf8_chars_join(before, after)
   utf8_chars_join(before, "{space}{after}")
-  utf8_chars_join("{space}", after)
   prove utf8_chars(spaced) == utf8_chars(before) + [Int(space)] + utf8_chars(after)
   prove key_for(Int(space)).is_empty()
   prove utf8_chars(spaced).flat_map(key_for) == utf8_chars(plain).flat_map(key_for)

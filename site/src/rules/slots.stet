@@ -83,15 +83,11 @@ pub proof fn unspoken_a_changes_no_verdict(slots: [Slot], letters: [Letter]) {
   claim spells(slots, letters) == spells(slots, letters[..letters.size - 1])
 
   spec spoken = slots[..slots.size - 1]
-  spec shorter = letters[..letters.size - 1]
   prove slots == spoken + [slots[slots.size - 1]]
-  prove spoken == slots[..slots.size - 2] + [slots[slots.size - 2]]
-  spells_from_the_end(spoken, slots[slots.size - 1], letters)
-  spells_from_the_end(spoken, slots[slots.size - 1], shorter)
   spells_from_the_end(slots[..slots.size - 2], slots[slots.size - 2], letters)
+
+  // The consonant can't take the final "a", so only the unspoken vowel could have.
   prove not spells(spoken, letters)
-  prove spells(slots, letters) == spells(spoken, shorter)
-  prove spells(slots, shorter) == spells(spoken, shorter)
 }
 
 // `spells` takes the first slot off a word. This takes off the last.
@@ -101,7 +97,6 @@ proof fn spells_from_the_end(slots: [Slot], last: Slot, letters: [Letter]) {
   }
 
   if slots.is_empty() { return }
-  prove (slots + [last])[1..] == slots[1..] + [last]
   prove every size in 0..=letters.size {
     spells(slots[1..] + [last], letters[size..]) == any at in 0..=letters.size - size {
       spells(slots[1..], letters[size..][..at]) and last.part.accepts(letters[size..][at..])
