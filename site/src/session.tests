@@ -87,12 +87,28 @@ test "an answer in a tab that was left open adds to what the other tab saved" {
 
 test "a name isn't dealt again until thirty have gone by" {
   tab = open_tab("/")
+  is_practising = each(false, true)
   var seen = List<Word>()
   for _ in 0..35 {
     expect not seen[max(seen.size - 30, 0)..].has(shown_word(tab))
     seen.push(shown_word(tab))
+    if is_practising {
+      tab.click("About the consonant k")
+      tab.click("Read a name with it")
+    } else {
+      tab.click("Show me")
+      tab.click("Next name")
+    }
+  }
+}
+
+test "two names running aren't for the same weak piece, when there are several" {
+  tab = open_as_changed_reader()
+  for _ in 0..15 {
+    weak = others_shown(tab, learned)
     tab.click("Show me")
     tab.click("Next name")
+    expect others_shown(tab, learned) != weak
   }
 }
 

@@ -37,3 +37,15 @@ test "a hook that a sign has pushed aside is given room" {
   expect drawing_of("र्म").width == drawing_of("म").width
   expect drawing_of("र्मे").width == drawing_of("मे").width + 14
 }
+
+// A highlight is as wide as its syllable, so this is what keeps a sign's stem inside it.
+test "a syllable's width has room for a sign that stands beside it" {
+  base = each(all_pieces.filter(piece => piece.is_base() and not piece.is_vowel_letter()))
+  for sign in [Sign.aa, :i, :ii, :o, :au] {
+    expect draw(Syllable { base, sign }).width >= draw(Syllable { base }).width + 34
+  }
+}
+
+test "so has the width of r, for the signs at its waist" {
+  expect ["र", "रु", "रू"].map(text => drawing_of(text).width) == [68, 92, 122]
+}

@@ -102,7 +102,11 @@ pub fn Mark.piece(self) -> Piece? {
   if @fill.slot.part is :piece(piece) { piece } else { none }
 }
 
-pub fn Mark.is_misread_piece(self) -> Bool { @slip is not none and @piece() is not none }
+pub fn Mark.is_misread_piece(self) -> Bool {
+  claim result == (@fill.slot.part is :piece(_) and not @fill.slot.part.accepts(@fill.typed))
+
+  @slip is not none and @piece() is not none
+}
 
 spec fn Marking.letters(self) -> [Letter] {
   @marks.flat_map(mark => mark.fill.strays + mark.fill.typed) + @left_over
@@ -132,6 +136,13 @@ pub fn Marking.strays(self) -> List<Letter> {
 pub fn Marking.outcome(self) -> Outcome {
   claim (result == :right)
     == (@left_over.is_empty() and every mark in @marks { mark.fill.is_exact() })
+
+  // The reader is never told that no piece was misread while one loses standing.
+  claim (result == :misread) == any piece: Piece { @is_misread(piece) }
+
+  prove every mark in @marks {
+    if mark.piece() is some(piece) { mark.slip is none or @is_misread(piece) }
+  }
 
   if @marks.any(mark => mark.is_misread_piece()) { return :misread }
   if @marks.any(mark => mark.slip is not none) or not @strays().is_empty() { return :nearly }
