@@ -136,6 +136,16 @@ test "in any name, dropping a built-in a blames no piece" (
   }
 }
 
+test "no name is dealt in which one slip would run a letter into an h" {
+  (text, answer, slipped): (Str, Str, Piece) = each(
+    ("दिही", "idhii", Piece.sign(:i)),
+    ("ताहुर", "thur", Piece.sign(:aa)),
+    ("इहा", ".dhaa", Piece.letter(:i)),
+  )
+  blamed = all_pieces.filter(piece => marked(text, answer).is_misread(piece))
+  expect not is_plausible(Word.of(text)) or blamed == [slipped]
+}
+
 test "a reader with no familiar consonant is given a consonant by itself" {
   var standings = Standings(), rng = random.new(1)
   standings.record(marked("मनरल", "kakakak"))
