@@ -1,0 +1,80 @@
+// Misreads invented names in the ways that learners do, one slip at a time. Each answer is built as
+// text, since the letters on either side of a slip can run together when they're read back.
+import random
+import ./drills { make_drill }
+import ./helpers { knowing, marked }
+import ./pieces { Piece, all_pieces }
+import ./slips { SlipKind }
+import ./words { Syllable, Word }
+
+// What a reader typed, and the pieces that they really misread.
+data Misreading { typed: Text, pieces: List<Piece> }
+
+// What's typed for one syllable.
+data Typing { base: Text, vowel: Text, nasal: Text }
+
+fn typing_of(syllable: Syllable) -> Typing {
+  Typing {
+    base: syllable.base.spelling(),
+    vowel: if syllable.has_built_in_a() { "a" } else { syllable.sign?.vowel.spelling else "" },
+    nasal: if syllable.is_nasal { "n" } else { "" },
+  }
+}
+
+// The word's spelling, with the syllables at some positions typed differently.
+fn typed_with(word: Word, changes: [(Int, Typing)]) -> Text {
+  var typings = word.syllables.map(typing_of)
+  for (at, typing) in changes { typings[at] = typing }
+  typings.map(typing => "{typing.base}{typing.vowel}{typing.nasal}").join("")
+}
+
+// A name for every piece, for each of 50 readers who know from a tenth of the key to all of it.
+fn dealt_names() -> List<Word> {
+  var rng = random.new(5), names = List<Word>()
+  for reader in 0..50 {
+    standings = knowing(all_pieces.filter(_ => rng.chance(F64(reader % 10 + 1) / 10.0)))
+    for piece in all_pieces {
+      names.push(make_drill(piece, standings, [], edit rng).name.word)
+    }
+  }
+
+  names
+}
+
+// Whether the marking blames just the pieces that were misread, and calls the slip `kind`.
+fn is_noticed(word: Word, misreading: Misreading, kind: SlipKind) -> Bool {
+  marking = marked(word.text(), misreading.typed)
+  word.pieces().all(piece => marking.is_misread(piece) == misreading.pieces.has(piece))
+    and marking.marks_to_explain().all(mark => mark.slip?.kind() == kind)
+}
+
+// `misread` gives the ways to slip at one syllable of a word.
+fn expect_noticed(kind: SlipKind, misread: fn(Word, Size) -> List<Misreading>) {
+  var tried = 0, missed = List<Text>()
+  for word in dealt_names() {
+    for at in 0..word.syllables.size {
+      for misreading in misread(word, at) {
+        tried += 1
+        if not is_noticed(word, misreading, kind) {
+          missed.push("{word.text()} typed {misreading.typed}")
+        }
+      }
+    }
+  }
+
+  expect missed == []
+  expect tried > 1000
+}
+
+fn signs_left_out(word: Word, at: Size) -> List<Misreading> {
+  sign = word.syllables[at].sign else return []
+  own = typing_of(word.syllables[at])
+  ["a", ""].map(vowel => Misreading {
+    typed: typed_with(word, [(at, Typing { ..own, vowel })]),
+    pieces: [:sign(sign)],
+  })
+}
+
+test "a vowel sign that's passed over is blamed alone, whether or not an a is typed for it" {
+  expect_noticed(:left_out, signs_left_out)
+}
