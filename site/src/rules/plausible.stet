@@ -32,15 +32,16 @@ fn can_follow(before: Syllable, next: Syllable) -> Bool {
 
   // With two signs for "i" in a row, an answer couldn't show which of them had been typed early.
   if before.sign == :i and next.sign == :i { return false }
-  if next.base == :letter(:h) and would_merge_with_h(before) { return false }
+  if next.base == :letter(:h) and could_merge_with_h(before.base) { return false }
   not before.is_nasal or next.base is :letter(letter) and letter is not :n | :m | :dot_n
 }
 
-// Someone who dropped the "a" from "kah" would type "kh", and be blamed for misreading the "k".
-fn would_merge_with_h(syllable: Syllable) -> Bool {
-  merged = "{syllable.base.spelling()}h"
-  syllable.has_built_in_a()
-    and Letter.all.any(letter => letter != :h and merged.ends_with(letter.spelling))
+// Someone who missed the vowel of "kah" or "kih" would type "kh", and be blamed for misreading the
+// "k" and the "h". The vowel letter "i" counts too, since it's taken for ".d" and "jh".
+fn could_merge_with_h(base: Piece) -> Bool {
+  merged = "{base.spelling()}h"
+  base == :letter(:i)
+    or Letter.all.any(letter => letter != :h and merged.ends_with(letter.spelling))
 }
 
 fn is_offensive(word: Word) -> Bool {
@@ -57,6 +58,6 @@ test "words that Hindi wouldn't have, or that would offend, aren't" {
 }
 
 test "h only follows a letter that it couldn't merge with" {
-  expect is_plausible(Word.of(each("महेश", "काहान")))
-  expect not is_plausible(Word.of(each("कहान", "चहौली", "सहाय", "मन्दहा")))
+  expect is_plausible(Word.of(each("महेश", "रोहित")))
+  expect not is_plausible(Word.of(each("कहान", "काहान", "चहौली", "सहाय", "मन्दहा")))
 }
