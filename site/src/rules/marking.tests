@@ -44,6 +44,11 @@ test "a vowel sign that's typed where it's drawn is the only piece blamed" {
   expect slips("कविता", "kivataa") == [:took_next_sign, :drawn_before]
 }
 
+test "an i that's given to the consonant before is called early, even across a nasal dot" {
+  expect misread("पंजिका", each("pinjakaa", "pinjkaa")) == [("i", :drawn_before)]
+  expect slips("पंजिका", "pinjakaa") == [:took_next_sign, :drawn_before]
+}
+
 test "an i that's missing or is really another vowel isn't called early" {
   expect misread("किरन", "karan") == [("i", :left_out)]
   expect misread("किरन", "kiiran") == [("i", :other_letters)]
