@@ -78,3 +78,24 @@ fn signs_left_out(word: Word, at: Size) -> List<Misreading> {
 test "a vowel sign that's passed over is blamed alone, whether or not an a is typed for it" {
   expect_noticed(:left_out, signs_left_out)
 }
+
+// The "i" is typed just before its own base, or is given to the consonant before that.
+fn signs_read_early(word: Word, at: Size) -> List<Misreading> {
+  if word.syllables[at].sign != :i { return [] }
+
+  own = typing_of(word.syllables[at])
+  var answers = List<Text>()
+  for vowel in ["a", ""] {
+    answers.push(typed_with(word, [(at, Typing { ..own, base: "i{own.base}", vowel })]))
+    if at > 0 and word.syllables[at - 1].has_built_in_a() {
+      before = Typing { ..typing_of(word.syllables[at - 1]), vowel: "i" }
+      answers.push(typed_with(word, [(at - 1, before), (at, Typing { ..own, vowel })]))
+    }
+  }
+
+  answers.map(typed => Misreading { typed, pieces: [:sign(:i)] })
+}
+
+test "an i that's read where it's drawn is blamed alone, and is called early" {
+  expect_noticed(:drawn_before, signs_read_early)
+}
