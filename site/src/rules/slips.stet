@@ -49,7 +49,7 @@ pub fn diagnose(alignment: Alignment, index: Int) -> Slip {
     :piece(:cluster(cluster)) => cluster_slip(cluster, typed, strays_after(alignment, index))
     :piece(_) => :other_letters
     _ if typed.is_empty() => :a_dropped
-    _ if typed == [:i] and is_missed_i(fills, index + 2) => :took_next_sign
+    _ if typed == [:i] and is_missed_i(fills, next_vowel_at(fills, index)) => :took_next_sign
     else => :sign_imagined
   }
 }
@@ -63,9 +63,16 @@ pub fn is_missed_i(fills: [Fill], index: Int) -> Bool {
 // before the base, or gives it to the consonant before.
 fn is_i_typed_early(fills: [Fill], sign_index: Int) -> Bool {
   if fills[sign_index - 1].strays.has(:i) { return true }
-  fills.get(sign_index - 2) is some(before)
-    and before.typed == [:i]
-    and not before.slot.part.accepts(before.typed)
+  any index, before in fills {
+    next_vowel_at(fills, index) == sign_index
+      and before.typed == [:i]
+      and not before.slot.part.accepts(before.typed)
+  }
+}
+
+// From the vowel at `index`, the next syllable's vowel is past any nasal dot, and then a base.
+fn next_vowel_at(fills: [Fill], index: Int) -> Int {
+  if fills.get(index + 1)?.slot.part == :piece(:nasal_dot) { index + 3 } else { index + 2 }
 }
 
 fn letter_slip(shown: Letter, typed: [Letter]) -> Slip {
