@@ -33,6 +33,14 @@ test "a lookalike consonant is noticed, in a cluster too" {
   expect misread("धन", "jan") == [("dh", :other_letters)]
 }
 
+test "a consonant that's taken for the vowel i is noticed, though that runs into other vowels" {
+  expect misread("बिडगंज", "biiganj") == [(".d", :lookalike(:d_i))]
+  expect misread("देडिका", "deiikaa") == [(".d", :lookalike(:d_i))]
+  expect misread("अडनगर", "ainagar") == [(".d", :lookalike(:d_i))]
+  expect misread("मझीरा", "maiiiraa") == [("jh", :lookalike(:i_jh))]
+  expect misread("डीना", "iiinaa") == [(".d", :lookalike(:d_i))]
+}
+
 test "a vowel sign that's typed where it's drawn is the only piece blamed" {
   early: List<(Text, Slip)> = [("i", :drawn_before)]
   expect misread("किरन", each("ikran", "ikaran")) == early
