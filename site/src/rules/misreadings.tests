@@ -3,6 +3,7 @@
 import random
 import ./drills { make_drill }
 import ./helpers { knowing, marked }
+import ./lookalikes { lookalikes_of }
 import ./pieces { Piece, all_pieces }
 import ./slips { SlipKind }
 import ./words { Syllable, Word }
@@ -98,4 +99,35 @@ fn signs_read_early(word: Word, at: Size) -> List<Misreading> {
 
 test "an i that's read where it's drawn is blamed alone, and is called early" {
   expect_noticed(:drawn_before, signs_read_early)
+}
+
+fn lookalikes_taken(word: Word, at: Size) -> List<Misreading> {
+  syllable = word.syllables[at]
+  :letter(shown) = syllable.base else return []
+  own = typing_of(syllable)
+  var typings = List<Typing>()
+  for other in lookalikes_of(shown) {
+    taken = Typing { ..own, base: other.spelling }
+    typings.push(taken)
+
+    // A consonant that's taken for a vowel may lose its built-in "a", and a vowel may gain one.
+    if other.is_vowel() and syllable.has_built_in_a() {
+      typings.push(Typing { ..taken, vowel: "" })
+    }
+
+    if shown.is_vowel() { typings.push(Typing { ..taken, vowel: "a" }) }
+  }
+
+  if shown == :kh {
+    typings.extend([Typing { ..own, base: "rv" }, Typing { ..own, base: "rav" }])
+  }
+
+  typings.map(typing => Misreading {
+    typed: typed_with(word, [(at, typing)]),
+    pieces: [syllable.base],
+  })
+}
+
+test "a letter that's taken for any of its lookalikes is blamed alone, and is called that" {
+  expect_noticed(:lookalike, lookalikes_taken)
 }
