@@ -5,9 +5,11 @@ import ./slots { Slot, spells }
 
 // `strays` are the letters just before `typed` that belong to no slot.
 pub data Fill { slot: Slot, strays: List<Letter>, typed: List<Letter> }
-pub data Alignment { fills: List<Fill>, left_over: List<Letter> }
+pub data Alignment { fills: List<Fill>, left_over: List<Letter>, cost: Size }
 
-pub fn Fill.is_exact(self) -> Bool { @strays.is_empty() and @slot.part.accepts(@typed) }
+pub fn Fill.is_accepted(self) -> Bool { @slot.part.accepts(@typed) }
+
+pub fn Fill.is_exact(self) -> Bool { @strays.is_empty() and @is_accepted() }
 
 pub fn Alignment.is_exact(self) -> Bool {
   @left_over.is_empty() and @fills.all(fill => fill.is_exact())
@@ -43,7 +45,7 @@ pub fn align(slots: [Slot], letters: [Letter]) -> Alignment {
   }
 
   proof exact_fills_spell(fills, letters[..at])
-  Alignment { fills, left_over: letters[at..] }
+  Alignment { fills, left_over: letters[at..], cost: routes[0][0].cost }
 }
 
 // The route at [slot][letter] covers all the slots and letters from those two onward.

@@ -56,5 +56,7 @@ fn least_cost(slots: [Slot], letters: [Letter]) -> Int {
 test "no other way of sharing out the letters is cheaper" (word: Word, letters: List<Letter>) {
   slots = slots_of(word)
   (few_slots, few_letters) = (slots[..min(slots.size, 5)], letters[..min(letters.size, 6)])
-  expect cost_of(align(few_slots, few_letters)) == least_cost(few_slots, few_letters)
+  alignment = align(few_slots, few_letters)
+  expect cost_of(alignment) == least_cost(few_slots, few_letters)
+  expect alignment.cost == cost_of(alignment)
 }

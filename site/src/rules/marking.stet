@@ -1,7 +1,7 @@
 // Marks an answer piece by piece.
 import ./alignment { Alignment, Fill }
-import ./early_i { align_answer, keys_for }
 import ./pieces { Letter, Piece }
+import ./run_together { align_answer, keys_for }
 import ./slips { Slip, diagnose }
 import ./slots { slots_of, spells, unspoken_a_changes_no_verdict }
 import ./words { Word }
@@ -43,9 +43,9 @@ pub fn mark(word: Word, answer: [Letter]) -> Marking {
   mark_letters(word, without_unspoken_a(word, answer))
 }
 
-// The letters are the same, except that a word with the sign for "i" may have some parted in two.
+// The letters are the same, except that a wrong answer may have its vowels cut in other places.
 spec fn is_record_of(held: [Letter], typed: [Letter], word: Word) -> Bool {
-  keys_for(held) == keys_for(typed) and (held == typed or word.has(:sign(:i)))
+  keys_for(held) == keys_for(typed) and (held == typed or not spells(slots_of(word), typed))
 }
 
 // Typing the unspoken final vowel changes nothing at all, whatever else is right or wrong.
@@ -91,8 +91,10 @@ fn marks_for(alignment: Alignment) -> List<Mark> {
 
   var marks = List<Mark>()
   for index, fill in alignment.fills {
-    is_right = fill.slot.part.accepts(fill.typed)
-    marks.push(Mark { fill, slip: if is_right { none } else { diagnose(alignment, index) } })
+    marks.push(Mark {
+      fill,
+      slip: if fill.is_accepted() { none } else { diagnose(alignment, index) },
+    })
   }
 
   marks

@@ -42,7 +42,7 @@ pub fn diagnose(alignment: Alignment, index: Int) -> Slip {
   fills = alignment.fills
   typed = fills[index].typed
   match fills[index].slot.part {
-    :piece(:sign(:i)) if is_i_typed_early(fills, index) => :drawn_before
+    :piece(_) if is_early_i(fills, index) => :drawn_before
     :piece(:sign(_)) if typed is [] | [:a] => :left_out
     :piece(_) if typed.is_empty() => :left_out
     :piece(:letter(shown)) => letter_slip(shown, typed)
@@ -55,18 +55,19 @@ pub fn diagnose(alignment: Alignment, index: Int) -> Slip {
 }
 
 // Whether the slot at `index` is a sign for "i" that wasn't typed in its place.
-pub fn is_missed_i(fills: [Fill], index: Int) -> Bool {
+fn is_missed_i(fills: [Fill], index: Int) -> Bool {
   fills.get(index) is some(fill) and fill.slot.part == :piece(:sign(:i)) and fill.typed != [:i]
 }
 
 // The sign for "i" is drawn to the left of its base. Someone who reads it there types it just
 // before the base, or gives it to the consonant before.
-fn is_i_typed_early(fills: [Fill], sign_index: Int) -> Bool {
+pub fn is_early_i(fills: [Fill], sign_index: Int) -> Bool {
+  if not is_missed_i(fills, sign_index) { return false }
   if fills[sign_index - 1].strays.has(:i) { return true }
   any index, before in fills {
     next_vowel_at(fills, index) == sign_index
       and before.typed == [:i]
-      and not before.slot.part.accepts(before.typed)
+      and not before.is_accepted()
   }
 }
 
