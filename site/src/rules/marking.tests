@@ -78,6 +78,12 @@ test "a missed cluster is noticed" {
   expect misread("दिल्ली", "dilii") == [("ll", :cluster_halved(:l))]
 }
 
+test "a cluster that's skipped is blamed, and the syllable after it isn't" {
+  expect misread("प्रसराम", "saraam") == [("pr", :left_out)]
+  expect misread("नत्यराज", each("naraaj", "naaraaj")) == [("ty", :left_out)]
+  expect misread("बात्रुदिया", "baadiyaa") == [("tr", :left_out), ("u", :left_out)]
+}
+
 test "two slips in one word are told apart" {
   expect misread("भिला", "imalaa") == [("bh", :lookalike(:m_bh)), ("i", :drawn_before)]
 }
