@@ -131,3 +131,33 @@ fn lookalikes_taken(word: Word, at: Size) -> List<Misreading> {
 test "a letter that's taken for any of its lookalikes is blamed alone, and is called that" {
   expect_noticed(:lookalike, lookalikes_taken)
 }
+
+// Whether a skip at `at` could as well be a slip at a neighbour, which has the same letter or its
+// lookalike. "mbaa" for "gambaa" may have skipped the "g", or taken it for "m" and halved the "mb".
+fn is_like_a_neighbour(word: Word, at: Size) -> Bool {
+  alike = word.syllables[at].base.letters().flat_map(letter => lookalikes_of(letter) + [letter])
+  [at - 1, at + 1].any(beside => {
+    word.syllables.get(beside) is some(neighbour)
+      and neighbour.pieces().flat_map(piece => piece.letters()).any(letter => alike.has(letter))
+  })
+}
+
+// The whole syllable is skipped, or just its base.
+fn skips(word: Word, at: Size) -> List<Misreading> {
+  if is_like_a_neighbour(word, at) { return [] }
+
+  syllable = word.syllables[at]
+  without_syllable = typed_with(word, [(at, Typing { base: "", vowel: "", nasal: "" })])
+  without_base = typed_with(word, [(at, Typing { ..typing_of(syllable), base: "" })])
+  both = [
+    Misreading { typed: without_syllable, pieces: syllable.pieces() },
+    Misreading { typed: without_base, pieces: [syllable.base] },
+  ]
+
+  // The key reads these two as "ii" and "uu", whatever was meant by them.
+  both.filter(skip => not skip.typed.contains("ee") and not skip.typed.contains("oo"))
+}
+
+test "a letter, a cluster or a syllable that's skipped is blamed alone" {
+  expect_noticed(:left_out, skips)
+}
