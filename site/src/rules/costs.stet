@@ -29,6 +29,8 @@ pub fn fill_cost(part: Part, typed: [Letter]) -> Int? {
   match (part, typed) {
     (:built_in_a, []) => dropped_built_in_a
     (:piece(:nasal_dot), []) => likely_slip
+    // A cluster is one shape, so skipping it is one slip and not two.
+    (:piece(:cluster(_)), []) => consonant_gap
     (_, []) => part.letters().sum(gap_cost)
     (:piece(:nasal_dot), [:dot_n]) => likely_slip
     (:piece(:nasal_dot), _) => none
