@@ -78,6 +78,11 @@ test "a missed cluster is noticed" {
   expect misread("दिल्ली", "dilii") == [("ll", :cluster_halved(:l))]
 }
 
+test "a cluster that's split by its own vowel sign is the only piece blamed" {
+  expect misread("क्रिप्रराम", "kirapraraam") == [("kr", :cluster_split)]
+  expect misread("मास्तान", "maasaatan") == [("st", :cluster_split)]
+}
+
 test "a cluster that's skipped is blamed, and the syllable after it isn't" {
   expect misread("प्रसराम", "saraam") == [("pr", :left_out)]
   expect misread("नत्यराज", each("naraaj", "naaraaj")) == [("ty", :left_out)]
