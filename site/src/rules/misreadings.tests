@@ -161,3 +161,31 @@ fn skips(word: Word, at: Size) -> List<Misreading> {
 test "a letter, a cluster or a syllable that's skipped is blamed alone" {
   expect_noticed(:left_out, skips)
 }
+
+// The cluster is split or halved, or its hook for "r" is read where it's drawn.
+fn clusters_missed(word: Word, at: Size) -> List<Misreading> {
+  syllable = word.syllables[at]
+  :cluster(cluster) = syllable.base else return []
+  own = typing_of(syllable)
+  (first, second) = (cluster.first.spelling, cluster.second.spelling)
+  var bases: List<Text> = ["{first}a{second}", first, second]
+  var around_vowel: List<Text> = ["{first}{own.vowel}{second}"]
+  if cluster.join == :r_above {
+    bases.extend(["{second}{first}", "{second}a{first}"])
+    around_vowel.push("{second}{own.vowel}{first}")
+  }
+
+  var typings = bases.map(base => Typing { ..own, base })
+  for base in around_vowel {
+    for vowel in ["a", ""] { typings.push(Typing { ..own, base, vowel }) }
+  }
+
+  typings.map(typing => Misreading {
+    typed: typed_with(word, [(at, typing)]),
+    pieces: [syllable.base],
+  })
+}
+
+test "a cluster that's missed is blamed alone, and is called that" {
+  expect_noticed(:missed_cluster, clusters_missed)
+}
