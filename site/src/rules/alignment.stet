@@ -1,5 +1,5 @@
 // Shares out an answer's letters among a word's slots, in the way that costs least.
-import ./costs { fill_cost, gap_cost, longest_fill }
+import ./costs { fill_cost, gap_cost, longest_fill, stray_syllable_cost }
 import ./pieces { Letter }
 import ./slots { Slot, spells }
 
@@ -68,7 +68,7 @@ fn past_the_end(letters: [Letter]) -> List<Route> {
   claim every at in 0..=letters.size { (result[at].cost == 0) == (at == letters.size) }
 
   var row = List.filled(letters.size + 1, Route { cost: 0 })
-  for at in reverse 0..letters.size { row[at] = row[at + 1].after_stray(letters[at]) }
+  for at in reverse 0..letters.size { row[at] = best_skip(letters, at, row) }
   row
 }
 
@@ -82,7 +82,7 @@ fn plan_row(slot: Slot, letters: [Letter], next_row: [Route]) -> List<Route> {
   for at in reverse 0..=letters.size {
     var best = best_fill(slot, letters, at, next_row)
     if at < letters.size {
-      skipping = row[at + 1].after_stray(letters[at])
+      skipping = best_skip(letters, at, row)
       if skipping.cost < best.cost { best = skipping }
     }
 
@@ -109,8 +109,19 @@ fn best_fill(slot: Slot, letters: [Letter], at: Size, next_row: [Route]) -> Rout
   best else panic("any slot can be left empty")
 }
 
-fn Route.after_stray(self, letter: Letter) -> Route {
-  Route { ..self, cost: @cost + gap_cost(letter), strays: @strays + 1 }
+// The best route that begins with a stray. `row` has the routes from the letters after it.
+fn best_skip(letters: [Letter], at: Size, row: [Route]) -> Route {
+  claim result.cost > 0
+
+  alone = row[at + 1].after_strays(1, gap_cost(letters[at]))
+  if letters[at].is_vowel() or letters.get(at + 1) != :a { return alone }
+
+  with_its_a = row[at + 2].after_strays(2, stray_syllable_cost)
+  if with_its_a.cost < alone.cost { with_its_a } else { alone }
+}
+
+fn Route.after_strays(self, count: Size, cost: Size) -> Route {
+  Route { ..self, cost: @cost + cost, strays: @strays + count }
 }
 
 // The rest of this file is for the proof that a right answer is aligned without a slip, and that

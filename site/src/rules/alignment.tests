@@ -33,20 +33,31 @@ test "a cluster keeps the letters that were typed for it" {
   expect shared_out("शर्मा", "shamraa") == "sh a mr aa"
 }
 
+// An "a" costs 2, and not 4, if it comes straight after a stray consonant.
+fn strays_cost(strays: [Letter]) -> Int {
+  var cost = 0
+  for at, letter in strays {
+    is_built_in = letter == :a and at > 0 and not strays[at - 1].is_vowel()
+    cost += if is_built_in { 2 } else { gap_cost(letter) }
+  }
+
+  cost
+}
+
 fn cost_of(alignment: Alignment) -> Int {
-  alignment.left_over.sum(gap_cost) + alignment.fills.sum(fill => {
-    fill.strays.sum(gap_cost) + (fill_cost(fill.slot.part, fill.typed) else panic("a bad fill"))
+  strays_cost(alignment.left_over) + alignment.fills.sum(fill => {
+    strays_cost(fill.strays) + (fill_cost(fill.slot.part, fill.typed) else panic("a bad fill"))
   })
 }
 
 // Tries every way of sharing out the letters.
 fn least_cost(slots: [Slot], letters: [Letter]) -> Int {
-  slot = slots.first() else return letters.sum(gap_cost)
+  slot = slots.first() else return strays_cost(letters)
   var costs = List<Int>()
   for start in 0..=letters.size {
     for end in start..=letters.size {
       cost = fill_cost(slot.part, letters[start..end]) else continue
-      costs.push(letters[..start].sum(gap_cost) + cost + least_cost(slots[1..], letters[end..]))
+      costs.push(strays_cost(letters[..start]) + cost + least_cost(slots[1..], letters[end..]))
     }
   }
 

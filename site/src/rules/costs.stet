@@ -5,11 +5,14 @@ import ./lookalikes { Lookalike, is_kh_in_halves }
 import ./pieces { Cluster, Letter }
 import ./slots { Part }
 
-const dropped_built_in_a = 2
+const built_in_a_gap = 2
 const likely_slip = 3
 const vowel_gap = 4
 const wrong_consonant = 5
 const consonant_gap = 6
+
+// The cost of a consonant that belongs to no slot, together with its own built-in "a".
+pub const stray_syllable_cost = consonant_gap + built_in_a_gap
 
 // The most letters that a slip can put in one slot, as when the cluster "pr" is typed "par".
 pub const longest_fill = 3
@@ -27,7 +30,7 @@ pub fn fill_cost(part: Part, typed: [Letter]) -> Int? {
   if part.accepts(typed) { return 0 }
 
   match (part, typed) {
-    (:built_in_a, []) => dropped_built_in_a
+    (:built_in_a, []) => built_in_a_gap
     (:piece(:nasal_dot), []) => likely_slip
     // A cluster is one shape, so skipping it is one slip and not two.
     (:piece(:cluster(_)), []) => consonant_gap
