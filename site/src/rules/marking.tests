@@ -104,6 +104,13 @@ test "a dot is only needed where it tells two pieces apart" {
   expect misread("पटेल", "patel") == [(".t", :other_letters)]
 }
 
+test "a cluster that may be typed without its dots is still noticed when it's missed" {
+  expect misread("विष्णु", "vishanu") == [(".sh.n", :cluster_split)]
+  expect misread("विष्णु", "vishu") == [(".sh.n", :cluster_halved(:dot_n))]
+  expect misread("रक्षा", "rakashaa") == [("k.sh", :cluster_split)]
+  expect misread("रक्षा", "rashaa") == [("k.sh", :cluster_halved(:k))]
+}
+
 fn letters_of(word: Word) -> List<Letter> { slots_of(word).flat_map(slot => slot.part.letters()) }
 
 test "a word's own letters are always right" (word: Word) {
