@@ -163,11 +163,12 @@ test "a letter, a cluster or a syllable that's skipped is blamed alone" {
 }
 
 // The cluster is split or halved, or its hook for "r" is read where it's drawn.
-fn clusters_missed(word: Word, at: Size) -> List<Misreading> {
+fn clusters_missed(word: Word, at: Size, dot: Str) -> List<Misreading> {
   syllable = word.syllables[at]
   :cluster(cluster) = syllable.base else return []
   own = typing_of(syllable)
-  (first, second) = (cluster.first.spelling, cluster.second.spelling)
+  first = cluster.first.spelling.replace(".", dot)
+  second = cluster.second.spelling.replace(".", dot)
   var bases: List<Text> = ["{first}a{second}", first, second]
   var around_vowel: List<Text> = ["{first}{own.vowel}{second}"]
   if cluster.join == :r_above {
@@ -186,6 +187,7 @@ fn clusters_missed(word: Word, at: Size) -> List<Misreading> {
   })
 }
 
-test "a cluster that's missed is blamed alone, and is called that" {
-  expect_noticed(:missed_cluster, clusters_missed)
+test "a cluster that's missed is blamed alone, and is called that, with its dots or without" {
+  dot = each(".", "")
+  expect_noticed(:missed_cluster, (word, at) => clusters_missed(word, at, dot))
 }
