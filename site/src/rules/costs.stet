@@ -37,7 +37,7 @@ pub fn fill_cost(part: Part, typed: [Letter]) -> Int? {
     (_, []) => part.letters().sum(gap_cost)
     (:piece(:nasal_dot), [:dot_n]) => likely_slip
     (:piece(:nasal_dot), _) => none
-    (:piece(:cluster(cluster)), _) => cluster_cost(cluster, typed)
+    (:piece(:cluster(cluster)), _) => cluster_cost(cluster, cluster.with_dots(typed))
     (:piece(:letter(shown)), _) => letter_cost(shown, typed)
     (_, [letter]) if letter.is_vowel() => likely_slip
     else => none

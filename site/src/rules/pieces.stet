@@ -93,6 +93,15 @@ pub table Cluster | first: Letter | second: Letter | join: Join {
   dy              | :d            | :y             | :new_shape
 }
 
+// No other cluster is spelled like ksh or shn, so their dots may be left off. This puts them back.
+pub fn Cluster.with_dots(self, typed: [Letter]) -> List<Letter> {
+  typed.map(letter => match (self, letter) {
+    (:ksh | :shn, :sh) => Letter.dot_sh
+    (:shn, :n) => :dot_n
+    else => letter
+  })
+}
+
 pub type Piece = letter(Letter) | cluster(Cluster) | sign(Sign) | nasal_dot
 pub Piece is Json
 

@@ -46,7 +46,7 @@ pub fn diagnose(alignment: Alignment, index: Int) -> Slip {
     :piece(:sign(_)) if typed is [] | [:a] => :left_out
     :piece(_) if typed.is_empty() => :left_out
     :piece(:letter(shown)) => letter_slip(shown, typed)
-    :piece(:cluster(cluster)) => cluster_slip(cluster, typed, strays_after(alignment, index))
+    :piece(:cluster(cluster)) => cluster_slip(cluster, cluster.with_dots(typed), cluster.with_dots(strays_after(alignment, index)))
     :piece(_) => :other_letters
     _ if typed.is_empty() => :a_dropped
     _ if typed == [:i] and is_missed_i(fills, next_vowel_at(fills, index)) => :took_next_sign
