@@ -19,6 +19,13 @@ test "a name can be answered, and the next one reached, with Enter alone" {
   expect saved_progress(tab).names_read == 1
 }
 
+test "a name that's asked for from the side key can be typed at once" {
+  tab = open_tab("/")
+  tab.click("About the consonant k")
+  tab.click("Read a name with it")
+  expect tab.is_focused(css("#answer"))
+}
+
 test "holding Enter down doesn't skip the verdict" {
   tab = open_tab("/")
   tab.type(css("#answer"), shown_word(tab).spelling())
