@@ -69,6 +69,27 @@ test "starting over deals a new reader's name, whether or not the last was answe
   expect others_shown(tab, lent) == [:letter(:k)] and tab.value(css("#answer")) == ""
 }
 
+test "however a name is dealt, and whatever became of the last, the answer box has the focus" {
+  set_time_limit(120s)
+  tab = open_as_changed_reader()
+  match each("unanswered", "answered", "shown") {
+    "answered" => answer_with(tab, shown_word(tab).spelling())
+    "shown" => tab.click("Show me")
+    else => {}
+  }
+
+  screen = each("Read names", "Spelling key", "Progress", none)
+  if screen is some(name) {
+    tab.click(name)
+    tab.click("About the consonant m")
+    tab.click("Read a name with it")
+  } else {
+    erase(tab)
+  }
+
+  expect tab.is_focused(css("#answer"))
+}
+
 test "the next name follows what was saved in another tab" {
   tab = open_tab("/")
   _ = open_as_changed_reader()
