@@ -18,6 +18,9 @@ pub view PieceDialog(piece: Piece) {
   fn practise() {
     session.practise(piece)
     navigation.go_to(:drill)
+
+    // The box only takes the focus by itself when it appears, and it may be there already.
+    Window.focus("answer")
   }
 
   <dialog.Dialog
