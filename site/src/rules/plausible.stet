@@ -57,6 +57,10 @@ test "words that Hindi wouldn't have, or that would offend, aren't" {
   expect not is_plausible(Word.of(each("", "र्मल", "णाम", "रामं", "मंना", "किरिन", "मअन", "हरामी")))
 }
 
+test "slurs and obscenities are kept out, in Hindi and in the English that their spelling shows" {
+  expect not is_plausible(Word.of(each("रान्दाबाद", "रांड", "ढेदलाल", "लवडा", "पाकी", "कुन्तू")))
+}
+
 test "h only follows a letter that it couldn't merge with" {
   expect is_plausible(Word.of(each("महेश", "रोहित")))
   expect not is_plausible(Word.of(each("कहान", "काहान", "चहौली", "सहाय", "मन्दहा")))
