@@ -5,9 +5,10 @@ import ./words { Syllable, Word }
 // Random syllables sometimes spell an obscenity, an insult or a slur. These are the stems of the
 // common ones, without dots or long vowels, so that near misses are caught too.
 const offensive: List<Text> = [
-  "bhadav", "bhangi", "bhos", "chamar", "chhinal", "chod", "chud", "chut", "gadha", "gand",
-  "harami", "hijad", "hijar", "jhant", "kamin", "katu", "kuti", "kutt", "land", "laud", "lod",
-  "lund", "madar", "mull", "mut", "namard", "randi", "sala", "sali", "suvar", "tatti",
+  "bhadav", "bhangi", "bhos", "chamar", "chhinal", "chod", "chud", "chut", "dhed", "gadha", "gand",
+  "harami", "hijad", "hijar", "jhant", "kamin", "katu", "kunt", "kuti", "kutt", "land", "laud",
+  "lavad", "lod", "lund", "madar", "mull", "mut", "namard", "paki", "rand", "sala", "sali", "suvar",
+  "tatti",
 ]
 
 pub fn is_plausible(word: Word) -> Bool {
