@@ -11,6 +11,9 @@ const vowel_gap = 4
 const wrong_consonant = 5
 const consonant_gap = 6
 
+// Skipping a cluster is one slip, so it has to cost less than two likely ones.
+const skipped_cluster = 2 * likely_slip - 1
+
 // The cost of a consonant that belongs to no slot, together with its own built-in "a".
 pub const stray_syllable_cost = consonant_gap + built_in_a_gap
 
@@ -32,8 +35,7 @@ pub fn fill_cost(part: Part, typed: [Letter]) -> Int? {
   match (part, typed) {
     (:built_in_a, []) => built_in_a_gap
     (:piece(:nasal_dot), []) => likely_slip
-    // A cluster is one shape, so skipping it is one slip and not two.
-    (:piece(:cluster(_)), []) => consonant_gap
+    (:piece(:cluster(_)), []) => skipped_cluster
     (_, []) => part.letters().sum(gap_cost)
     (:piece(:nasal_dot), [:dot_n]) => likely_slip
     (:piece(:nasal_dot), _) => none

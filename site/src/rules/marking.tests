@@ -86,6 +86,7 @@ test "a cluster that's split by its own vowel sign is the only piece blamed" {
 test "a cluster that's skipped is blamed, and the syllable after it isn't" {
   expect misread("प्रसराम", "saraam") == [("pr", :left_out)]
   expect misread("नत्यराज", each("naraaj", "naaraaj")) == [("ty", :left_out)]
+  expect misread("क्षाश्रराज", "shraraaj") == [("k.sh", :left_out), ("aa", :left_out)]
   expect misread("बात्रुदिया", "baadiyaa") == [("tr", :left_out), ("u", :left_out)]
 }
 

@@ -132,10 +132,12 @@ test "a letter that's taken for any of its lookalikes is blamed alone, and is ca
   expect_noticed(:lookalike, lookalikes_taken)
 }
 
-// Whether a skip at `at` could as well be a slip at a neighbour, which has the same letter or its
-// lookalike. "mbaa" for "gambaa" may have skipped the "g", or taken it for "m" and halved the "mb".
+// Whether a skip at `at` could as well be a slip at a neighbour or a nasal dot that has the same
+// letter, or its lookalike. "mbaa" for "gambaa" may have skipped the "g", or taken it for "m" and
+// halved the "mb".
 fn is_like_a_neighbour(word: Word, at: Size) -> Bool {
   alike = word.syllables[at].base.letters().flat_map(letter => lookalikes_of(letter) + [letter])
+  if word.syllables[at].is_nasal and alike.has(:n) { return true }
   [at - 1, at + 1].any(beside => {
     word.syllables.get(beside) is some(neighbour)
       and neighbour.pieces().flat_map(piece => piece.letters()).any(letter => alike.has(letter))
