@@ -41,6 +41,10 @@ test "a consonant that's taken for the vowel i is noticed, though that runs into
   expect misread("डीना", "iiinaa") == [(".d", :lookalike(:d_i))]
 }
 
+test "of two cuts that are as likely as each other, the one that blames fewer pieces is taken" {
+  expect misread("नडी", "naii") == [(".d", :left_out)]
+}
+
 test "a vowel sign that's typed where it's drawn is the only piece blamed" {
   early: List<(Text, Slip)> = [("i", :drawn_before)]
   expect misread("किरन", each("ikran", "ikaran")) == early

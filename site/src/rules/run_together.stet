@@ -84,13 +84,14 @@ fn blames_no_more(one: Alignment, other: Alignment) -> Bool {
   }
 }
 
-fn unlikeliness(alignment: Alignment) -> Int {
+// The cost comes first, and the number of slips breaks a tie.
+fn unlikeliness(alignment: Alignment) -> (Int, Int) {
   var cost: Int = alignment.cost
   for index in 0..alignment.fills.size {
     if is_early_i(alignment.fills, index) { cost -= early_i_refund }
   }
 
-  cost
+  (cost, alignment.fills.count(fill => not fill.is_accepted()))
 }
 
 // Two lists of letters take the same keys to type if this makes them equal.
