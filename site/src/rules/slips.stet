@@ -46,7 +46,11 @@ pub fn diagnose(alignment: Alignment, index: Int) -> Slip {
     :piece(:sign(_)) if typed is [] | [:a] => :left_out
     :piece(_) if typed.is_empty() => :left_out
     :piece(:letter(shown)) => letter_slip(shown, typed)
-    :piece(:cluster(cluster)) => cluster_slip(cluster, cluster.with_dots(typed), cluster.with_dots(strays_after(alignment, index)))
+    :piece(:cluster(cluster)) => cluster_slip(
+      cluster,
+      cluster.with_dots(typed),
+      cluster.with_dots(strays_after(alignment, index)),
+    )
     :piece(_) => :other_letters
     _ if typed.is_empty() => :a_dropped
     _ if typed == [:i] and is_missed_i(fills, next_vowel_at(fills, index)) => :took_next_sign
@@ -65,9 +69,7 @@ pub fn is_early_i(fills: [Fill], sign_index: Int) -> Bool {
   if not is_missed_i(fills, sign_index) { return false }
   if fills[sign_index - 1].strays.has(:i) { return true }
   any index, before in fills {
-    next_vowel_at(fills, index) == sign_index
-      and before.typed == [:i]
-      and not before.is_accepted()
+    next_vowel_at(fills, index) == sign_index and before.typed == [:i] and not before.is_accepted()
   }
 }
 
