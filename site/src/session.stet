@@ -53,6 +53,8 @@ pub fn reveal_answer() {
 }
 
 pub fn next_name() {
+  claim before begin(next) { last deal returned next }
+
   remember_name()
   begin(deal(@drill.focus, @recent))
 }
@@ -66,6 +68,7 @@ pub fn practise(piece: Piece) {
 pub fn start_over() {
   // The name that was showing was made from pieces that are now forgotten.
   claim after erase_progress() returned _ { begin called }
+  claim before begin(next) { last deal returned next }
 
   erase_progress()
   begin(deal(none, @recent))
@@ -89,6 +92,11 @@ fn begin(next: Drill) {
 
 fn deal(last_focus: Piece?, to_avoid: [Word]) -> Drill {
   claim result.suits(@standings)
+
+  // A name with no weak piece suits the reader too, but would teach them nothing.
+  claim if @standings.is_familiar(result.focus) {
+    every piece: Piece { @standings.is_familiar(piece) }
+  }
 
   var rng = new_rng()
   next_drill(@standings, last_focus, to_avoid, edit rng)
