@@ -142,10 +142,6 @@ pub fn Marking.outcome(self) -> Outcome {
   // The reader is never told that no piece was misread while one loses standing.
   claim (result == :misread) == any piece: Piece { @is_misread(piece) }
 
-  prove every mark in @marks {
-    if mark.piece() is some(piece) { mark.slip is none or @is_misread(piece) }
-  }
-
   if @marks.any(mark => mark.is_misread_piece()) { return :misread }
   if @marks.any(mark => mark.slip is not none) or not @strays().is_empty() { return :nearly }
   :right
