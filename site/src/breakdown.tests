@@ -29,6 +29,12 @@ test "letters that are missing or extra are shown where they fell" {
   expect tab.texts(css(".change")) == ["+1", "+1", "+1", "+1", "+1", "+1"]
 }
 
+test "a reader who stops early gets a cross only under what they left out" {
+  tab = open_at_naakalaal()
+  answer_with(tab, each("naaka", "naak"))
+  expect tab.texts(css(".typed")) == ["✓ n", "✓ aa", "✓ k", "✓ a", "✗ –", "✗ –", "✗ –", "✓"]
+}
+
 test "a name that's skipped is taken apart without marks" {
   tab = open_at_naakalaal()
   tab.click("Show me")

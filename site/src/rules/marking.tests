@@ -121,3 +121,9 @@ fn letters_of(word: Word) -> List<Letter> { slots_of(word).flat_map(slot => slot
 test "a word's own letters are always right" (word: Word) {
   expect mark(word, letters_of(word)).outcome() == :right
 }
+
+test "an a that's typed last isn't crossed when the name goes on, and may be left off" {
+  expect slips("कमल", each("kama", "kam")) == [:left_out]
+  expect misread("कमल", "kama") == [("l", :left_out)]
+  expect marked("कमल", "kam") == marked("कमल", "kama")
+}
