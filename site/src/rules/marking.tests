@@ -127,3 +127,12 @@ test "an a that's typed last isn't crossed when the name goes on, and may be lef
   expect misread("कमल", "kama") == [("l", :left_out)]
   expect marked("कमल", "kam") == marked("कमल", "kama")
 }
+
+test "whatever the name, an answer that ends in a is never said to have dropped that a" (
+  word: Word,
+  start: List<Letter>,
+) {
+  marks = mark(word, start + [each(Letter.k, :m, :r), :a]).marks
+  last = marks.find_last_where(mark => not mark.fill.typed.is_empty()) else return
+  expect marks.get(last + 1)?.slip != :a_dropped
+}
