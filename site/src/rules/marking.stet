@@ -25,9 +25,13 @@ pub fn mark(word: Word, answer: [Letter]) -> Marking {
   // An answer is marked right if it spells the word, and never otherwise.
   claim (result.outcome() == :right) == spells(slots_of(word), answer)
 
-  // The marks hold what was typed, in order, apart from an unspoken final vowel.
+  // The marks hold what was typed, in order, apart from an unspoken final vowel. They leave it out,
+  // or have it if the answer stops early.
   claim is_record_of(result.letters(), answer, word)
     or (word.ends_in_unspoken_a() and is_record_of(result.letters() + [:a], answer, word))
+    or (word.ends_in_unspoken_a()
+      and not spells(slots_of(word), answer)
+      and keys_for(result.letters()) == keys_for(answer) + [:a])
 
   // However the answer is aligned, a consonant that's nowhere in it doesn't pass as read.
   claim every letter: Letter {
@@ -40,7 +44,9 @@ pub fn mark(word: Word, answer: [Letter]) -> Marking {
     unspoken_a_changes_no_verdict(slots_of(word), answer)
   }
 
-  mark_letters(word, without_unspoken_a(word, answer))
+  var marking = mark_letters(word, without_unspoken_a(word, answer))
+  if word.ends_in_unspoken_a() { marking.put_back_last_a() }
+  marking
 }
 
 // The letters are the same, except that a wrong answer may have its vowels cut in other places.
@@ -64,6 +70,17 @@ fn without_unspoken_a(word: Word, answer: [Letter]) -> [Letter] {
   }
 
   answer
+}
+
+// If an answer stops early, at a consonant, the "a" that may be left off its end is that one's.
+fn Marking.put_back_last_a(edit self) {
+  last =
+    @marks.find_last_where(mark => not (mark.fill.strays + mark.fill.typed).is_empty()) else return
+  ends_in_consonant = @left_over.is_empty() and @marks[last].fill.typed.last()?.is_vowel() == false
+  if ends_in_consonant and @marks.get(last + 1)?.fill.slot.part == :built_in_a {
+    fill = Fill { slot: @marks[last + 1].fill.slot, strays: [], typed: [:a] }
+    @marks[last + 1] = Mark { fill, slip: none }
+  }
 }
 
 fn mark_letters(word: Word, letters: [Letter]) -> Marking {
