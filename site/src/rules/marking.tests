@@ -94,6 +94,12 @@ test "a cluster that's skipped is blamed, and the syllable after it isn't" {
   expect misread("बात्रुदिया", "baadiyaa") == [("tr", :left_out), ("u", :left_out)]
 }
 
+test "a syllable that's skipped is blamed alone, even beside one like it" {
+  expect misread("गम्बा", "mbaa") == [("g", :left_out)]
+  expect misread("तन्दवाल", each("ndavaal", "ndavaala")) == [("t", :left_out)]
+  expect misread("वुक्रिया", "kriyaa") == [("v", :left_out), ("u", :left_out)]
+}
+
 test "two slips in one word are told apart" {
   expect misread("भिला", "imalaa") == [("bh", :lookalike(:m_bh)), ("i", :drawn_before)]
 }
