@@ -132,9 +132,21 @@ test "a letter that's taken for any of its lookalikes is blamed alone, and is ca
   expect_noticed(:lookalike, lookalikes_taken)
 }
 
-// Whether a skip at `at` could as well be a slip at a neighbour or a nasal dot that has the same
-// letter, or its lookalike. "mbaa" for "gambaa" may have skipped the "g", or taken it for "m" and
-// halved the "mb".
+// If what's left ends in a built-in "a", that may be typed or left off.
+fn syllables_skipped(word: Word, at: Size) -> List<Misreading> {
+  rest = Word { syllables: word.syllables[..at] + word.syllables[at + 1..] }
+  [typed_with(rest, []), rest.spelling()].map(typed => Misreading {
+    typed,
+    pieces: word.syllables[at].pieces(),
+  })
+}
+
+test "a syllable that's skipped is blamed alone, whatever stands beside it" {
+  expect_noticed(:left_out, syllables_skipped)
+}
+
+// Whether skipping the base at `at` could as well be a slip at a neighbour or a nasal dot that has
+// the same letter, or its lookalike.
 fn is_like_a_neighbour(word: Word, at: Size) -> Bool {
   alike = word.syllables[at].base.letters().flat_map(letter => lookalikes_of(letter) + [letter])
   if word.syllables[at].is_nasal and alike.has(:n) { return true }
@@ -144,24 +156,19 @@ fn is_like_a_neighbour(word: Word, at: Size) -> Bool {
   })
 }
 
-// The whole syllable is skipped, or just its base.
-fn skips(word: Word, at: Size) -> List<Misreading> {
+fn bases_skipped(word: Word, at: Size) -> List<Misreading> {
   if is_like_a_neighbour(word, at) { return [] }
 
   syllable = word.syllables[at]
-  without_syllable = typed_with(word, [(at, Typing { base: "", vowel: "", nasal: "" })])
-  without_base = typed_with(word, [(at, Typing { ..typing_of(syllable), base: "" })])
-  both = [
-    Misreading { typed: without_syllable, pieces: syllable.pieces() },
-    Misreading { typed: without_base, pieces: [syllable.base] },
-  ]
+  typed = typed_with(word, [(at, Typing { ..typing_of(syllable), base: "" })])
 
   // The key reads these two as "ii" and "uu", whatever was meant by them.
-  both.filter(skip => not skip.typed.contains("ee") and not skip.typed.contains("oo"))
+  if typed.contains("ee") or typed.contains("oo") { return [] }
+  [Misreading { typed, pieces: [syllable.base] }]
 }
 
-test "a letter, a cluster or a syllable that's skipped is blamed alone" {
-  expect_noticed(:left_out, skips)
+test "a letter or a cluster that's skipped is blamed alone" {
+  expect_noticed(:left_out, bases_skipped)
 }
 
 // The cluster is split or halved, or its hook for "r" is read where it's drawn.
