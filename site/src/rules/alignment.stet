@@ -11,8 +11,15 @@ pub fn Fill.is_accepted(self) -> Bool { @slot.part.accepts(@typed) }
 
 pub fn Fill.is_exact(self) -> Bool { @strays.is_empty() and @is_accepted() }
 
+pub fn Fill.is_empty(self) -> Bool { @strays.is_empty() and @typed.is_empty() }
+
 pub fn Alignment.is_exact(self) -> Bool {
   @left_over.is_empty() and @fills.all(fill => fill.is_exact())
+}
+
+// The number of places where the answer and the word differ.
+pub fn Alignment.slip_count(self) -> Int {
+  @fills.count(fill => not fill.is_exact()) + if @left_over.is_empty() { 0 } else { 1 }
 }
 
 pub spec fn Alignment.letters(self) -> [Letter] {

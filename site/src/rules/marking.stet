@@ -2,6 +2,7 @@
 import ./alignment { Alignment, Fill }
 import ./pieces { Letter, Piece }
 import ./run_together { align_answer, keys_for }
+import ./skips { align_skip }
 import ./slips { Slip, diagnose }
 import ./slots { slots_of, spells, unspoken_a_changes_no_verdict }
 import ./words { Word }
@@ -74,8 +75,7 @@ fn without_unspoken_a(word: Word, answer: [Letter]) -> [Letter] {
 
 // If an answer stops early, at a consonant, the "a" that may be left off its end is that one's.
 fn Marking.put_back_last_a(edit self) {
-  last =
-    @marks.find_last_where(mark => not (mark.fill.strays + mark.fill.typed).is_empty()) else return
+  last = @marks.find_last_where(mark => not mark.fill.is_empty()) else return
   ends_in_consonant = @left_over.is_empty() and @marks[last].fill.typed.last()?.is_vowel() == false
   if ends_in_consonant and @marks.get(last + 1)?.fill.slot.part == :built_in_a {
     fill = Fill { slot: @marks[last + 1].fill.slot, strays: [], typed: [:a] }
@@ -96,7 +96,10 @@ fn mark_letters(word: Word, letters: [Letter]) -> Marking {
   claim spells(slots_of(word), letters)
     == (result.left_over.is_empty() and every mark in result.marks { mark.fill.is_exact() })
 
-  alignment = align_answer(slots_of(word), letters)
+  // Where one slip already explains the answer, a skipped syllable would be no better a guess.
+  slots = slots_of(word)
+  guess = align_answer(slots, letters)
+  alignment = if guess.slip_count() <= 1 { guess } else { align_skip(slots, letters) else guess }
   Marking { word, marks: marks_for(alignment), left_over: alignment.left_over }
 }
 

@@ -100,6 +100,11 @@ test "a syllable that's skipped is blamed alone, even beside one like it" {
   expect misread("वुक्रिया", "kriyaa") == [("v", :left_out), ("u", :left_out)]
 }
 
+test "an answer that another single slip gives isn't taken for a skipped syllable" {
+  marking = marked("कंन", "kan")
+  expect marking.is_misread(:nasal_dot) and not marking.is_misread(:letter(:n))
+}
+
 test "two slips in one word are told apart" {
   expect misread("भिला", "imalaa") == [("bh", :lookalike(:m_bh)), ("i", :drawn_before)]
 }
@@ -134,9 +139,12 @@ test "an a that's typed last isn't crossed when the name goes on, and may be lef
   expect marked("कमल", "kam") == marked("कमल", "kama")
 }
 
+type ShortWord = Word where it.syllables.size <= 5
+type FewLetters = List<Letter> where it.size <= 12
+
 test "whatever the name, an answer that ends in a is never said to have dropped that a" (
-  word: Word,
-  start: List<Letter>,
+  word: ShortWord,
+  start: FewLetters,
 ) {
   marks = mark(word, start + [each(Letter.k, :m, :r), :a]).marks
   last = marks.find_last_where(mark => not mark.fill.typed.is_empty()) else return

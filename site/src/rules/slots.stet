@@ -13,6 +13,8 @@ pub fn Part.letters(self) -> List<Letter> {
   }
 }
 
+pub fn Part.is_base(self) -> Bool { self is :piece(piece) and piece.is_base() }
+
 pub fn Part.accepts(self, typed: [Letter]) -> Bool {
   claim if typed == @letters() { result }
   claim if result { typed.size <= 2 }
