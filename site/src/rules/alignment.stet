@@ -121,10 +121,10 @@ fn best_skip(letters: [Letter], at: Size, row: [Route]) -> Route {
   claim result.cost > 0
 
   alone = row[at + 1].after_strays(1, gap_cost(letters[at]))
-  if letters[at].is_vowel() or letters.get(at + 1) != :a { return alone }
+  if letters[at].is_vowel() or letters.get(at + 1)?.is_vowel() != true { return alone }
 
-  with_its_a = row[at + 2].after_strays(2, stray_syllable_cost)
-  if with_its_a.cost < alone.cost { with_its_a } else { alone }
+  with_its_vowel = row[at + 2].after_strays(2, stray_syllable_cost)
+  if with_its_vowel.cost < alone.cost { with_its_vowel } else { alone }
 }
 
 fn Route.after_strays(self, count: Size, cost: Size) -> Route {

@@ -33,12 +33,17 @@ test "a cluster keeps the letters that were typed for it" {
   expect shared_out("शर्मा", "shamraa") == "sh a mr aa"
 }
 
-// An "a" costs 2, and not 4, if it comes straight after a stray consonant.
+test "an extra syllable is kept whole, whatever its vowel" {
+  expect shared_out("कमल", "kamalji") == "k a m a l _ [ji]"
+  expect shared_out("कमल", "kamalil") == "k a m a [li] l _"
+}
+
+// A vowel costs 2, and not 4, if it comes straight after a stray consonant.
 fn strays_cost(strays: [Letter]) -> Int {
   var cost = 0
   for at, letter in strays {
-    is_built_in = letter == :a and at > 0 and not strays[at - 1].is_vowel()
-    cost += if is_built_in { 2 } else { gap_cost(letter) }
+    is_its_own = letter.is_vowel() and at > 0 and not strays[at - 1].is_vowel()
+    cost += if is_its_own { 2 } else { gap_cost(letter) }
   }
 
   cost

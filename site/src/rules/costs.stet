@@ -14,7 +14,7 @@ const consonant_gap = 6
 // Skipping a cluster is one slip, so it has to cost less than two likely ones.
 const skipped_cluster = 2 * likely_slip - 1
 
-// The cost of a consonant that belongs to no slot, together with its own built-in "a".
+// The cost of a consonant that belongs to no slot, together with its own vowel.
 pub const stray_syllable_cost = consonant_gap + built_in_a_gap
 
 // The most letters that a slip can put in one slot, as when the cluster "pr" is typed "par".
