@@ -33,7 +33,7 @@ pub view Breakdown(review: Review, is_answered: Bool) {
 view Column(mark: Mark, syllable: Syllable, review: Review, is_answered: Bool) {
   live part = mark.fill.slot.part
 
-  <div class="column" class.wrong={mark.slip is not none}>
+  <div class="column" class.wrong={mark.is_wrong()}>
     <div class="drawing">
       if mark.piece() is some(piece) { <DrawnSyllable syllable={syllable} piece={piece}/> }
     </div>
@@ -56,14 +56,14 @@ view Column(mark: Mark, syllable: Syllable, review: Review, is_answered: Bool) {
 
 view Typed(mark: Mark) {
   <span class="spelling typed">
-    if mark.fill.slot.part == :unspoken_a and mark.slip is none {
+    if mark.fill.slot.part == :unspoken_a and not mark.is_wrong() {
       "✓"
-    } else if mark.slip is none {
+    } else if not mark.is_wrong() {
       "✓ {spell(mark.fill.typed)}"
     } else if mark.fill.typed.is_empty() {
       "✗ –"
     } else {
-      "✗ {spell(mark.fill.typed)}"
+      "✗ {spell(mark.taken_for())}"
     }
   </span>
 }

@@ -29,6 +29,14 @@ test "letters that are missing or extra are shown where they fell" {
   expect tab.texts(css(".change")) == ["+1", "+1", "+1", "+1", "+1", "+1"]
 }
 
+test "a letter with an imagined sign is crossed and highlighted" {
+  tab = open_at_naakalaal()
+  answer_with(tab, "naakolaal")
+  expect tab.texts(css(".wrong .typed")) == ["✗ ko", "✗ o"]
+  expect tab.count(css(".name .lit")) == 1 and tab.attribute(css(".name .lit"), "data-text") == "क"
+  expect tab.texts(css(".notes h4")) == ["Seeing what isn't there"]
+}
+
 test "a reader who stops early gets a cross only under what they left out" {
   tab = open_at_naakalaal()
   answer_with(tab, each("naaka", "naak"))

@@ -20,7 +20,7 @@ test "the totals count names" {
   tab = open_after_five_names()
   expect tab.texts(css(".stats dd")) == ["5", "1", "5 of 74"]
   expect tab.texts(css(".slips b"))
-    == ["2 names", "1 name", "0 names", "0 names", "1 name", "1 name"]
+    == ["2 names", "1 name", "0 names", "0 names", "1 name", "1 name", "0 names"]
   expect tab.texts(css(".slips li > span:first-child"))[..2]
     == ["Lookalike letters", "Drawn before, read after"]
   expect tab.attribute(css(".slips li:nth-child(2) .bar"), "style")?.contains("50%") == true
@@ -32,6 +32,35 @@ test "the misread pieces are listed, with the worst first" {
     == ["consonant dh", "gh", "", "0", "3", "vowel sign i", "a", "", "0", "1"]
   tab.click("About the consonant dh")
   expect tab.texts(css("dialog figcaption")) == ["gh", "dh"]
+}
+
+test "seeing what isn't there is counted once for a name, and listed as it was typed" {
+  tab = open_tab("/")
+  save_progress_after(tab, [("कमल", "komul")])
+  tab.click("Progress")
+  expect tab.texts(css(".slips li > span:first-child")).last() == "Seeing what isn't there"
+  expect tab.texts(css(".slips b")) == List.filled(6, Text("0 names")) + ["1 name"]
+  expect tab.texts(css("tbody .spelling")) == ["ko", "mu"]
+}
+
+test "progress that was saved with six kinds of slip still opens" {
+  tab = open_tab("/")
+  tab.store(
+    :local,
+    "progress",
+    [
+      `{"standings":{"met":[[{"letter":"dh"},{"level":2,"times_right":4,"times_misread":1}]]},`,
+      `"names_read":6,"names_right":3,"names_by_slip":[["lookalike",1],["built_in_a",2]],`,
+      `"last_taken_for":[[{"letter":"dh"},"gh"]]}`,
+    ].join(""),
+  )
+  tab.reload()
+  tab.click("Progress")
+  expect tab.texts(css(".stats dd")) == ["6", "3", "5 of 74"]
+  expect tab.texts(css(".slips b"))
+    == ["1 name", "0 names", "0 names", "0 names", "0 names", "2 names", "0 names"]
+  expect tab.texts(css("tbody td")) == ["consonant dh", "gh", "", "4", "1"]
+  expect tab.attribute(css("tbody .meter"), "aria-label") == "Standing 2 of 4"
 }
 
 test "a new reader is told what will go here" {

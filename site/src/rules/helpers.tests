@@ -1,9 +1,13 @@
-import ./answers { read_answer }
+import ./answers { max_answer_size, read_answer }
 import ./drills { plainest_syllable }
-import ./pieces { Piece }
+import ./pieces { Letter, Piece }
 import ./standings { Standings }
 import ./marking { Marking, mark }
 import ./words { Word }
+
+// No name that's dealt is longer, and marking a very long one is slow.
+pub type ShortWord = Word where it.syllables.size <= 5
+pub type FewLetters = List<Letter> where it.size <= max_answer_size
 
 pub fn marked(word: Str, answer: Str) -> Marking { mark(Word.of(word), read_answer(answer)) }
 

@@ -1,20 +1,27 @@
 // Marks an answer piece by piece.
 import ./alignment { Alignment, Fill }
+import ./imagined { Imagined, imagined_at }
 import ./pieces { Letter, Piece }
 import ./run_together { align_answer, keys_for }
 import ./skips { align_skip }
-import ./slips { Slip, diagnose }
+import ./slips { Slip, SlipKind, diagnose }
 import ./slots { slots_of, spells, unspoken_a_changes_no_verdict }
 import ./words { Word }
 
-pub type Mark { pub readonly fill: Fill, pub readonly slip: Slip? }
-  // A slot is marked wrong exactly when the letters that it was given don't spell it.
+// A letter or cluster is misread if it has a slip, or if something was imagined on it.
+pub type Mark {
+  pub readonly fill: Fill,
+  pub readonly slip: Slip?,
+  pub readonly imagined: Imagined?,
+}
+  // A slot has a slip exactly when the letters that it was given don't spell it.
   claim (@slip is none) == @fill.slot.part.accepts(@fill.typed)
+  claim @imagined is none or @fill.slot.part.is_base()
 
 pub data Marking { word: Word, marks: List<Mark>, left_over: List<Letter> }
 
-// An answer is `nearly` right if it gave every piece, but added a letter or slipped at a built-in
-// "a".
+// An answer is `nearly` right if no piece was misread, but it has extra letters or dropped a
+// built-in "a".
 pub type Outcome = right | nearly | misread
 
 pub fn mark(word: Word, answer: [Letter]) -> Marking {
@@ -79,7 +86,7 @@ fn Marking.put_back_last_a(edit self) {
   ends_in_consonant = @left_over.is_empty() and @marks[last].fill.typed.last()?.is_vowel() == false
   if ends_in_consonant and @marks.get(last + 1)?.fill.slot.part == :built_in_a {
     fill = Fill { slot: @marks[last + 1].fill.slot, strays: [], typed: [:a] }
-    @marks[last + 1] = Mark { fill, slip: none }
+    @marks[last + 1] = Mark { fill, slip: none, imagined: none }
   }
 }
 
@@ -114,6 +121,7 @@ fn marks_for(alignment: Alignment) -> List<Mark> {
     marks.push(Mark {
       fill,
       slip: if fill.is_accepted() { none } else { diagnose(alignment, index) },
+      imagined: imagined_at(alignment, index),
     })
   }
 
@@ -124,10 +132,26 @@ pub fn Mark.piece(self) -> Piece? {
   if @fill.slot.part is :piece(piece) { piece } else { none }
 }
 
-pub fn Mark.is_misread_piece(self) -> Bool {
-  claim result == (@fill.slot.part is :piece(_) and not @fill.slot.part.accepts(@fill.typed))
+pub fn Mark.is_wrong(self) -> Bool { @slip is not none or @imagined is not none }
 
-  @slip is not none and @piece() is not none
+pub fn Mark.is_misread_piece(self) -> Bool {
+  claim result
+    == (@fill.slot.part is :piece(_)
+      and (not @fill.slot.part.accepts(@fill.typed) or @imagined is not none))
+
+  @is_wrong() and @piece() is not none
+}
+
+pub fn Mark.slip_kinds(self) -> List<SlipKind> {
+  var kinds = List<SlipKind>()
+  if @slip is some(slip) { kinds.push(slip.kind()) }
+  if @imagined is not none { kinds.push(:imagined) }
+  kinds
+}
+
+// The letters that were typed for this slot, together with any that were imagined on it.
+pub fn Mark.taken_for(self) -> List<Letter> {
+  if @imagined?.vowel is some(vowel) { @fill.typed + [vowel] } else { @fill.typed }
 }
 
 spec fn Marking.letters(self) -> [Letter] {
@@ -138,10 +162,11 @@ pub fn Marking.has_piece(self, piece: Piece) -> Bool { @marks.any(mark => mark.p
 
 pub fn Marking.is_misread(self, piece: Piece) -> Bool {
   claim result == any mark in @marks {
-    mark.fill.slot.part == :piece(piece) and not mark.fill.slot.part.accepts(mark.fill.typed)
+    mark.fill.slot.part == :piece(piece)
+      and (not mark.fill.slot.part.accepts(mark.fill.typed) or mark.imagined is not none)
   }
 
-  @marks.any(mark => mark.piece() == piece and mark.slip is not none)
+  @marks.any(mark => mark.piece() == piece and mark.is_wrong())
 }
 
 // A misread piece often takes a built-in "a" with it, which isn't then a slip worth reporting.

@@ -1,4 +1,4 @@
-import ./helpers { marked }
+import ./helpers { FewLetters, ShortWord, marked }
 
 // Each misread piece by its spelling, with the slip that was found.
 fn misread(word: Str, answer: Str) -> List<(Text, Slip)> {
@@ -18,10 +18,10 @@ test "a final vowel that is spoken can't be left off" {
   expect misread("कमला", each("kamal", "kamala")) == [("aa", :left_out)]
 }
 
-test "a slip at a built-in a blames no piece" {
+test "a dropped built-in a, or an extra vowel or syllable, blames no piece" {
   expect slips("कमला", "kamlaa") == [:a_dropped]
-  expect slips("कमल", "kamalaa") == [:sign_imagined]
-  expect marked("कमल", each("kamalaa", "kaml", "kimal", "kamals")).outcome() == :nearly
+  expect marked("कमल", each("kmal", "kaml", "akamal", "kamaral", "kamalji", "kamals")).outcome()
+    == :nearly
 }
 
 test "a lookalike consonant is noticed, in a cluster too" {
@@ -39,6 +39,14 @@ test "a consonant that's taken for the vowel i is noticed, though that runs into
   expect misread("अडनगर", "ainagar") == [(".d", :lookalike(:d_i))]
   expect misread("मझीरा", "maiiiraa") == [("jh", :lookalike(:i_jh))]
   expect misread("डीना", "iiinaa") == [(".d", :lookalike(:d_i))]
+}
+
+test "a consonant that's taken for a vowel isn't a sign on the one before" {
+  blamed = marked("रमधर", each("ramadhai", "ramadhau")).marks_to_explain()
+  expect blamed.map(mark => mark.piece()) == [Piece.letter(:r)]
+  expect not marked("मझधर", "maiiadhar").is_misread(:letter(:m))
+  expect marked("डरना", "iiranaa").marks_to_explain().flat_map(mark => mark.slip_kinds())
+    == [:lookalike]
 }
 
 test "of two cuts that are as likely as each other, the one that blames fewer pieces is taken" {
@@ -138,9 +146,6 @@ test "an a that's typed last isn't crossed when the name goes on, and may be lef
   expect misread("कमल", "kama") == [("l", :left_out)]
   expect marked("कमल", "kam") == marked("कमल", "kama")
 }
-
-type ShortWord = Word where it.syllables.size <= 5
-type FewLetters = List<Letter> where it.size <= 12
 
 test "whatever the name, an answer that ends in a is never said to have dropped that a" (
   word: ShortWord,

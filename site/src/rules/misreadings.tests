@@ -4,7 +4,7 @@ import random
 import ./drills { make_drill }
 import ./helpers { knowing, marked }
 import ./lookalikes { lookalikes_of }
-import ./pieces { Piece, all_pieces }
+import ./pieces { Piece, Sign, all_pieces }
 import ./slips { SlipKind }
 import ./words { Syllable, Word }
 
@@ -46,7 +46,7 @@ fn dealt_names() -> List<Word> {
 fn is_noticed(word: Word, misreading: Misreading, kind: SlipKind) -> Bool {
   marking = marked(word.text(), misreading.typed)
   word.pieces().all(piece => marking.is_misread(piece) == misreading.pieces.has(piece))
-    and marking.marks_to_explain().all(mark => mark.slip?.kind() == kind)
+    and marking.marks_to_explain().all(mark => mark.slip_kinds() == [kind])
 }
 
 // `misread` gives the ways to slip at one syllable of a word.
@@ -199,4 +199,19 @@ fn clusters_missed(word: Word, at: Size, dot: Str) -> List<Misreading> {
 test "a cluster that's missed is blamed alone, and is called that, with its dots or without" {
   dot = each(".", "")
   expect_noticed(:missed_cluster, (word, at) => clusters_missed(word, at, dot))
+}
+
+fn signs_imagined(word: Word, at: Size) -> List<Misreading> {
+  syllable = word.syllables[at]
+  if not syllable.has_built_in_a() { return [] }
+
+  Sign.all.map(sign => Misreading {
+    typed: typed_with(word, [(at, Typing { ..typing_of(syllable), vowel: sign.vowel.spelling })]),
+    pieces: [syllable.base],
+  })
+}
+
+test "a vowel sign that isn't there blames just the letter or cluster that it was seen on" {
+  set_time_limit(120s)
+  expect_noticed(:imagined, signs_imagined)
 }

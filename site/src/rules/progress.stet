@@ -101,13 +101,13 @@ fn Progress.record(edit self, marking: Marking) -> Review {
 
   marks = marking.marks_to_explain()
   for kind in SlipKind.all {
-    if marks.any(slipped => slipped.slip?.kind() == kind) {
+    if marks.any(slipped => slipped.slip_kinds().has(kind)) {
       @names_by_slip.get_or_insert(kind, 0) += 1
     }
   }
 
   for slipped in marks {
-    if slipped.piece() is some(piece) { @last_taken_for[piece] = spell(slipped.fill.typed) }
+    if slipped.piece() is some(piece) { @last_taken_for[piece] = spell(slipped.taken_for()) }
   }
 
   Review { marking, before, after: @standings }

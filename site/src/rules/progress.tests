@@ -16,3 +16,30 @@ test "an answer moves the standings of its word, and is counted" {
   expect progress.times_slipped(:lookalike) == 1
   expect progress.last_taken_for.get(:letter(:m)) == "bh"
 }
+
+// The standing of each of a word's pieces after an answer, if they all stood at 3.
+fn levels_after(text: Str, answer: Str) -> List<Int> {
+  met = all_pieces.map(piece => "[{json.encode(piece)}, \{\"level\": 3}]").join(",")
+  var progress = Progress { standings: json.decode<Standings>("\{\"met\": [{met}]}") }
+  word = progress.record_answer(Word.of(text), answer).marking.word
+  word.pieces().map(piece => progress.standings.level(piece))
+}
+
+test "a sign that isn't there costs its consonant standing, even the last" {
+  expect levels_after("कमल", "komul") == [1, 1, 4]
+  expect levels_after("कमल", "kamalaa") == [4, 4, 1]
+  expect levels_after("प्रभा", "prubhaa") == [1, 4, 4]
+  expect levels_after("कमल", each("kamala", "kmal", "akamal", "kamaral")) == [4, 4, 4]
+}
+
+test "letters that another slip explains cost only that slip's piece" {
+  expect levels_after("पंजिका", "pinjakaa") == [4, 4, 4, 1, 4, 4]
+  expect levels_after("शर्मा", "shamaar") == [4, 1, 4]
+  expect levels_after("क्रिप्रराम", "kirapraraam") == [1, 4, 4, 4, 4, 4]
+  expect levels_after("खेत", "rvet") == [1, 4, 4]
+}
+
+test "a skipped syllable costs only its own pieces" {
+  expect levels_after("गम्बा", "mbaa") == [1, 4, 4]
+  expect levels_after("कमल", each("kama", "kam")) == [4, 4, 1]
+}

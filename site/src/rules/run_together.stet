@@ -2,6 +2,7 @@
 // early is "ainal", and "bi.d" with its ".d" taken for "i" is "bii". The "a" of the one and the "i"
 // of the other were read correctly, though the key would make them part of "ai" and "ii".
 import ./alignment { Alignment, align }
+import ./imagined { imagined_at }
 import ./pieces { Letter }
 import ./slips { is_early_i }
 import ./slots { Slot, spells }
@@ -31,7 +32,11 @@ pub fn align_answer(slots: [Slot], letters: [Letter]) -> Alignment {
 
   // No piece loses standing by a cut.
   claim every index, fill in align(slots, letters).fills {
-    if fill.is_accepted() { result.fills[index].is_accepted() }
+    if fill.is_accepted() {
+      result.fills[index].is_accepted()
+        and (imagined_at(result, index) is none
+          or imagined_at(align(slots, letters), index) is not none)
+    }
   }
 
   as_typed = align(slots, letters)
@@ -80,7 +85,9 @@ fn cuts_at(letters: [Letter], at: Size) -> List<List<Letter>> {
 
 fn blames_no_more(one: Alignment, other: Alignment) -> Bool {
   every index, fill in other.fills {
-    not fill.is_accepted() or one.fills.get(index)?.is_accepted() == true
+    not fill.is_accepted()
+      or (one.fills.get(index)?.is_accepted() == true
+        and (imagined_at(one, index) is none or imagined_at(other, index) is not none))
   }
 }
 

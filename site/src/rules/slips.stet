@@ -25,6 +25,7 @@ pub type SlipKind =
   | left_out
   | other_letters
   | built_in_a
+  | imagined
 
 pub fn Slip.kind(self) -> SlipKind {
   match self {
@@ -33,7 +34,8 @@ pub fn Slip.kind(self) -> SlipKind {
     :cluster_split | :cluster_halved(_) | :cluster_reversed => :missed_cluster
     :left_out => :left_out
     :other_letters => :other_letters
-    :a_dropped | :sign_imagined | :took_next_sign => :built_in_a
+    :a_dropped | :took_next_sign => :built_in_a
+    :sign_imagined => :imagined
   }
 }
 

@@ -14,20 +14,27 @@ pub data Note { title: Text, text: Text, figures: List<Figure> = [] }
 pub fn notes_for(marking: Marking) -> List<Note> {
   var notes = List<Note>()
   for mark in marking.marks_to_explain() {
-    slip = mark.slip else continue
-    syllable = marking.word.syllables[mark.fill.slot.syllable]
-    note = match mark.piece() {
-      some(piece) => piece_note(slip, piece, syllable, mark.fill.typed)
-      none => built_in_a_note(syllable, mark)
+    for note in notes_on(mark, marking.word.syllables[mark.fill.slot.syllable]) {
+      if not notes.has(note) { notes.push(note) }
     }
-
-    if not notes.has(note) { notes.push(note) }
   }
 
   if marking.outcome() == :nearly and not marking.strays().is_empty() {
     text = "Nothing in the name spells “{spell(marking.strays())}” where you typed it."
     notes.push(Note { title: "Extra letters", text })
   }
+
+  notes
+}
+
+fn notes_on(mark: Mark, syllable: Syllable) -> List<Note> {
+  piece = mark.piece() else return [dropped_a_note(syllable)]
+  var notes = List<Note>()
+  if mark.slip is some(slip) {
+    notes.push(piece_note(slip, piece, syllable, mark.fill.typed))
+  }
+
+  if mark.imagined is not none { notes.push(imagined_note(syllable, mark.taken_for())) }
 
   notes
 }
@@ -39,6 +46,7 @@ pub table title_for(kind: SlipKind) -> Str {
   :left_out       => "Left out"
   :other_letters  => "Read as something else"
   :built_in_a     => "The built-in “a”"
+  :imagined       => "Seeing what isn't there"
 }
 
 fn piece_note(slip: Slip, piece: Piece, syllable: Syllable, typed: [Letter]) -> Note {
@@ -70,17 +78,19 @@ fn piece_note(slip: Slip, piece: Piece, syllable: Syllable, typed: [Letter]) -> 
   Note { title: title_for(slip.kind()), text, figures }
 }
 
-fn built_in_a_note(syllable: Syllable, mark: Mark) -> Note {
+fn imagined_note(syllable: Syllable, typed: [Letter]) -> Note {
   base = syllable.base.spelling()
-  text = if mark.fill.typed.is_empty() {
-    "This “{base}” isn't joined to the next letter, so it keeps its “a”. Speakers often swallow that, but the key spells it."
-  } else {
-    "This “{base}” has no vowel sign, so its vowel is a plain “a” and not “{spell(mark.fill.typed)}”."
+  Note {
+    title: title_for(:imagined),
+    text: "The name has “{base}a” where you typed “{spell(typed)}”. This “{base}” has no vowel sign, so its vowel is a plain “a”.",
+    figures: [Figure { syllable, caption: syllable.spelling() }],
   }
+}
 
+fn dropped_a_note(syllable: Syllable) -> Note {
   Note {
     title: title_for(:built_in_a),
-    text,
+    text: "This “{syllable.base.spelling()}” isn't joined to the next letter, so it keeps its “a”. Speakers often swallow that, but the key spells it.",
     figures: [Figure { syllable, caption: syllable.spelling() }],
   }
 }

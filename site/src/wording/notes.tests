@@ -1,6 +1,5 @@
-import ../rules/helpers { marked }
+import ../rules/helpers { FewLetters, ShortWord, marked }
 import ../rules/marking { mark }
-import ../rules/words { Word }
 
 fn only_note(word: Str, answer: Str) -> Note {
   [note] = notes_for(marked(word, answer)) else panic("there should be one note")
@@ -41,14 +40,25 @@ test "a forgotten dot is pointed out" {
   expect note.text.ends_with("Type the dot too.") and figures_in(note) == ["टे .t", "त t"]
 }
 
+test "an imagined sign is told apart from what the name has" {
+  note = only_note("कमल", "kamalaa")
+  expect note.title == "Seeing what isn't there" and figures_in(note) == ["ल la"]
+  expect note.text
+    == "The name has “la” where you typed “laa”. This “l” has no vowel sign, so its vowel is a plain “a”."
+}
+
+test "a letter that's taken for another, and given a sign too, has a note for each" {
+  expect notes_for(marked("धन", "ghon")).map(note => note.title)
+    == ["Lookalike letters", "Seeing what isn't there"]
+}
+
 test "an answer that's nearly right is told why" {
   expect only_note("कमला", "kamlaa").text.starts_with("This “m” isn't joined to the next letter")
-  expect only_note("कमल", "kamalaa").text.ends_with("a plain “a” and not “aa”.")
   expect only_note("कमला", "kamalaaji").text
     == "Nothing in the name spells “ji” where you typed it."
 }
 
-test "every answer that isn't right has a note" (word: Word, answer: List<Letter>) {
+test "every answer that isn't right has a note" (word: ShortWord, answer: FewLetters) {
   marking = mark(word, answer)
   expect notes_for(marking).is_empty() == (marking.outcome() == :right)
 }
