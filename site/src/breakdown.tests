@@ -23,9 +23,9 @@ test "the final vowel earns the same whether it's typed or not" {
 
 test "letters that are missing or extra are shown where they fell" {
   tab = open_at_naakalaal()
-  answer_with(tab, "snaaklaalaji")
+  answer_with(tab, "sanaaklaalaji")
   expect tab.is_visible("Nearly, and no piece was misread")
-  expect tab.texts(css(".wrong .typed")) == ["✗ s", "✗ –", "✗ ji"]
+  expect tab.texts(css(".wrong .typed")) == ["✗ sa", "✗ –", "✗ ji"]
   expect tab.texts(css(".change")) == ["+1", "+1", "+1", "+1", "+1", "+1"]
 }
 
@@ -34,6 +34,14 @@ test "a letter with an imagined sign is crossed and highlighted" {
   answer_with(tab, "naakolaal")
   expect tab.texts(css(".wrong .typed")) == ["✗ ko", "✗ o"]
   expect tab.count(css(".name .lit")) == 1 and tab.attribute(css(".name .lit"), "data-text") == "क"
+  expect tab.texts(css(".notes h4")) == ["Seeing what isn't there"]
+}
+
+test "a letter with an imagined consonant is crossed, and its syllable is highlighted" {
+  tab = open_at_naakalaal()
+  answer_with(tab, "nraakalaal")
+  expect tab.texts(css(".wrong .typed")) == ["✗ nr", "✗ r"] and tab.texts(css(".fell")) == ["−2"]
+  expect tab.count(css(".name .lit")) == 1 and tab.attribute(css(".name .lit"), "data-text") == "ना"
   expect tab.texts(css(".notes h4")) == ["Seeing what isn't there"]
 }
 

@@ -1,5 +1,5 @@
 // Shares out an answer's letters among a word's slots, in the way that costs least.
-import ./costs { fill_cost, gap_cost, longest_fill, stray_syllable_cost }
+import ./costs { fill_cost, gap_cost, longest_fill, stray_cluster_cost, stray_syllable_cost }
 import ./pieces { Letter }
 import ./slots { Slot, spells }
 
@@ -15,6 +15,11 @@ pub fn Fill.is_empty(self) -> Bool { @strays.is_empty() and @typed.is_empty() }
 
 pub fn Alignment.is_exact(self) -> Bool {
   @left_over.is_empty() and @fills.all(fill => fill.is_exact())
+}
+
+// Past the last slot, they're the letters that are left over.
+pub fn Alignment.strays_before(self, index: Int) -> List<Letter> {
+  @fills.get(index)?.strays else @left_over
 }
 
 // The number of places where the answer and the word differ.
@@ -121,10 +126,13 @@ fn best_skip(letters: [Letter], at: Size, row: [Route]) -> Route {
   claim result.cost > 0
 
   alone = row[at + 1].after_strays(1, gap_cost(letters[at]))
-  if letters[at].is_vowel() or letters.get(at + 1)?.is_vowel() != true { return alone }
+  whole = match letters[at..min(at + 3, letters.size)].map(letter => letter.is_vowel()) {
+    [false, true, ..] => row[at + 2].after_strays(2, stray_syllable_cost)
+    [false, false, true] => row[at + 3].after_strays(3, stray_cluster_cost)
+    else => return alone
+  }
 
-  with_its_vowel = row[at + 2].after_strays(2, stray_syllable_cost)
-  if with_its_vowel.cost < alone.cost { with_its_vowel } else { alone }
+  if whole.cost < alone.cost { whole } else { alone }
 }
 
 fn Route.after_strays(self, count: Size, cost: Size) -> Route {

@@ -36,14 +36,17 @@ test "a cluster keeps the letters that were typed for it" {
 test "an extra syllable is kept whole, whatever its vowel" {
   expect shared_out("कमल", "kamalji") == "k a m a l _ [ji]"
   expect shared_out("कमल", "kamalil") == "k a m a [li] l _"
+  expect shared_out("पुर", "purvar") == "p u [rva] r _"
 }
 
-// A vowel costs 2, and not 4, if it comes straight after a stray consonant.
+// A vowel costs 2, and not 4, if it comes straight after a stray consonant, and a second consonant
+// before that one costs 3, and not 6.
 fn strays_cost(strays: [Letter]) -> Int {
   var cost = 0
   for at, letter in strays {
     is_its_own = letter.is_vowel() and at > 0 and not strays[at - 1].is_vowel()
     cost += if is_its_own { 2 } else { gap_cost(letter) }
+    if is_its_own and at > 1 and not strays[at - 2].is_vowel() { cost -= 3 }
   }
 
   cost

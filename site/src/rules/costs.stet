@@ -17,6 +17,9 @@ const skipped_cluster = 2 * likely_slip - 1
 // The cost of a consonant that belongs to no slot, together with its own vowel.
 pub const stray_syllable_cost = consonant_gap + built_in_a_gap
 
+// An extra syllable with a cluster is one slip too, so it costs less than two stray consonants.
+pub const stray_cluster_cost = 2 * consonant_gap - 1
+
 // The most letters that a slip can put in one slot, as when the cluster "pr" is typed "par".
 pub const longest_fill = 3
 

@@ -13,6 +13,10 @@ test "an early i lights the syllable that it belongs to" {
   expect lit("कविता", "kivataa") == ["वि"]
 }
 
+test "an imagined consonant lights the syllable that it touches" {
+  expect lit("ताल", "traal") == ["ता"]
+}
+
 test "nothing is lit unless a piece was misread" {
   expect lit("कमला", each("kamalaa", "kamlaa")).is_empty()
 }

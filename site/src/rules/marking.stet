@@ -151,7 +151,9 @@ pub fn Mark.slip_kinds(self) -> List<SlipKind> {
 
 // The letters that were typed for this slot, together with any that were imagined on it.
 pub fn Mark.taken_for(self) -> List<Letter> {
-  if @imagined?.vowel is some(vowel) { @fill.typed + [vowel] } else { @fill.typed }
+  imagined = @imagined else return @fill.typed
+  consonants = imagined.before + @fill.typed + imagined.after
+  if imagined.vowel is some(vowel) { consonants + [vowel] } else { consonants }
 }
 
 spec fn Marking.letters(self) -> [Letter] {

@@ -20,7 +20,7 @@ test "a final vowel that is spoken can't be left off" {
 
 test "a dropped built-in a, or an extra vowel or syllable, blames no piece" {
   expect slips("कमला", "kamlaa") == [:a_dropped]
-  expect marked("कमल", each("kmal", "kaml", "akamal", "kamaral", "kamalji", "kamals")).outcome()
+  expect marked("कमल", each("kmal", "kaml", "akamal", "kamaral", "kamalji", "kamalas")).outcome()
     == :nearly
 }
 
@@ -47,6 +47,11 @@ test "a consonant that's taken for a vowel isn't a sign on the one before" {
   expect not marked("मझधर", "maiiadhar").is_misread(:letter(:m))
   expect marked("डरना", "iiranaa").marks_to_explain().flat_map(mark => mark.slip_kinds())
     == [:lookalike]
+}
+
+test "an a that's left by skipping one of two like consonants isn't a sign on the one before" {
+  expect marked("चरराज", "chaaraaj").marks_to_explain().map(mark => mark.piece())
+    == [Piece.letter(:r)]
 }
 
 test "of two cuts that are as likely as each other, the one that blames fewer pieces is taken" {

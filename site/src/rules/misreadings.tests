@@ -215,3 +215,33 @@ test "a vowel sign that isn't there blames just the letter or cluster that it wa
   set_time_limit(120s)
   expect_noticed(:imagined, signs_imagined)
 }
+
+// An extra consonant is typed before the base or after it. One after a vowel letter would touch the
+// next base too, so it's tried as being before that.
+fn consonants_imagined(word: Word, at: Size, extra: Str) -> List<Misreading> {
+  syllable = word.syllables[at]
+  own = typing_of(syllable)
+  var bases: List<Text> = ["{extra}{own.base}"]
+  if not syllable.base.is_vowel_letter() { bases.push("{own.base}{extra}") }
+  bases.map(base => Misreading {
+    typed: typed_with(word, [(at, Typing { ..own, base })]),
+    pieces: [syllable.base],
+  })
+}
+
+test "a consonant that isn't there blames just the letter or cluster that it touches" {
+  set_time_limit(120s)
+  extra = each("r", "n", "y")
+  expect_noticed(:imagined, (word, at) => consonants_imagined(word, at, extra))
+}
+
+test "a syllable that isn't there blames nothing, wherever it's typed" {
+  set_time_limit(120s)
+  extra = each("ra", "ji", "tru")
+  expect_noticed(:imagined, (word, at) => {
+    own = typing_of(word.syllables[at])
+    var answers: List<Text> = [typed_with(word, [(at, Typing { ..own, nasal: own.nasal + extra })])]
+    if at == 0 { answers.push("{extra}{word.spelling()}") }
+    answers.map(typed => Misreading { typed, pieces: [] })
+  })
+}

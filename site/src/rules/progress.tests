@@ -32,6 +32,24 @@ test "a sign that isn't there costs its consonant standing, even the last" {
   expect levels_after("कमल", each("kamala", "kmal", "akamal", "kamaral")) == [4, 4, 4]
 }
 
+test "an extra consonant costs the letter that it touches, or the later of two" {
+  expect levels_after("ताल", "traal") == [1, 4, 4]
+  expect levels_after("धन", "ghdhan") == [1, 4]
+  expect levels_after("कमल", each("karmal", "krmal")) == [4, 1, 4]
+  expect levels_after("कमल", each("kramal", "kraamal")) == [1, 4, 4]
+  expect levels_after("कमल", each("kamals", "kamalsa")) == [4, 4, 1]
+  expect levels_after("अनिल", "pranil") == [1, 4, 4, 4]
+  expect levels_after("अनिल", "arnil") == [4, 1, 4, 4]
+}
+
+test "a consonant that was typed for another piece costs only that piece" {
+  expect levels_after("गंज", "garj") == [4, 1, 4]
+  expect levels_after("उमा", "tmaa") == [1, 4, 4]
+  expect levels_after("प्रिया", "piryaa") == [1, 4, 4, 4]
+  expect levels_after("द्रिरा", "dirraa") == [1, 4, 4, 4]
+  expect levels_after("शर्मांत", each("shamaanrt", "sharaamnt")) == [4, 1, 4, 4, 4]
+}
+
 test "letters that another slip explains cost only that slip's piece" {
   expect levels_after("पंजिका", "pinjakaa") == [4, 4, 4, 1, 4, 4]
   expect levels_after("शर्मा", "shamaar") == [4, 1, 4]

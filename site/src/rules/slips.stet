@@ -51,7 +51,7 @@ pub fn diagnose(alignment: Alignment, index: Int) -> Slip {
     :piece(:cluster(cluster)) => cluster_slip(
       cluster,
       cluster.with_dots(typed),
-      cluster.with_dots(strays_after(alignment, index)),
+      cluster.with_dots(alignment.strays_before(index + 2)),
     )
     :piece(_) => :other_letters
     _ if typed.is_empty() => :a_dropped
@@ -87,11 +87,6 @@ fn letter_slip(shown: Letter, typed: [Letter]) -> Slip {
   }
 
   :other_letters
-}
-
-// The strays between a base's vowel and the slot that follows it.
-fn strays_after(alignment: Alignment, base_index: Int) -> List<Letter> {
-  alignment.fills.get(base_index + 2)?.strays else alignment.left_over
 }
 
 // Half of a cluster may have been typed after the vowel, so `later` has the strays from there.

@@ -15,6 +15,9 @@ pub fn Part.letters(self) -> List<Letter> {
 
 pub fn Part.is_base(self) -> Bool { self is :piece(piece) and piece.is_base() }
 
+// Whether this is a consonant's vowel, and not a letter of its own.
+pub fn Part.is_vowel(self) -> Bool { self is :piece(:sign(_)) | :built_in_a | :unspoken_a }
+
 pub fn Part.accepts(self, typed: [Letter]) -> Bool {
   claim if typed == @letters() { result }
   claim if result { typed.size <= 2 }

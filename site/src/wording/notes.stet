@@ -1,5 +1,6 @@
 // Turns each slip into a note that explains it, with figures to compare.
 import ../lettering/tells { Spot, tell_on }
+import ../rules/imagined { Imagined }
 import ../rules/lookalikes { Lookalike }
 import ../rules/marking { Mark, Marking }
 import ../rules/pieces { Letter, Piece, Sign, spell }
@@ -34,7 +35,9 @@ fn notes_on(mark: Mark, syllable: Syllable) -> List<Note> {
     notes.push(piece_note(slip, piece, syllable, mark.fill.typed))
   }
 
-  if mark.imagined is not none { notes.push(imagined_note(syllable, mark.taken_for())) }
+  if mark.imagined is some(imagined) {
+    notes.push(imagined_note(imagined, syllable, mark.taken_for()))
+  }
 
   notes
 }
@@ -78,12 +81,19 @@ fn piece_note(slip: Slip, piece: Piece, syllable: Syllable, typed: [Letter]) -> 
   Note { title: title_for(slip.kind()), text, figures }
 }
 
-fn imagined_note(syllable: Syllable, typed: [Letter]) -> Note {
+fn imagined_note(imagined: Imagined, syllable: Syllable, typed: [Letter]) -> Note {
   base = syllable.base.spelling()
+  shown = if imagined.vowel is none { base } else { "{base}a" }
+  var text = "The name has “{shown}” where you typed “{spell(typed)}”."
+  if imagined.has_consonants() { text.add(" There's no extra consonant there.") }
+  if imagined.vowel is not none {
+    text.add(" This “{base}” has no vowel sign, so its vowel is a plain “a”.")
+  }
+
   Note {
     title: title_for(:imagined),
-    text: "The name has “{base}a” where you typed “{spell(typed)}”. This “{base}” has no vowel sign, so its vowel is a plain “a”.",
-    figures: [Figure { syllable, caption: syllable.spelling() }],
+    text,
+    figures: [Figure { syllable, caption: shown, piece: syllable.base }],
   }
 }
 

@@ -47,6 +47,13 @@ test "an imagined sign is told apart from what the name has" {
     == "The name has “la” where you typed “laa”. This “l” has no vowel sign, so its vowel is a plain “a”."
 }
 
+test "an imagined consonant is told apart from what the name has" {
+  expect only_note("ताल", "traal").text
+    == "The name has “t” where you typed “tr”. There's no extra consonant there."
+  expect only_note("अनिल", "pranil").text.starts_with("The name has “a” where you typed “pra”.")
+  expect only_note("कमल", "kromal").text.starts_with("The name has “ka” where you typed “kro”.")
+}
+
 test "a letter that's taken for another, and given a sign too, has a note for each" {
   expect notes_for(marked("धन", "ghon")).map(note => note.title)
     == ["Lookalike letters", "Seeing what isn't there"]
