@@ -7,6 +7,11 @@ import ./side_key { SideKey }
 pub view DrillScreen() {
   <div class="drill">
     <div class="work">
+      if session.is_progress_unreadable {
+        <p class="alert warning" role="status">
+          "Your saved progress couldn't be read, so you're starting afresh."
+        </p>
+      }
       <FormCard/>
       match session.stage {
         :asking => <NewPieces/>

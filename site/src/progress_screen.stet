@@ -31,7 +31,10 @@ pub view ProgressScreen() {
     </section>
     <footer>
       <span class="muted">"Your progress is kept in this browser, and is sent nowhere."</span>
-      <button disabled={@progress.names_read == 0} on.click={await start_over()}>
+      <button
+        disabled={@progress.names_read == 0 and not session.is_progress_unreadable}
+        on.click={await start_over()}
+      >
         "Start over"
       </button>
     </footer>

@@ -13,11 +13,14 @@ import ./rules/words { Word }
 // How many names go by before one may be repeated.
 const names_remembered = 30
 
+const storage_key = "progress"
+
 pub type Stage = asking | marked(Review) | revealed(Review)
 
-live saved = storage.slot("progress", Progress {})
+live saved = storage.slot(storage_key, Progress {})
 pub live progress = @saved.value
 pub live standings = @progress.standings
+pub live is_progress_unreadable = @saved.is_unreadable
 
 pub var drill = deal(none, [])
 pub var stage = Stage.asking
@@ -74,7 +77,20 @@ pub fn start_over() {
   begin(deal(none, @recent))
 }
 
-fn erase_progress() { @saved.set(Progress {}) }
+fn erase_progress() {
+  if @saved.is_unreadable { set_aside_unreadable_text() }
+  @saved.set(Progress {})
+}
+
+// The slot does this when it saves, but it doesn't save a value that's the same as its default.
+fn set_aside_unreadable_text() {
+  text = Storage.get(:local, storage_key) else return
+  if Storage.set(:local, "{storage_key}.unread", text) {
+    _ = Storage.set(:local, storage_key, none)
+  }
+
+  @saved.read_again()
+}
 
 fn remember_name() {
   @recent.push(@drill.name.word)

@@ -90,6 +90,42 @@ test "however a name is dealt, and whatever became of the last, the answer box h
   expect tab.is_focused(css("#answer"))
 }
 
+const unreadable_message = "Your saved progress couldn't be read, so you're starting afresh."
+
+fn open_with_saved(text: Str) -> BrowserTab {
+  tab = open_tab("/")
+  tab.store(:local, "progress", text)
+  tab.reload()
+  tab
+}
+
+test "a reader whose progress can't be read is told, until they check an answer or start over" {
+  tab = open_with_saved(`{oops`)
+  expect tab.is_visible(unreadable_message) and tab.is_visible("5 of 74 pieces are familiar")
+
+  if each(false, true) { erase(tab) } else { answer_with(tab, shown_word(tab).spelling()) }
+  expect not tab.is_visible(unreadable_message)
+  tab.reload()
+  expect not tab.is_visible(unreadable_message)
+  expect tab.stored(:local, "progress.unread") == `{oops`
+}
+
+test "a refused answer, a skipped name and a reload leave the message, and the unreadable text" {
+  text = each(`{oops`, `{"names_read": -3}`)
+  tab = open_with_saved(text)
+  answer_with(tab, "laxmi")
+  tab.click("Show me")
+  tab.click("Next name")
+  expect tab.is_visible(unreadable_message)
+  tab.reload()
+  expect tab.is_visible(unreadable_message) and tab.stored(:local, "progress") == text
+}
+
+test "neither a new reader nor one whose progress opens is told that it couldn't be read" {
+  tab = if each(false, true) { open_tab("/") } else { open_as_changed_reader() }
+  expect not tab.is_visible(unreadable_message)
+}
+
 test "the next name follows what was saved in another tab" {
   tab = open_tab("/")
   _ = open_as_changed_reader()
