@@ -102,6 +102,13 @@ test "a lookalike is explained, and its whole syllable is highlighted" {
   for text in lit { expect tab.count(css(".lit[data-text='{text}']")) > 0 }
 }
 
+test "a lookalike's note says what the name has and what was typed, in that order" {
+  tab = open_at_naakalaal()
+  answer_with(tab, "naavalil")
+  expect tab.texts(css(".notes p"))[0].starts_with("The name has “k” where you typed “v”.")
+  expect tab.texts(css(".notes li:first-child figcaption")) == ["k", "v"]
+}
+
 test "in the device's font, a misread vowel sign is highlighted with its consonant" {
   tab = open_at_naakalaal()
   tab.click("Device font")

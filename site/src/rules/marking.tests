@@ -25,20 +25,20 @@ test "a dropped built-in a, or an extra vowel or syllable, blames no piece" {
 }
 
 test "a lookalike consonant is noticed, in a cluster too" {
-  expect misread("धनराज", "ghanaraaj") == [("dh", :lookalike(:gh_dh))]
-  expect misread("भीम", "miim") == [("bh", :lookalike(:m_bh))]
-  expect misread("स्वाती", "sbaatii") == [("sv", :lookalike(:v_b))]
-  expect misread("डोली", "iolii") == [(".d", :lookalike(:d_i))]
+  expect misread("धनराज", "ghanaraaj") == [("dh", :lookalike(:dh, :gh))]
+  expect misread("भीम", "miim") == [("bh", :lookalike(:bh, :m))]
+  expect misread("स्वाती", "sbaatii") == [("sv", :lookalike(:v, :b))]
+  expect misread("डोली", "iolii") == [(".d", :lookalike(:dot_d, :i))]
   expect misread("खान", each("ravaan", "rvaan")) == [("kh", :kh_in_halves)]
   expect misread("धन", "jan") == [("dh", :other_letters)]
 }
 
 test "a consonant that's taken for the vowel i is noticed, though that runs into other vowels" {
-  expect misread("बिडगंज", "biiganj") == [(".d", :lookalike(:d_i))]
-  expect misread("देडिका", "deiikaa") == [(".d", :lookalike(:d_i))]
-  expect misread("अडनगर", "ainagar") == [(".d", :lookalike(:d_i))]
-  expect misread("मझीरा", "maiiiraa") == [("jh", :lookalike(:i_jh))]
-  expect misread("डीना", "iiinaa") == [(".d", :lookalike(:d_i))]
+  expect misread("बिडगंज", "biiganj") == [(".d", :lookalike(:dot_d, :i))]
+  expect misread("देडिका", "deiikaa") == [(".d", :lookalike(:dot_d, :i))]
+  expect misread("अडनगर", "ainagar") == [(".d", :lookalike(:dot_d, :i))]
+  expect misread("मझीरा", "maiiiraa") == [("jh", :lookalike(:jh, :i))]
+  expect misread("डीना", "iiinaa") == [(".d", :lookalike(:dot_d, :i))]
 }
 
 test "a consonant that's taken for a vowel isn't a sign on the one before" {
@@ -119,7 +119,7 @@ test "an answer that another single slip gives isn't taken for a skipped syllabl
 }
 
 test "two slips in one word are told apart" {
-  expect misread("भिला", "imalaa") == [("bh", :lookalike(:m_bh)), ("i", :drawn_before)]
+  expect misread("भिला", "imalaa") == [("bh", :lookalike(:bh, :m)), ("i", :drawn_before)]
 }
 
 test "the nasal dot may be typed as n or m, but not left out" {

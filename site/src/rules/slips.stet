@@ -6,7 +6,7 @@ import ./pieces { Cluster, Letter }
 pub type Slip =
   | left_out
   | other_letters
-  | lookalike(Lookalike)
+  | lookalike(shown: Letter, typed: Letter)
   | kh_in_halves
   | drawn_before
   | cluster_split
@@ -29,7 +29,7 @@ pub type SlipKind =
 
 pub fn Slip.kind(self) -> SlipKind {
   match self {
-    :lookalike(_) | :kh_in_halves => :lookalike
+    :lookalike(_, _) | :kh_in_halves => :lookalike
     :drawn_before => :drawn_before
     :cluster_split | :cluster_halved(_) | :cluster_reversed => :missed_cluster
     :left_out => :left_out
@@ -82,8 +82,8 @@ fn next_vowel_at(fills: [Fill], index: Int) -> Int {
 
 fn letter_slip(shown: Letter, typed: [Letter]) -> Slip {
   if is_kh_in_halves(shown, typed) { return :kh_in_halves }
-  if typed is [letter] and Lookalike.between(shown, letter) is some(pair) {
-    return :lookalike(pair)
+  if typed is [letter] and Lookalike.between(shown, letter) is not none {
+    return :lookalike(shown, letter)
   }
 
   :other_letters

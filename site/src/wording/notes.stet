@@ -56,7 +56,13 @@ fn piece_note(slip: Slip, piece: Piece, syllable: Syllable, typed: [Letter]) -> 
   in_place = Figure { syllable, caption: piece.spelling(), piece }
   what = "{kind_of(piece)} “{piece.spelling()}”"
   (text, figures): (Text, List<Figure>) = match slip {
-    :lookalike(pair) => (pair.tell, lookalike_figures(pair))
+    :lookalike(shown, taken_for) => {
+      pair = Lookalike.between(shown, taken_for) else panic("these letters aren't lookalikes")
+      (
+        "The name has “{shown.spelling}” where you typed “{taken_for.spelling}”. {pair.tell}",
+        [ringed_figure(shown, pair), ringed_figure(taken_for, pair)],
+      )
+    }
     :kh_in_halves => (
       "This is the one letter “kh”, and not “r” and “v”. Its tail sweeps across to join its stem.",
       [in_place, letter_figure(:r), letter_figure(:v)],
@@ -113,16 +119,13 @@ pub fn lookalike_notes(piece: Piece) -> List<Note> {
     Note {
       title: "Not to be confused with “{partner.spelling}”",
       text: pair.tell,
-      figures: lookalike_figures(pair),
+      figures: [ringed_figure(pair.one, pair), ringed_figure(pair.other, pair)],
     }
   })
 }
 
-fn lookalike_figures(pair: Lookalike) -> List<Figure> {
-  [pair.one, pair.other].map(letter => Figure {
-    ..letter_figure(letter),
-    ring: tell_on(letter, pair),
-  })
+fn ringed_figure(letter: Letter, pair: Lookalike) -> Figure {
+  Figure { ..letter_figure(letter), ring: tell_on(letter, pair) }
 }
 
 fn letter_figure(letter: Letter) -> Figure {

@@ -14,8 +14,21 @@ test "a right answer has no notes" { expect notes_for(marked("प्रिया
 
 test "lookalikes are set side by side, once however often they were confused" {
   note = only_note("धाधा", "ghaaghaa")
-  expect note.title == "Lookalike letters" and figures_in(note) == ["घ gh", "ध dh"]
-  expect note.figures.map(figure => figure.ring) == [(34, 6), (40, 6)]
+  expect note.title == "Lookalike letters" and figures_in(note) == ["ध dh", "घ gh"]
+  expect note.figures.map(figure => figure.ring) == [(40, 6), (34, 6)]
+}
+
+test "a lookalike's note says which letter the name has, and shows that first" (pair: Lookalike) {
+  (shown, typed) = each((pair.one, pair.other), (pair.other, pair.one))
+  note = only_note("{shown.char}ल", "{typed.spelling}{if typed.is_vowel() { "" } else { "a" }}l")
+  expect note.text
+    == "The name has “{shown.spelling}” where you typed “{typed.spelling}”. {pair.tell}"
+  expect note.figures.map(figure => figure.caption) == [shown.spelling, typed.spelling]
+}
+
+test "it says so too in a cluster that has both lookalikes" {
+  expect figures_in(only_note("शान्ता", "shaattaa")) == ["न n", "त t"]
+  expect figures_in(only_note("शान्ता", "shaannaa")) == ["त t", "न n"]
 }
 
 test "an early i is shown on its cluster" {
