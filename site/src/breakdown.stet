@@ -49,7 +49,9 @@ view Column(mark: Mark, syllable: Syllable, review: Review, is_answered: Bool) {
     </small>
     if is_answered {
       <Typed mark={mark}/>
-      if mark.piece() is some(piece) { <Change piece={piece} review={review}/> }
+      if mark.piece() is some(piece) and review.marking.deciding_mark(piece) == mark {
+        <Change piece={piece} review={review}/>
+      }
     }
   </div>
 }

@@ -171,6 +171,17 @@ pub fn Marking.is_misread(self, piece: Piece) -> Bool {
   @marks.any(mark => mark.piece() == piece and mark.is_wrong())
 }
 
+// The copy of `piece` that its change in standing is shown under: the first that was misread, or
+// else the first.
+pub fn Marking.deciding_mark(self, piece: Piece) -> Mark? {
+  // A loss is never shown under a copy that's ticked, or a gain under one that's crossed.
+  claim (result is not none) == @has_piece(piece)
+  claim if result is some(mark) { mark.piece() == piece and mark.is_wrong() == @is_misread(piece) }
+
+  is_misread = @is_misread(piece)
+  @marks.first_where(mark => mark.piece() == piece and mark.is_wrong() == is_misread)
+}
+
 // A misread piece often takes a built-in "a" with it, which isn't then a slip worth reporting.
 pub fn Marking.marks_to_explain(self) -> List<Mark> {
   misread = @marks.filter(mark => mark.is_misread_piece())
