@@ -88,8 +88,6 @@ fn set_aside_unreadable_text() {
   if Storage.set(:local, "{storage_key}.unread", text) {
     _ = Storage.set(:local, storage_key, none)
   }
-
-  @saved.read_again()
 }
 
 fn remember_name() {

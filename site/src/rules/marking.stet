@@ -1,6 +1,6 @@
 // Marks an answer piece by piece.
 import ./alignment { Alignment, Fill }
-import ./imagined { Imagined, imagined_at }
+import ./imagined { Imagined, adds_to_base, imagined_at, shows_something_extra }
 import ./pieces { Letter, Piece }
 import ./run_together { align_answer, keys_for }
 import ./skips { align_skip }
@@ -48,6 +48,16 @@ pub fn mark(word: Word, answer: [Letter]) -> Marking {
     }
   }
 
+  // An answer with an imagined sign or cluster is never nearly right.
+  claim every index in 0..result.marks.size {
+    if adds_to_base(result.fills(), result.left_over, index) { result.outcome() == :misread }
+  }
+
+  // A piece whose own letters were typed is only misread if something extra was typed too.
+  claim every mark in result.marks {
+    mark.imagined is none or shows_something_extra(result.fills(), result.left_over)
+  }
+
   proof if word.ends_in_unspoken_a() and answer is [.., before, :a] and not before.is_vowel() {
     unspoken_a_changes_no_verdict(slots_of(word), answer)
   }
@@ -82,6 +92,16 @@ fn without_unspoken_a(word: Word, answer: [Letter]) -> [Letter] {
 
 // If an answer stops early, at a consonant, the "a" that may be left off its end is that one's.
 fn Marking.put_back_last_a(edit self) {
+  claim @word == old @word and @left_over == old @left_over and @marks.size == old @marks.size
+  claim every index in 0..@marks.size {
+    identical(@marks[index], old @marks[index])
+      or (@marks[index].fill.slot == old @marks[index].fill.slot
+        and @marks[index].fill.slot.part == :built_in_a
+        and every later in index + 1..@marks.size { @marks[later].fill.is_empty() })
+  }
+
+  claim identical(self, old self) or @letters() == old @letters() + [:a]
+
   last = @marks.find_last_where(mark => not mark.fill.is_empty()) else return
   ends_in_consonant = @left_over.is_empty() and @marks[last].fill.typed.last()?.is_vowel() == false
   if ends_in_consonant and @marks.get(last + 1)?.fill.slot.part == :built_in_a {
@@ -100,19 +120,49 @@ fn mark_letters(word: Word, letters: [Letter]) -> Marking {
     }
   }
 
+  claim every index in 0..result.marks.size {
+    if adds_to_base(result.fills(), result.left_over, index) {
+      any mark in result.marks { mark.is_misread_piece() }
+    }
+  }
+
+  claim every mark in result.marks {
+    mark.imagined is none or shows_something_extra(result.fills(), result.left_over)
+  }
+
   claim spells(slots_of(word), letters)
-    == (result.left_over.is_empty() and every mark in result.marks { mark.fill.is_exact() })
+    == (result.left_over.is_empty()
+      and every mark in result.marks { mark.fill.is_exact() and mark.imagined is none })
 
   // Where one slip already explains the answer, a skipped syllable would be no better a guess.
   slots = slots_of(word)
   guess = align_answer(slots, letters)
   alignment = if guess.slip_count() <= 1 { guess } else { align_skip(slots, letters) else guess }
+  prove every fill in alignment.fills {
+    every letter in fill.typed { letter.is_vowel() or letters.has(letter) }
+  }
+
+  prove if alignment.is_exact() {
+    not shows_something_extra(alignment.fills, alignment.left_over)
+  }
+
   Marking { word, marks: marks_for(alignment), left_over: alignment.left_over }
 }
 
 fn marks_for(alignment: Alignment) -> List<Mark> {
   claim result.size == alignment.fills.size
   claim every index in 0..result.size { result[index].fill == alignment.fills[index] }
+  claim every mark in result {
+    mark.imagined is none or shows_something_extra(alignment.fills, alignment.left_over)
+  }
+
+  claim result.map(mark => mark.fill) == alignment.fills
+  claim every index in 0..result.size {
+    if adds_to_base(alignment.fills, alignment.left_over, index) {
+      any mark in result { mark.is_misread_piece() }
+    }
+  }
+
   claim result.flat_map(mark => mark.fill.strays + mark.fill.typed)
     == alignment.fills.flat_map(fill => fill.strays + fill.typed)
 
@@ -156,6 +206,8 @@ pub fn Mark.taken_for(self) -> List<Letter> {
   if imagined.vowel is some(vowel) { consonants + [vowel] } else { consonants }
 }
 
+spec fn Marking.fills(self) -> [Fill] { @marks.map(mark => mark.fill) }
+
 spec fn Marking.letters(self) -> [Letter] {
   @marks.flat_map(mark => mark.fill.strays + mark.fill.typed) + @left_over
 }
@@ -176,7 +228,9 @@ pub fn Marking.is_misread(self, piece: Piece) -> Bool {
 pub fn Marking.deciding_mark(self, piece: Piece) -> Mark? {
   // A loss is never shown under a copy that's ticked, or a gain under one that's crossed.
   claim (result is not none) == @has_piece(piece)
-  claim if result is some(mark) { mark.piece() == piece and mark.is_wrong() == @is_misread(piece) }
+  claim if result is some(mark) {
+    mark.piece() == piece and mark.is_wrong() == @is_misread(piece)
+  }
 
   is_misread = @is_misread(piece)
   @marks.first_where(mark => mark.piece() == piece and mark.is_wrong() == is_misread)
@@ -195,7 +249,8 @@ pub fn Marking.strays(self) -> List<Letter> {
 
 pub fn Marking.outcome(self) -> Outcome {
   claim (result == :right)
-    == (@left_over.is_empty() and every mark in @marks { mark.fill.is_exact() })
+    == (@left_over.is_empty()
+      and every mark in @marks { mark.fill.is_exact() and mark.imagined is none })
 
   // The reader is never told that no piece was misread while one loses standing.
   claim (result == :misread) == any piece: Piece { @is_misread(piece) }

@@ -46,11 +46,11 @@ pub fn align_answer(slots: [Slot], letters: [Letter]) -> Alignment {
   var best = copy as_typed, best_cut: List<Letter> = copy letters
   for at in reverse 0..letters.size {
     invariant best.letters() == best_cut and keys_for(best_cut) == keys_for(letters)
-    invariant blames_no_more(best, as_typed)
+    invariant identical(best, as_typed) or blames_no_more(best, as_typed)
 
     for cut in cuts_at(best_cut, at) {
       invariant best.letters() == best_cut and keys_for(best_cut) == keys_for(letters)
-      invariant blames_no_more(best, as_typed)
+      invariant identical(best, as_typed) or blames_no_more(best, as_typed)
 
       rival = align(slots, cut)
       if rival.is_exact() or not blames_no_more(rival, as_typed) { continue }

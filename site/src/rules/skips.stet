@@ -14,13 +14,18 @@ pub fn align_skip(slots: [Slot], letters: [Letter]) -> Alignment? {
 
   var end = slots.size
   for start in reverse 0..slots.size {
+    invariant start <= end <= slots.size
+
     if not slots[start].part.is_base() { continue }
 
     rest = align(slots[..start] + slots[end..], letters)
     if is_read_correctly(rest) {
       skipped = slots[start..end].map(slot => Fill { slot, strays: [], typed: [] })
       cost = skipped.sum(fill => fill_cost(fill.slot.part, []) else panic("any slot can be empty"))
+      prove rest.fills == rest.fills[..start] + rest.fills[start..]
+      prove skipped.flat_map(fill => fill.strays + fill.typed).is_empty()
       fills = rest.fills[..start] + skipped + rest.fills[start..]
+      prove rest.left_over.is_empty()
       return Alignment { fills, left_over: [], cost: rest.cost + cost }
     }
 

@@ -55,9 +55,14 @@ pub fn diagnose(alignment: Alignment, index: Int) -> Slip {
     )
     :piece(_) => :other_letters
     _ if typed.is_empty() => :a_dropped
-    _ if typed == [:i] and is_missed_i(fills, next_vowel_at(fills, index)) => :took_next_sign
+    _ if takes_next_sign(fills, index) => :took_next_sign
     else => :sign_imagined
   }
+}
+
+// Whether the built-in "a" at `index` was typed as the "i" that the next syllable is missing.
+pub fn takes_next_sign(fills: [Fill], index: Size) -> Bool {
+  fills.get(index)?.typed == [:i] and is_missed_i(fills, next_vowel_at(fills, index))
 }
 
 // Whether the slot at `index` is a sign for "i" that wasn't typed in its place.
