@@ -23,7 +23,6 @@ pub proof fn spaces_do_not_matter(before: Str, space: Char, after: Str, spaced: 
   claim if read_answer(plain) fails refusal { read_answer(spaced) fails refusal }
 
   utf8_one(Int(space))
-  prove key_for(Int(space)).is_empty()
   prove utf8_chars(spaced).flat_map(key_for) == utf8_chars(plain).flat_map(key_for)
 }
 

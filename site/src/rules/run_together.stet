@@ -49,9 +49,6 @@ pub fn align_answer(slots: [Slot], letters: [Letter]) -> Alignment {
     invariant identical(best, as_typed) or blames_no_more(best, as_typed)
 
     for cut in cuts_at(best_cut, at) {
-      invariant best.letters() == best_cut and keys_for(best_cut) == keys_for(letters)
-      invariant identical(best, as_typed) or blames_no_more(best, as_typed)
-
       rival = align(slots, cut)
       if rival.is_exact() or not blames_no_more(rival, as_typed) { continue }
       if unlikeliness(rival) < unlikeliness(best) { (best, best_cut) = (rival, cut) }
@@ -63,7 +60,6 @@ pub fn align_answer(slots: [Slot], letters: [Letter]) -> Alignment {
   } by {
     prove best.letters().has(letter)
     keys_keep_consonants(best.letters(), letter)
-    keys_keep_consonants(letters, letter)
   }
 
   best
