@@ -16,5 +16,5 @@ li {
 figure { margin: 0; text-align: center; }
 figcaption { margin: -0.3rem 0 0; color: inherit; font-size: 0.95rem; font-weight: 700; }
 
-.words { flex: 1 1 14rem; }
+.words { flex: 1 1 14rem; overflow-wrap: anywhere; }
 h4, p { margin: 0; }
