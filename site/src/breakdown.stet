@@ -56,6 +56,7 @@ view Column(mark: Mark, syllable: Syllable, review: Review, is_answered: Bool) {
   </div>
 }
 
+// What was imagined on a letter isn't repeated here, since it has a column of its own.
 view Typed(mark: Mark) {
   <span class="spelling typed">
     if mark.fill.slot.part == :unspoken_a and not mark.is_wrong() {
@@ -65,7 +66,7 @@ view Typed(mark: Mark) {
     } else if mark.fill.typed.is_empty() {
       "✗ –"
     } else {
-      "✗ {spell(mark.taken_for())}"
+      "✗ {spell(mark.fill.typed)}"
     }
   </span>
 }

@@ -49,7 +49,7 @@ test "letters that are missing or extra are shown where they fell" {
 test "a letter with an imagined sign is crossed and highlighted" {
   tab = open_at_naakalaal()
   answer_with(tab, "naakolaal")
-  expect tab.texts(css(".wrong .typed")) == ["✗ ko", "✗ o"]
+  expect tab.texts(css(".wrong .typed")) == ["✗ k", "✗ o"]
   expect tab.count(css(".name .lit")) == 1 and tab.attribute(css(".name .lit"), "data-text") == "क"
   expect tab.texts(css(".notes h4")) == ["Seeing what isn't there"]
 }
@@ -57,9 +57,18 @@ test "a letter with an imagined sign is crossed and highlighted" {
 test "a letter with an imagined consonant is crossed, and its syllable is highlighted" {
   tab = open_at_naakalaal()
   answer_with(tab, "nraakalaal")
-  expect tab.texts(css(".wrong .typed")) == ["✗ nr", "✗ r"] and tab.texts(css(".fell")) == ["−2"]
+  expect tab.texts(css(".wrong .typed")) == ["✗ n", "✗ r"] and tab.texts(css(".fell")) == ["−2"]
   expect tab.count(css(".name .lit")) == 1 and tab.attribute(css(".name .lit"), "data-text") == "ना"
   expect tab.texts(css(".notes h4")) == ["Seeing what isn't there"]
+}
+
+test "each typed letter is shown once, even where it was imagined on another" {
+  tab = open_at_naakalaal()
+  answer = each("nraakolaal", "snaakrolaal")
+  answer_with(tab, answer)
+  expect tab.texts(css(".typed")).join("").replace("✓", "").replace("✗", "").replace(" ", "")
+    == answer
+  expect tab.texts(css(".box.misread .expected")) == ["n", "aa", "k", "a"]
 }
 
 test "a reader who stops early gets a cross only under what they left out" {
