@@ -1,7 +1,7 @@
 // The whole spelling key, with the reader's standing in each piece.
-import ./rules/answers { other_spellings }
 import ./rules/highlights { unlit }
 import ./rules/pieces { Piece, all_pieces }
+import ./rules/typings { other_spellings }
 import ./rules/words { Word }
 import ./script { DrawnWord }
 import ./tiles { Tiles }

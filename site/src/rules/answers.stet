@@ -1,26 +1,36 @@
 // Reads what someone typed as a list of the key's letters.
 import unicode
+import ./alignment { align }
 import ./pieces { Letter }
+import ./slots { Slot, slots_of }
+import ./typings { cut_to_fit, spellings }
+import ./words { Word }
 
 pub const max_answer_size = 40
 
 // An answer that's refused isn't marked, so a slip of the finger costs no piece anything.
 pub type Refusal = empty | too_long | not_in_key(Char)
 
-// These spellings are common in names, and whoever types one has read the letter correctly.
-pub const other_spellings: List<(Text, Letter)> = [("ee", :ii), ("oo", :uu), ("w", :v), ("f", :ph)]
+pub fn read_answer(word: Word, answer: Str) -> List<Letter> fails Refusal {
+  read_keys(word, keys_in(answer))
+}
 
-const spellings: List<(Text, Letter)> =
-  Letter.all.map(letter => (Text(letter.spelling), letter)) + other_spellings
-
-pub fn read_answer(answer: Str) -> List<Letter> fails Refusal { read_keys(keys_in(answer)) }
+// The longest wrong answer that's marked. A long name needs more room for its slips.
+pub fn longest_answer(word: Word) -> Int { max(max_answer_size, word.spelling().size * 3 / 2) }
 
 // A space, anywhere in an answer, changes neither its letters nor the reason that it's refused.
-pub proof fn spaces_do_not_matter(before: Str, space: Char, after: Str, spaced: Str, plain: Str) {
+pub proof fn spaces_do_not_matter(
+  word: Word,
+  before: Str,
+  space: Char,
+  after: Str,
+  spaced: Str,
+  plain: Str,
+) {
   require space.is_space()
   require spaced == "{before}{space}{after}" and plain == "{before}{after}"
-  claim if read_answer(plain) returns letters { read_answer(spaced) == letters }
-  claim if read_answer(plain) fails refusal { read_answer(spaced) fails refusal }
+  claim if read_answer(word, plain) returns letters { read_answer(word, spaced) == letters }
+  claim if read_answer(word, plain) fails refusal { read_answer(word, spaced) fails refusal }
 
   utf8_one(Int(space))
   prove utf8_chars(spaced).flat_map(key_for) == utf8_chars(plain).flat_map(key_for)
@@ -51,21 +61,61 @@ fn is_spacing(char: Char) -> Bool {
   char.is_space() or char == '-' or unicode.is_default_ignorable(char)
 }
 
-fn read_keys(keys: [Char]) -> List<Letter> fails Refusal {
+fn read_keys(word: Word, keys: [Char]) -> List<Letter> fails Refusal {
   if keys.is_empty() { fail Refusal.empty }
-  if keys.size > max_answer_size { fail Refusal.too_long }
 
+  slots = slots_of(word)
   text = keys.map(key => "{key}").join("")
-  var rest: Str = text, letters = List<Letter>()
-  while not rest.is_empty() { letters.push(read_letter(edit rest)) }
-  letters
+  if cut_to_fit(slots, text) is some(letters) { return letters }
+  if keys.size > longest_answer(word) { fail Refusal.too_long }
+  read_wrong_answer(slots, text)
+}
+
+// A letter, and the spelling that it was read from.
+data Reading { spelling: Text, letter: Letter }
+
+// A slip in one place shouldn't cost the letters that run together in another. So each letter is
+// read in its other way too, and that's kept if the name has it and the answer then fits better.
+fn read_wrong_answer(slots: [Slot], text: Str) -> List<Letter> fails Refusal {
+  var rest = text, readings = List<Reading>()
+  while not rest.is_empty() { readings.push(read_letter(edit rest)) }
+
+  // A change only moves the letters after it, so this works from the end.
+  var best = readings.map(reading => reading.letter), best_cost: Int? = none
+  for at, reading in reverse readings {
+    other = reading.other_letters() else continue
+    if not has_run(slots, other) { continue }
+
+    rival = best[..at] + other + best[at + 1..]
+    (cost, rival_cost) = (best_cost else align(slots, best).cost, align(slots, rival).cost)
+    if rival_cost < cost { best = rival }
+    best_cost = min(cost, rival_cost)
+  }
+
+  best
 }
 
 // The longest spelling wins, so "kh" is one letter and not two.
-fn read_letter(edit rest: Str) -> Letter fails Refusal {
+fn read_letter(edit rest: Str) -> Reading fails Refusal {
   fitting = spellings.filter(((spelling, _)) => rest.starts_with(spelling))
   (longest, letter) = fitting.max_by(((spelling, _)) => spelling.size)
     else fail Refusal.not_in_key(rest.next_char() else panic("there's text left to read"))
   rest = rest.trim_prefix(longest)
-  letter
+  Reading { spelling: longest, letter }
+}
+
+// What else the same keys spell. The key's own long vowels are left to run_together.stet.
+fn Reading.other_letters(self) -> List<Letter>? {
+  if @spelling == "ee" { return [:e, :e] }
+  if @spelling == "oo" { return [:o, :o] }
+  before_h = try @spelling.strip_suffix("h")
+  [try Letter.all.first_where(letter => letter.spelling == before_h), :h]
+}
+
+// Whether the name has these letters in a row, or would if the vowel between them were missed.
+fn has_run(slots: [Slot], run: [Letter]) -> Bool {
+  own = slots.flat_map(slot => slot.part.letters())
+  [own, own.filter(letter => not letter.is_vowel())].any(letters => {
+    any at in 0..letters.size { letters[at..].starts_with(run) }
+  })
 }

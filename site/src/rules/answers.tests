@@ -1,55 +1,103 @@
-import ./pieces { all_pieces, spell }
+import ./helpers { blamed, marked }
+import ./pieces { Piece, all_pieces, spell }
+
+// How an answer is read where the name has no say in it.
+fn letters_in(answer: Str) -> List<Letter> { read_answer(Word.of("मन"), answer) }
 
 test "the longest spelling is read first" {
-  expect read_answer("chhaayaa") == [:chh, :aa, :y, :aa]
-  expect read_answer("pa.thaan") == [:p, :a, :dot_th, :aa, :n]
+  expect letters_in("chhaayaa") == [:chh, :aa, :y, :aa]
+  expect letters_in("pa.thaan") == [:p, :a, :dot_th, :aa, :n]
 }
 
 test "capitals, spaces, hyphens and the common other spellings are all accepted" {
-  expect read_answer(" Dee-pa K ") == [:d, :ii, :p, :a, :k]
-  expect read_answer("Foolwa") == [:ph, :uu, :l, :v, :a]
+  expect letters_in(" Dee-pa K ") == [:d, :ii, :p, :a, :k]
+  expect letters_in("Foolwa") == [:ph, :uu, :l, :v, :a]
 }
 
 test "a space or a hyphen inside a letter's spelling doesn't split the letter" {
   gap = each(" ", "-", "\t", "\u{a0}", "\u{202f}", "\u{3000}", "\u{200b}", "\u{200c}", "\u{feff}")
-  expect read_answer("b{gap}ha{gap}arat") == [:bh, :aa, :r, :a, :t]
-  expect read_answer("{gap}pa.{gap}tel{gap}") == [:p, :a, :dot_t, :e, :l]
-  expect read_answer(gap) fails Refusal.empty
+  expect letters_in("b{gap}ha{gap}arat") == [:bh, :aa, :r, :a, :t]
+  expect letters_in("{gap}pa.{gap}tel{gap}") == [:p, :a, :dot_t, :e, :l]
+  expect letters_in(gap) fails Refusal.empty
 }
 
 test "spaces don't count toward the longest answer" {
-  expect read_answer("kamal{" ".repeat(each(40, 10_000))}") == [:k, :a, :m, :a, :l]
-  expect read_answer("k ".repeat(40)).size == 40
-  expect read_answer("k ".repeat(41)) fails Refusal.too_long
+  expect letters_in("kamal{" ".repeat(each(40, 10_000))}") == [:k, :a, :m, :a, :l]
+  expect letters_in("k ".repeat(40)).size == 40
+  expect letters_in("k ".repeat(41)) fails Refusal.too_long
 }
 
 test "every capital reads as its small letter" {
   spelling = each(spellings).0
-  expect read_answer(spelling.upper_ascii()) == read_answer(spelling)
+  expect letters_in(spelling.upper_ascii()) == letters_in(spelling)
 }
 
 test "every letter's spelling reads back as that letter" (letter: Letter) {
-  expect read_answer(letter.spelling) == [letter]
+  expect letters_in(letter.spelling) == [letter]
 }
 
 test "a word's spelling reads back as its letters, wherever two of them meet" {
   base = each(all_pieces.filter(piece => piece.is_base() and not piece.is_vowel_letter()))
   for vowel in Letter.all.filter(letter => letter.is_vowel()) {
     letters = [vowel] + base.letters() + [vowel, :n] + base.letters()
-    expect read_answer(spell(letters)) == letters
+    expect letters_in(spell(letters)) == letters
   }
 }
 
 test "what the key doesn't have is refused, and named" {
-  expect read_answer("laxmi") fails Refusal.not_in_key('x')
-  expect read_answer("ra.m") fails Refusal.not_in_key('.')
-  expect read_answer("कमल") fails Refusal.not_in_key('क')
-  expect read_answer(" - ") fails Refusal.empty
-  expect read_answer("k".repeat(40)).size == 40
-  expect read_answer("k".repeat(41)) fails Refusal.too_long
+  expect letters_in("laxmi") fails Refusal.not_in_key('x')
+  expect letters_in("ra.m") fails Refusal.not_in_key('.')
+  expect letters_in("कमल") fails Refusal.not_in_key('क')
+  expect letters_in(" - ") fails Refusal.empty
+  expect letters_in("k".repeat(40)).size == 40
+  expect letters_in("k".repeat(41)) fails Refusal.too_long
 }
 
 test "any text is read or refused" (text: Text) {
-  letters = read_answer(text) catch _ { return }
+  letters = letters_in(text) catch _ { return }
   expect not letters.is_empty()
+}
+
+test "an answer is right even where the name's spellings run together" {
+  (name, answer) = each(
+    ("मुंबई", "mumbaii"),
+    ("मुंबई", "Munba-ee"),
+    ("लखनऊ", "lakhanauu"),
+    ("साहिल", "saahil"),
+    ("गएरा", "gaeraa"),
+    ("मअन", "maan"),
+    ("देएल", "deela"),
+    ("कोओम", "koom"),
+    ("तेईस", "teees"),
+  )
+  expect marked(name, answer).outcome() == :right
+}
+
+test "a slip in such a name blames only its own piece" {
+  expect blamed("मुंबई", "mumbai") == [Piece.letter(:ii)]
+  expect blamed("मुंबई", "munvaii") == [Piece.letter(:b)]
+  expect blamed("देएल", "deet") == [Piece.letter(:l)]
+  expect blamed("कोओम", "voom") == [Piece.letter(:k)]
+}
+
+test "a vowel that's missed before an h doesn't cost the letters that it parted" {
+  expect blamed("साहिल", "shil") == [Piece.sign(:aa)]
+  expect marked("सुबहान", "subhaan").outcome() == :nearly
+  expect blamed("साहिल", "shaahil") == [Piece.letter(:s)]
+}
+
+test "the spelling that the page gives for any name is right" (word: Word) {
+  if word.syllables.is_empty() { return }
+  expect marked(word.text(), word.spelling()).outcome() == :right
+  if word.ends_in_unspoken_a() {
+    expect marked(word.text(), "{word.spelling()}a").outcome() == :right
+  }
+}
+
+test "a long name's right answer isn't refused, and nor is one with a slip" {
+  name = "क्षी".repeat(12)
+  expect marked(name, "k.shii".repeat(12)).outcome() == :right
+  expect blamed(name, "{"k.shii".repeat(11)}ka.shii") == [Piece.cluster(:ksh)]
+  expect read_answer(Word.of(name), "k".repeat(108)).size == 108
+  expect read_answer(Word.of(name), "k".repeat(109)) fails Refusal.too_long
 }

@@ -23,9 +23,9 @@ test "every name is plausible, and its spelling by the key is marked right" (
 ) {
   word = drill_for(wanted, known, seed).name.word
   expect is_plausible(word) and 2 <= word.syllables.size <= 5
-  expect mark(word, read_answer(word.spelling())).outcome() == :right
+  expect mark(word, read_answer(word, word.spelling())).outcome() == :right
   if word.ends_in_unspoken_a() {
-    expect mark(word, read_answer("{word.spelling()}a")).outcome() == :right
+    expect mark(word, read_answer(word, "{word.spelling()}a")).outcome() == :right
   }
 }
 
@@ -59,7 +59,7 @@ test "misreading one piece of a name blames that piece and no other" (
 ) {
   word = drill_for(wanted, known, seed).name.word
   for (read_as, lost) in one_piece_off(word, letter, sign) {
-    marking = mark(word, read_answer(read_as.spelling()))
+    marking = mark(word, read_answer(word, read_as.spelling()))
     blamed = marking.marks.filter(mark => mark.is_misread_piece()).map(mark => mark.piece())
     expect (word.spelling(), read_as.spelling(), blamed)
       == (word.spelling(), read_as.spelling(), [lost])
@@ -94,7 +94,7 @@ test "misreading a vowel letter or a cluster, or missing the dot, blames that pi
     drill_for(wanted, [:letter(:k), :letter(:t), :sign(:i), :nasal_dot], each(1, 2, 3)).name.word
   for other in all_pieces.filter_map(piece => Base.of(piece)) {
     for (read_as, lost) in other_piece_off(word, other) {
-      marking = mark(word, read_answer(read_as.spelling()))
+      marking = mark(word, read_answer(word, read_as.spelling()))
       blamed = marking.marks.filter(mark => mark.is_misread_piece()).map(mark => mark.piece())
       expect (word.spelling(), read_as.spelling(), blamed)
         == (word.spelling(), read_as.spelling(), [lost])
@@ -117,7 +117,7 @@ test "in any name, an i that's read where it's drawn is the only piece blamed" (
   for at, syllable in word.syllables {
     if syllable.sign != :i { continue }
     answer = spelled_with_early_i(word, at)
-    slips = mark(word, read_answer(answer)).marks_to_explain().map(mark => mark.slip)
+    slips = mark(word, read_answer(word, answer)).marks_to_explain().map(mark => mark.slip)
     expect (word.spelling(), answer, slips) == (word.spelling(), answer, [:drawn_before])
   }
 }
@@ -132,7 +132,7 @@ test "in any name, dropping a built-in a blames no piece" (
     if not syllable.has_built_in_a() or syllable.is_nasal { continue }
     var spelled = word.syllables.map(other => other.spelling())
     spelled[at] = syllable.base.spelling()
-    expect mark(word, read_answer(spelled.join(""))).outcome() != :misread
+    expect mark(word, read_answer(word, spelled.join(""))).outcome() != :misread
   }
 }
 
@@ -162,7 +162,7 @@ test "whatever a reader knows, a name typed by the key is right" (
   var rng = random.new(seed)
   word = make_drill(wanted, standings, [], edit rng).name.word
   expect is_plausible(word) or word.syllables.size == 1
-  expect mark(word, read_answer(word.spelling())).outcome() == :right
+  expect mark(word, read_answer(word, word.spelling())).outcome() == :right
 }
 
 test "if no name can be made from what a reader knows, they get one syllable" {

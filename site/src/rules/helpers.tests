@@ -9,7 +9,15 @@ import ./words { Word }
 pub type ShortWord = Word where it.syllables.size <= 5
 pub type FewLetters = List<Letter> where it.size <= max_answer_size
 
-pub fn marked(word: Str, answer: Str) -> Marking { mark(Word.of(word), read_answer(answer)) }
+pub fn marked(text: Str, answer: Str) -> Marking {
+  word = Word.of(text)
+  mark(word, read_answer(word, answer))
+}
+
+// The pieces that lose standing by this answer, in the name's order.
+pub fn blamed(text: Str, answer: Str) -> List<Piece> {
+  marked(text, answer).marks.filter(mark => mark.is_wrong()).filter_map(mark => mark.piece())
+}
 
 // A new reader's standings, after reading each of `known` often enough to make it familiar.
 pub fn knowing(known: [Piece]) -> Standings {

@@ -29,12 +29,12 @@ pub fn Review.newly_familiar(self) -> List<Piece> {
 // Reads what was typed for `word`, marks it, and moves the standings.
 pub fn Progress.record_answer(edit self, word: Word, typed: Str) -> Review fails Refusal {
   // Only an answer that can't be read is refused, and that changes nothing.
-  claim succeeds == (read_answer(typed) succeeds)
+  claim succeeds == (read_answer(word, typed) succeeds)
   claim if fails { identical(self, old self) }
 
   // The review that the reader sees is of this answer, and of the standings that are kept.
   claim if succeeds {
-    identical(result.marking, mark(word, read_answer(typed)))
+    identical(result.marking, mark(word, read_answer(word, typed)))
       and identical(result.before, old @standings)
       and identical(result.after, @standings)
   }
@@ -54,7 +54,7 @@ pub fn Progress.record_answer(edit self, word: Word, typed: Str) -> Review fails
 
   // A right answer never costs anything, and a wrong one is never counted as right.
   claim if succeeds {
-    if spells(slots_of(word), read_answer(typed)) {
+    if spells(slots_of(word), read_answer(word, typed)) {
       @names_right == old @names_right + 1 and every piece: Piece {
         if word.has(piece) {
           @standings.level(piece) == min(old @standings.level(piece) + 1, 4)
@@ -70,13 +70,13 @@ pub fn Progress.record_answer(edit self, word: Word, typed: Str) -> Review fails
     every letter: Letter {
       if not letter.is_vowel()
           and word.has(:letter(letter))
-          and not read_answer(typed).has(letter) {
+          and not read_answer(word, typed).has(letter) {
         not @standings.is_familiar(:letter(letter))
       }
     }
   }
 
-  @record(mark(word, read_answer(typed)))
+  @record(mark(word, read_answer(word, typed)))
 }
 
 fn Progress.record(edit self, marking: Marking) -> Review {

@@ -4,7 +4,8 @@ test "progress reads back from storage as it was saved" (progress: Progress) {
 
 test "a refused answer changes nothing" (progress: Progress, word: Word) {
   var after = copy progress
-  expect after.record_answer(word, each("", " ", "laxmi", "k".repeat(41))) fails _
+  too_long = "k".repeat(max(40, word.spelling().size * 3 / 2) + 1)
+  expect after.record_answer(word, each("", " ", "laxmi", too_long)) fails _
   expect after == progress
 }
 
