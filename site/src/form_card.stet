@@ -86,7 +86,7 @@ view AnswerForm() {
 table explain_refusal(refusal: Refusal) -> Text {
   :empty            => "Type the name first, or choose “Show me”."
   :too_long         => "No name here takes more than {max_answer_size} letters."
-  :not_in_key('.')  => "A dot only goes before t, th, d, dh, n or sh. Nothing has been marked yet."
+  :not_in_key('.')  => "A dot only goes before t, th, d, dh, n, sh, r, rh, kh or g. Nothing has been marked yet."
   :not_in_key('c')  => "The key has “ch” and “chh”, but no “c” by itself. Nothing has been marked yet."
   :not_in_key(char) => "The key has no “{char}”. Nothing has been marked yet."
 }

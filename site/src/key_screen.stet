@@ -44,7 +44,9 @@ view Rules() {
       <Rule example="कमल">"Type each built-in “a”. The last isn't spoken, so it's optional."</Rule>
       <Rule example="किरन">"A vowel sign is typed after its consonant, wherever it's drawn."</Rule>
       <Rule example="प्रभा">"Type a cluster's consonants with nothing between them."</Rule>
-      <Rule example="पटेल">"A dot goes before the six letters that curl the tongue back."</Rule>
+      <Rule example="पटेल">
+        "A dot goes before each letter that curls the tongue back, and in “.kh” and “.g”."
+      </Rule>
     </ul>
   </section>
 }

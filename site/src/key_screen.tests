@@ -8,10 +8,10 @@ test "the key lists every piece in its group" {
   tab.click("Spelling key")
   expect tab.texts(css(".group-signs .tile"))
     == ["aa", "i", "ii", "u", "uu", "e", "ai", "o", "au", "n"]
-  expect tab.count(css(".group-consonants .tile")) == 31
+  expect tab.count(css(".group-consonants .tile")) == 38
   expect tab.count(css(".group-vowels .tile")) == 10
   expect tab.count(css(".group-clusters .tile")) == 23
-  expect tab.count(css(".tile.unmet")) == 74 - 5
+  expect tab.count(css(".tile.unmet")) == 81 - 5
   expect tab.texts(css(".rules b")) == ["kamal", "kiran", "prabhaa", "pa.tel"]
 }
 

@@ -36,6 +36,8 @@ pub fn two_flags(x: Int) -> Text {
 
 pub fn top_hook(x: Int) -> Text { "M{x} 0 c-22 -16 -18 -50 12 -42" }
 
+pub fn dot_at(x: Int, y: Int) -> Text { "M{x - 3} {y} a3 3 0 1 0 6 0 a3 3 0 1 0 -6 0" }
+
 // These shapes each appear in several letters.
 const a_body = "M14 8 C30 -10 56 2 50 22 C48 32 38 38 28 38 C64 36 64 82 38 82 C22 82 12 66 7 48 M46 42 C58 49 72 48 84 42"
 
@@ -90,4 +92,33 @@ pub table glyph_of(letter: Letter) -> Glyph {
   :dot_sh => stemmed(64, "{p_body} M17 3 L54 59")
   :s      => stemmed(86, "{r_body} M33 49 C48 61 70 60 86 52")
   :h      => hanging(56, 84, "M56 0 V22 H30 C11 22 11 42 25 49 M52 83 C78 77 75 46 46 46 C2 46 0 90 46 109", foot: 110)
+  :dot_r  => dotted(:dot_d, letter)
+  :dot_rh => dotted(:dot_dh, letter)
+  :z      => dotted(:j, letter)
+  :f      => dotted(:ph, letter)
+  :q      => dotted(:k, letter)
+  :dot_kh => dotted(:kh, letter)
+  :dot_g  => dotted(:g, letter)
+}
+
+// A letter with no stem has its dot where a sign would hang, so the sign moves down.
+fn dotted(plain: Letter, letter: Letter) -> Glyph {
+  glyph = glyph_of(plain)
+  (x, y) = dot_under(letter)
+  Glyph {
+    ..glyph,
+    body: "{glyph.body} {dot_at(x, y)}",
+    foot: if glyph.has_stem { glyph.foot } else { y + 6 },
+  }
+}
+
+pub table dot_under(letter: Letter) -> (Int, Int) {
+  :dot_r  => (38, 114)
+  :dot_rh => (42, 114)
+  :z      => (28, 100)
+  :f      => (20, 84)
+  :q      => (14, 94)
+  :dot_kh => (28, 100)
+  :dot_g  => (18, 86)
+  else    => panic("this letter has no dot")
 }

@@ -3,7 +3,7 @@
 import ../rules/pieces { Piece, Sign }
 import ../rules/words { Syllable }
 import ./clusters { Joined, join }
-import ./glyphs { Glyph, glyph_of, one_flag, top_hook, two_flags }
+import ./glyphs { Glyph, dot_at, glyph_of, one_flag, top_hook, two_flags }
 
 // A path that's drawn `x` from the left of its syllable, and the piece that it's part of.
 pub data Stroke { piece: Piece, x: Int = 0, path: Text }
@@ -104,7 +104,7 @@ fn marks_above(syllable: Syllable, last_stem: Int) -> List<Stroke> {
   }
 
   if syllable.is_nasal {
-    marks.push(Stroke { piece: :nasal_dot, path: "M{x - 3} -24 a3 3 0 1 0 6 0 a3 3 0 1 0 -6 0" })
+    marks.push(Stroke { piece: :nasal_dot, path: dot_at(x, -24) })
   }
 
   marks

@@ -1,6 +1,7 @@
 // Where to look to tell two lookalike letters apart.
 import ../rules/lookalikes { Lookalike }
 import ../rules/pieces { Letter }
+import ./glyphs { dot_under }
 
 pub type Spot = (Int, Int)
 
@@ -31,4 +32,5 @@ table spots(pair: Lookalike) -> (Spot, Spot) {
   :d_i   => ((26, 88), (28, 88))
   :i_jh  => ((80, 56), (82, 56))
   :d_h   => ((28, 80), (26, 80))
+  :d_r or :dh_rh or :j_z or :ph_f or :k_q or :kh_kh or :g_g => (dot_under(pair.other), dot_under(pair.other))
 }

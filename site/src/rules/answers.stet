@@ -75,7 +75,7 @@ fn read_keys(word: Word, keys: [Char]) -> List<Letter> fails Refusal {
 data Reading { spelling: Text, letter: Letter }
 
 // A slip in one place shouldn't cost the letters that run together in another. So each letter is
-// read in its other way too, and that's kept if the name has it and the answer then fits better.
+// read in its other way too, and that's kept if the name has it and the answer fits as well.
 fn read_wrong_answer(slots: [Slot], text: Str) -> List<Letter> fails Refusal {
   var rest = text, readings = List<Reading>()
   while not rest.is_empty() { readings.push(read_letter(edit rest)) }
@@ -88,7 +88,7 @@ fn read_wrong_answer(slots: [Slot], text: Str) -> List<Letter> fails Refusal {
 
     rival = best[..at] + other + best[at + 1..]
     (cost, rival_cost) = (best_cost else align(slots, best).cost, align(slots, rival).cost)
-    if rival_cost < cost { best = rival }
+    if rival_cost <= cost { best = rival }
     best_cost = min(cost, rival_cost)
   }
 
@@ -106,6 +106,7 @@ fn read_letter(edit rest: Str) -> Reading fails Refusal {
 
 // What else the same keys spell. The key's own long vowels are left to run_together.stet.
 fn Reading.other_letters(self) -> List<Letter>? {
+  if @spelling == "f" { return [:f] }
   if @spelling == "ee" { return [:e, :e] }
   if @spelling == "oo" { return [:o, :o] }
   before_h = try @spelling.strip_suffix("h")

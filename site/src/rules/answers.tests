@@ -1,8 +1,14 @@
 import ./helpers { blamed, marked }
 import ./pieces { Piece, all_pieces, spell }
+import ./words { Base, Syllable }
 
 // How an answer is read where the name has no say in it.
 fn letters_in(answer: Str) -> List<Letter> { read_answer(Word.of("मन"), answer) }
+
+// How a wrong answer is read for a name that has `base` in it.
+fn letters_for(base: Base, answer: Str) -> List<Letter> {
+  read_answer(Word { syllables: List.filled(3, Syllable { base }) }, answer)
+}
 
 test "the longest spelling is read first" {
   expect letters_in("chhaayaa") == [:chh, :aa, :y, :aa]
@@ -33,14 +39,14 @@ test "every capital reads as its small letter" {
 }
 
 test "every letter's spelling reads back as that letter" (letter: Letter) {
-  expect letters_in(letter.spelling) == [letter]
+  expect letters_for(:letter(letter), letter.spelling) == [letter]
 }
 
 test "a word's spelling reads back as its letters, wherever two of them meet" {
   base = each(all_pieces.filter(piece => piece.is_base() and not piece.is_vowel_letter()))
   for vowel in Letter.all.filter(letter => letter.is_vowel()) {
     letters = [vowel] + base.letters() + [vowel, :n] + base.letters()
-    expect letters_in(spell(letters)) == letters
+    expect letters_for(base, spell(letters)) == letters
   }
 }
 
@@ -100,4 +106,24 @@ test "a long name's right answer isn't refused, and nor is one with a slip" {
   expect blamed(name, "{"k.shii".repeat(11)}ka.shii") == [Piece.cluster(:ksh)]
   expect read_answer(Word.of(name), "k".repeat(108)).size == 108
   expect read_answer(Word.of(name), "k".repeat(109)) fails Refusal.too_long
+}
+
+test "the dotted letters have spellings of their own" {
+  (name, answer) = each(
+    ("चंडीगढ़", "chan.diiga.rh"),
+    ("चंडीगढ़", "chan.diiga.rha"),
+    ("ग़ाज़ियाबाद", ".gaaziyaabaad"),
+    ("ख़ान", ".khaan"),
+    ("इक़बाल", "iqabaal"),
+  )
+  expect marked(name, answer).outcome() == :right
+}
+
+test "f is accepted for ph, but not the other way round, even in a name that has both" {
+  expect marked("फातिमा", "faatimaa").outcome() == :right
+  expect blamed("फ़ातिमा", "phaatimaa") == [Piece.letter(:f)]
+  expect marked("फ़ाफल", each("faafal", "faaphal")).outcome() == :right
+  expect blamed("फ़ाफल", each("faafat", "faaphat")) == [Piece.letter(:l)]
+  expect blamed("फ़ाफल", each("phaafal", "phaaphal")) == [Piece.letter(:f)]
+  expect marked("पल", "fal").marks[0].slip == :lookalike(:p, :ph)
 }

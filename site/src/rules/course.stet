@@ -36,7 +36,8 @@ pub const teaching_order: Course = [
   :letter(:dot_th), :cluster(:rg), :letter(:e), :cluster(:mb), :letter(:jh), :cluster(:kr),
   :letter(:ii), :cluster(:ty), :letter(:dot_dh), :cluster(:shn), :letter(:o), :cluster(:rv),
   :cluster(:tt), :letter(:uu), :cluster(:dhy), :letter(:ai), :cluster(:ddh), :letter(:au),
-  :cluster(:chchh), :cluster(:dy),
+  :cluster(:chchh), :cluster(:dy), :letter(:dot_r), :letter(:dot_rh), :letter(:z), :letter(:f),
+  :letter(:q), :letter(:dot_kh), :letter(:dot_g),
 ]
 
 spec fn being_learned(standings: Standings) -> [Piece] {

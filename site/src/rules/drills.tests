@@ -34,7 +34,8 @@ fn one_piece_off(word: Word, letter: Letter, sign: Sign?) -> List<(Word, Piece)>
   var variants = List<(Word, Piece)>()
   for at, syllable in word.syllables {
     if syllable.base.is_vowel_letter() { continue }
-    if not letter.is_vowel() and syllable.base != :letter(letter) {
+    is_accepted = syllable.base == :letter(letter) or (syllable.base, letter) == (:letter(:ph), :f)
+    if not letter.is_vowel() and not is_accepted {
       var changed = copy word
       changed.syllables[at].base = :letter(letter)
       variants.push((changed, syllable.base))

@@ -23,6 +23,13 @@ pub table Lookalike | one: Letter | other: Letter | tell: Str {
   d_i               | :dot_d      | :i            | "The S shape of .d ends plainly. The vowel i adds a knot and a tail."
   i_jh              | :i          | :jh           | "The vowel i stands alone. In jh the same shape is bridged to a stem."
   d_h               | :dot_d      | :h            | "The letter .d is one S shape. In h a second hook curls beneath it."
+  d_r               | :dot_d      | :dot_r        | "There's nothing under .d. In .r the same shape has a dot under it."
+  dh_rh             | :dot_dh     | :dot_rh       | "There's nothing under .dh. In .rh the same shape has a dot under it."
+  j_z               | :j          | :z            | "There's nothing under j. In z the same shape has a dot under it."
+  ph_f              | :ph         | :f            | "There's nothing under ph. In f the same shape has a dot under it."
+  k_q               | :k          | :q            | "There's nothing under k. In q the same shape has a dot under it."
+  kh_kh             | :kh         | :dot_kh       | "There's nothing under kh. In .kh the same shape has a dot under it."
+  g_g               | :g          | :dot_g        | "There's nothing under g. In .g the same shape has a dot under it."
 }
 
 pub fn Lookalike.between(one: Letter, other: Letter) -> Lookalike? {

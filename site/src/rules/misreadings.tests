@@ -107,6 +107,9 @@ fn lookalikes_taken(word: Word, at: Size) -> List<Misreading> {
   own = typing_of(syllable)
   var typings = List<Typing>()
   for other in lookalikes_of(shown) {
+    // "f" is accepted for "ph".
+    if (shown, other) == (:ph, :f) { continue }
+
     taken = Typing { ..own, base: other.spelling }
     typings.push(taken)
 

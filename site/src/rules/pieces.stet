@@ -2,7 +2,8 @@
 import json { Json }
 
 // A dot goes before each letter that's said with the tongue curled back. Other keys use capitals
-// for those, but people begin a name with a capital without meaning anything by it.
+// for those, but people begin a name with a capital without meaning anything by it. The dot also
+// tells ".kh" and ".g" from their plain letters.
 pub table Letter | char: Char | spelling: Str = name {
   a              | 'अ'
   aa             | 'आ'
@@ -45,6 +46,22 @@ pub table Letter | char: Char | spelling: Str = name {
   dot_sh         | 'ष'        | ".sh"
   s              | 'स'
   h              | 'ह'
+  dot_r          | 'ड'        | ".r"
+  dot_rh         | 'ढ'        | ".rh"
+  z              | 'ज'
+  f              | 'फ'
+  q              | 'क'
+  dot_kh         | 'ख'        | ".kh"
+  dot_g          | 'ग'        | ".g"
+}
+
+// These are written as a plain letter, which is their `char`, with a dot under it.
+pub fn Letter.has_dot_below(self) -> Bool {
+  self is :dot_r | :dot_rh | :z | :f | :q | :dot_kh | :dot_g
+}
+
+pub fn Letter.chars(self) -> List<Char> {
+  if @has_dot_below() { [@char, dot_below] } else { [@char] }
 }
 
 pub fn Letter.is_vowel(self) -> Bool {
@@ -112,6 +129,7 @@ pub const all_pieces: List<Piece> = Letter.all.map(letter => Piece.letter(letter
 
 // Unicode stores this between the consonants of a cluster. It's never drawn there.
 pub const virama = '\u{094d}'
+pub const dot_below = '\u{093c}'
 pub const nasal_dot_char = '\u{0902}'
 
 // A base can begin a syllable. Every other piece has to be attached to a base.
@@ -123,8 +141,8 @@ pub fn Piece.is_consonant(self) -> Bool { self is :letter(letter) and not letter
 
 pub fn Piece.chars(self) -> List<Char> {
   match self {
-    :letter(letter) => [letter.char]
-    :cluster(cluster) => [cluster.first.char, virama, cluster.second.char]
+    :letter(letter) => letter.chars()
+    :cluster(cluster) => cluster.first.chars() + [virama] + cluster.second.chars()
     :sign(sign) => [sign.char]
     :nasal_dot => [nasal_dot_char]
   }

@@ -14,6 +14,7 @@ test "the key spells each consonant" {
   expect spelled("क ख ग घ च छ ज झ") == "ka kha ga gha cha chha ja jha"
   expect spelled("ट ठ ड ढ ण त थ द ध न") == ".ta .tha .da .dha .na ta tha da dha na"
   expect spelled("प फ ब भ म य र ल व श ष स ह") == "pa pha ba bha ma ya ra la va sha .sha sa ha"
+  expect spelled("ड़ ढ़ ज़ फ़ क़ ख़ ग़") == ".ra .rha za fa qa .kha .ga"
 }
 
 test "the key spells each cluster" {

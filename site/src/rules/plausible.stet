@@ -5,10 +5,10 @@ import ./words { Syllable, Word }
 // Random syllables sometimes spell an obscenity, an insult or a slur. These are the stems of the
 // common ones, without dots or long vowels, so that near misses are caught too.
 const offensive: List<Text> = [
-  "bhadav", "bhangi", "bhos", "chamar", "chhinal", "chod", "chud", "chut", "dhed", "gadha", "gand",
-  "harami", "hijad", "hijar", "jhant", "kamin", "katu", "kunt", "kuti", "kutt", "land", "laud",
-  "lavad", "lod", "lund", "madar", "mull", "mut", "namard", "paki", "rand", "sala", "sali", "suvar",
-  "tatti",
+  "bhadav", "bhangi", "bhos", "chamar", "chhinal", "chod", "chud", "chut", "dhed", "fag", "fak",
+  "fud", "fuk", "gadha", "gand", "harami", "hijad", "hijar", "jhant", "kafir", "kamin", "katu",
+  "kunt", "kuti", "kutt", "land", "laud", "lavad", "lod", "lund", "madar", "mull", "mut", "namard",
+  "nazi", "paki", "rand", "sala", "sali", "suvar", "tatti", "zina",
 ]
 
 pub fn is_plausible(word: Word) -> Bool {
@@ -24,7 +24,7 @@ pub fn is_plausible(word: Word) -> Bool {
 fn can_begin(base: Piece) -> Bool {
   match base {
     :cluster(cluster) => cluster.second is :r | :y | :dot_sh or cluster.first is :s
-    else => base is not :letter(:dot_n | :dot_sh)
+    else => base is not :letter(:dot_n | :dot_sh | :dot_r | :dot_rh)
   }
 }
 
@@ -46,8 +46,13 @@ fn could_merge_with_h(base: Piece) -> Bool {
 }
 
 fn is_offensive(word: Word) -> Bool {
-  rough = word.spelling().replace(".", "").replace("aa", "a").replace("ii", "i").replace("uu", "u")
-  offensive.any(stem => rough.contains(stem))
+  // A word offends as much with a dot under one of its letters as without.
+  spelled = word.spelling()
+  undotted = spelled.replace(".r", ".d").replace("z", "j").replace("q", "k")
+  [spelled, undotted].any(text => {
+    rough = text.replace(".", "").replace("aa", "a").replace("ii", "i").replace("uu", "u")
+    offensive.any(stem => rough.contains(stem))
+  })
 }
 
 test "ordinary names are plausible" {
@@ -60,6 +65,17 @@ test "words that Hindi wouldn't have, or that would offend, aren't" {
 
 test "slurs and obscenities are kept out, in Hindi and in the English that their spelling shows" {
   expect not is_plausible(Word.of(each("रान्दाबाद", "रांड", "ढेदलाल", "लवडा", "पाकी", "कुन्तू")))
+}
+
+test "a dotted letter neither hides an offensive word nor makes a new one" {
+  expect not is_plausible(
+    Word.of(each("भड़वा", "लौड़ा", "गांड़", "हिज़ड़ा", "क़मीना", "क़ाफ़िर", "नाज़ी", "फ़ुकर"))
+  )
+}
+
+test "no name begins with a flapped r" {
+  expect is_plausible(Word.of(each("चोपड़ा", "रामगढ़", "ज़ैनब")))
+  expect not is_plausible(Word.of(each("ड़ाम", "ढ़ाम")))
 }
 
 test "h only follows a letter that it couldn't merge with" {

@@ -18,10 +18,14 @@ test "an answer moves the standings of its word, and is counted" {
   expect progress.last_taken_for.get(:letter(:m)) == "bh"
 }
 
+fn all_at_three() -> Progress {
+  met = all_pieces.map(piece => "[{json.encode(piece)}, \{\"level\": 3}]").join(",")
+  Progress { standings: json.decode<Standings>("\{\"met\": [{met}]}") }
+}
+
 // The standing of each of a word's pieces after an answer, if they all stood at 3.
 fn levels_after(text: Str, answer: Str) -> List<Int> {
-  met = all_pieces.map(piece => "[{json.encode(piece)}, \{\"level\": 3}]").join(",")
-  var progress = Progress { standings: json.decode<Standings>("\{\"met\": [{met}]}") }
+  var progress = all_at_three()
   word = progress.record_answer(Word.of(text), answer).marking.word
   word.pieces().map(piece => progress.standings.level(piece))
 }
@@ -61,4 +65,11 @@ test "letters that another slip explains cost only that slip's piece" {
 test "a skipped syllable costs only its own pieces" {
   expect levels_after("गम्बा", "mbaa") == [1, 4, 4]
   expect levels_after("कमल", each("kama", "kam")) == [4, 4, 1]
+}
+
+test "a dotted letter has a standing of its own" {
+  var progress = all_at_three()
+  word = progress.record_answer(Word.of("चोपड़ा"), "chopa.daa").marking.word
+  expect word.pieces().map(piece => progress.standings.level(piece)) == [4, 4, 4, 1, 4]
+  expect progress.standings.level(:letter(:dot_d)) == 3
 }

@@ -6,8 +6,9 @@ import ./slots { Part, Slot }
 // These spellings are common in names, and whoever types one has read the letter correctly.
 pub const other_spellings: List<(Text, Letter)> = [("ee", :ii), ("oo", :uu), ("w", :v), ("f", :ph)]
 
+// The other spellings come first, so that "f" is read as "ph" unless the name has a use for it.
 pub const spellings: List<(Text, Letter)> =
-  Letter.all.map(letter => (Text(letter.spelling), letter)) + other_spellings
+  other_spellings + Letter.all.map(letter => (Text(letter.spelling), letter))
 
 // Some letters, and one way to type them.
 data Typing { text: Text = "", letters: List<Letter> = [] }

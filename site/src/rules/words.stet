@@ -1,7 +1,7 @@
 // A word is a row of syllables, and a syllable holds a base together with all that's attached to
 // it.
 import json { Json }
-import ./pieces { Cluster, Letter, Piece, Sign, nasal_dot_char, virama }
+import ./pieces { Cluster, Letter, Piece, Sign, dot_below, nasal_dot_char, virama }
 
 pub type Base = Piece where it.is_base()
 
@@ -56,9 +56,11 @@ pub fn Word.text(self) -> Text { @syllables.map(syllable => syllable.text()).joi
 
 // Hindi doesn't say the built-in "a" of a word's last consonant.
 pub fn Word.ends_in_unspoken_a(self) -> Bool {
-  // Those are the words whose last character is a consonant, from क to ह in Unicode's chart.
+  // Those are the words whose last character is a consonant, from क to ह in Unicode's chart, or
+  // the dot under one.
   claim result
-    == (@syllables.last() is some(last) and last.chars().last() is some('\u{0915}'..='\u{0939}'))
+    == (@syllables.last() is some(last)
+      and last.chars().last() is some('\u{0915}'..='\u{0939}' | '\u{093c}'))
 
   @syllables.last() is some(last) and last.has_built_in_a() and not last.is_nasal
 }
@@ -99,7 +101,8 @@ fn read_base(edit rest: Str) -> Base? {
 
 fn read_letter(edit rest: Str) -> Letter? {
   char = try rest.next_char()
-  Letter.all.first_where(letter => letter.char == char)
+  has_dot = skip_char(edit rest, dot_below)
+  Letter.all.first_where(letter => letter.char == char and letter.has_dot_below() == has_dot)
 }
 
 fn skip_char(edit rest: Str, char: Char) -> Bool {

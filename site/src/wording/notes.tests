@@ -20,10 +20,21 @@ test "lookalikes are set side by side, once however often they were confused" {
 
 test "a lookalike's note says which letter the name has, and shows that first" (pair: Lookalike) {
   (shown, typed) = each((pair.one, pair.other), (pair.other, pair.one))
-  note = only_note("{shown.char}ल", "{typed.spelling}{if typed.is_vowel() { "" } else { "a" }}l")
+  if (shown, typed) == (:ph, :f) { return }  // That's a right answer.
+
+  note = only_note(
+    "{Syllable { base: :letter(shown) }.text()}ल",
+    "{typed.spelling}{if typed.is_vowel() { "" } else { "a" }}l",
+  )
   expect note.text
     == "The name has “{shown.spelling}” where you typed “{typed.spelling}”. {pair.tell}"
   expect note.figures.map(figure => figure.caption) == [shown.spelling, typed.spelling]
+}
+
+test "a dotted letter that's taken for its plain one has its dot pointed out" {
+  note = only_note("चोपड़ा", "chopa.daa")
+  expect note.title == "Lookalike letters" and figures_in(note) == ["ड़ .r", "ड .d"]
+  expect note.text.ends_with("In .r the same shape has a dot under it.")
 }
 
 test "it says so too in a cluster that has both lookalikes" {

@@ -17,6 +17,7 @@ pub fn tip_for(piece: Piece) -> Text {
   match piece {
     :letter(letter) if letter.is_vowel() =>
       "This form begins a word. It sounds like {sound_of(letter)}."
+    :letter(letter) if letter.has_dot_below() => dotted_tip(letter)
     :letter(letter) if letter.spelling.starts_with(".") =>
       "It sounds like {sound_of(letter)}, with the tongue curled back. Type the dot too."
     :letter(letter) => "It sounds like {sound_of(letter)}."
@@ -24,6 +25,12 @@ pub fn tip_for(piece: Piece) -> Text {
     :sign(sign) => "{sign_tip(sign)} It sounds like {sound_of(sign.vowel)}."
     :nasal_dot => "A dot above the bar adds “n” after the vowel. You may type “m” for it too."
   }
+}
+
+fn dotted_tip(letter: Letter) -> Text {
+  plain = Letter.all.first_where(other => other.char == letter.char) else panic("no plain letter")
+  tip = "It's “{plain.spelling}” with a dot under it, and sounds like {sound_of(letter)}."
+  if letter.spelling.starts_with(".") { "{tip} Type the dot too." } else { tip }
 }
 
 fn cluster_tip(cluster: Cluster) -> Text {
@@ -87,4 +94,11 @@ table sound_of(letter: Letter) -> Str {
   :sh or :dot_sh => "the sh in “ship”"
   :s             => "the s in “sun”"
   :h             => "the h in “home”"
+  :dot_r         => "an r that's flapped with the tongue curled back"
+  :dot_rh        => "a flapped r and a puff of breath"
+  :z             => "the z in “zoo”"
+  :f             => "the f in “fan”"
+  :q             => "a k that's made far back in the throat"
+  :dot_kh        => "the ch in “loch”"
+  :dot_g         => "a gargled g"
 }
