@@ -61,6 +61,7 @@ pub table glyph_of(letter: Letter) -> Glyph {
   :uu     => hanging(44, 116, "{u_body} M60 52 C74 36 104 38 104 64 C104 74 100 82 94 88")
   :e      => hanging(62, 80, e_body)
   :ai     => hanging(62, 80, "{e_body} {one_flag(62)}")
+  :ri     => stemmed(62, "M8 30 C26 18 46 30 62 50 L12 82 M62 50 C76 54 98 48 98 32 C98 18 80 20 84 34 C86 44 94 52 100 58 C76 64 78 94 106 88", right: 56)
   :k      => stemmed(58, "M58 38 C46 24 10 24 10 53 C10 80 44 80 58 60 M58 52 C70 32 100 32 100 56 C100 66 96 75 90 83", right: 54)
   :kh     => stemmed(108, "M36 0 C44 18 42 46 21 46 C5 46 9 28 18 39 C30 80 74 106 108 76 M108 33 C96 21 63 22 63 44 C63 64 96 64 108 50")
   :g      => stemmed(66, "M29 0 V56 C29 72 8 64 8 52 C8 45 16 44 29 44")

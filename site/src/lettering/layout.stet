@@ -69,6 +69,7 @@ fn sign_path(sign: Sign, axis: Int, end: Int, foot: Int) -> (Text, Int) {
     :ii => ("{upright} C{stem - 6} -58 {axis - 26} -58 {axis} 0", sign_width)
     :u => ("M{axis - 14} {foot + 8} c24 -16 44 16 16 26 c-20 6 -40 -8 -50 -22", 0)
     :uu => ("M{axis} {foot + 33} c-36 8 -36 -30 -6 -30 c18 0 27 16 33 30", 0)
+    :ri => ("M{axis} {foot} v4 c-28 0 -28 30 -2 30 q11 0 18 -6", 0)
     :e => (one_flag(axis), 0)
     :ai => (two_flags(axis), 0)
     :o => ("{upright} {one_flag(stem)}", sign_width)

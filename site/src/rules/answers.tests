@@ -39,13 +39,13 @@ test "every capital reads as its small letter" {
 }
 
 test "every letter's spelling reads back as that letter" (letter: Letter) {
-  expect letters_for(:letter(letter), letter.spelling) == [letter]
+  expect letters_for(:letter(letter), letter.spelling) == letter.as_typed()
 }
 
 test "a word's spelling reads back as its letters, wherever two of them meet" {
   base = each(all_pieces.filter(piece => piece.is_base() and not piece.is_vowel_letter()))
   for vowel in Letter.all.filter(letter => letter.is_vowel()) {
-    letters = [vowel] + base.letters() + [vowel, :n] + base.letters()
+    letters = vowel.as_typed() + base.letters() + vowel.as_typed() + [:n] + base.letters()
     expect letters_for(base, spell(letters)) == letters
   }
 }
@@ -125,5 +125,6 @@ test "f is accepted for ph, but not the other way round, even in a name that has
   expect marked("फ़ाफल", each("faafal", "faaphal")).outcome() == :right
   expect blamed("फ़ाफल", each("faafat", "faaphat")) == [Piece.letter(:l)]
   expect blamed("फ़ाफल", each("phaafal", "phaaphal")) == [Piece.letter(:f)]
+  expect blamed("वाफुंफ़", "vaafa") == [Piece.letter(:ph), :sign(:u), :nasal_dot]
   expect marked("पल", "fal").marks[0].slip == :lookalike(:p, :ph)
 }

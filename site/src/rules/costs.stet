@@ -39,11 +39,14 @@ pub fn fill_cost(part: Part, typed: [Letter]) -> Int? {
     (:built_in_a, []) => built_in_a_gap
     (:piece(:nasal_dot), []) => likely_slip
     (:piece(:cluster(_)), []) => skipped_cluster
+    (:piece(:sign(:ri) | :letter(:ri)), _) => ri_cost(typed)
     (_, []) => part.letters().sum(gap_cost)
     (:piece(:nasal_dot), [:dot_n]) => likely_slip
     (:piece(:nasal_dot), _) => none
     (:piece(:cluster(cluster)), _) => cluster_cost(cluster, cluster.with_dots(typed))
     (:piece(:letter(shown)), _) => letter_cost(shown, typed)
+    // For the sign "i", that would be its own letter after an extra "r".
+    (:piece(:sign(sign)), [:r, :i]) if sign != :i => wrong_consonant
     (_, [letter]) if letter.is_vowel() => likely_slip
     else => none
   }
@@ -55,6 +58,17 @@ fn letter_cost(shown: Letter, typed: [Letter]) -> Int? {
   if Lookalike.between(shown, letter) is not none { return likely_slip }
   if shown.is_vowel() != letter.is_vowel() { return none }
   if shown.is_vowel() { likely_slip } else { wrong_consonant }
+}
+
+// The vowel "ri" is one piece, though it may be heard as "ru" or "ir", or be taken for any vowel.
+fn ri_cost(typed: [Letter]) -> Int? {
+  match typed {
+    [] | [:i] => vowel_gap
+    [:r] | [:a, :r, :i] => likely_slip
+    [vowel] | [:r, vowel] if vowel.is_vowel() => likely_slip
+    [vowel, :r] if vowel.is_vowel() => likely_slip
+    else => none
+  }
 }
 
 // Only a plain "a" can be taken to split a cluster. Any other vowel there was read from a sign,

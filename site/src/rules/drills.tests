@@ -41,7 +41,8 @@ fn one_piece_off(word: Word, letter: Letter, sign: Sign?) -> List<(Word, Piece)>
       variants.push((changed, syllable.base))
     }
 
-    if syllable.sign is some(shown) and sign != shown {
+    // "kri" for "ki" is taken for an imagined "r", which misreadings.tests covers.
+    if syllable.sign is some(shown) and sign != shown and not (shown == :i and sign == :ri) {
       var changed = copy word
       changed.syllables[at].sign = sign
       variants.push((changed, :sign(shown)))

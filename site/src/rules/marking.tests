@@ -1,4 +1,4 @@
-import ./helpers { FewLetters, ShortWord, marked }
+import ./helpers { FewLetters, ShortWord, blamed, marked }
 
 // Each misread piece by its spelling, with the slip that was found.
 fn misread(word: Str, answer: Str) -> List<(Text, Slip)> {
@@ -20,7 +20,8 @@ test "a final vowel that is spoken can't be left off" {
 
 test "a dropped built-in a, or an extra vowel or syllable, blames no piece" {
   expect slips("कमला", "kamlaa") == [:a_dropped]
-  expect marked("कमल", each("kmal", "kaml", "akamal", "kamaral", "kamalji", "kamalas")).outcome()
+  expect marked("कमल", each("kmal", "kaml", "akamal", "kamaral", "kamalji", "kamalas", "kamalri"))
+      .outcome()
     == :nearly
 }
 
@@ -125,6 +126,28 @@ test "two slips in one word are told apart" {
 test "the nasal dot may be typed as n or m, but not left out" {
   expect marked("चंपा", each("champaa", "chanpaa")).outcome() == :right
   expect misread("चंपा", "chapaa") == [("n", :left_out)]
+}
+
+test "ri spells the vowel, and still spells r with the sign for i" {
+  (name, answer) = each(
+    ("ऋषि", "ri.shi"),
+    ("कृष्ण", "krishna"),
+    ("रिया", "riyaa"),
+    ("क्रिया", "kriyaa"),
+    ("कृई", "kriii"),
+  )
+  expect marked(name, answer).outcome() == :right
+}
+
+test "the vowel ri is blamed alone, however it's misread" {
+  answer =
+    each("kupaa", "kipaa", "kapaa", "kpaa", "krpaa", "krupaa", "kriipaa", "kirpaa", "karipaa")
+  expect blamed("कृपा", answer) == [Piece.sign(:ri)]
+  expect blamed("ऋषि", each("ru.shi", "i.shi", ".shi", "jha.shi")) == [Piece.letter(:ri)]
+}
+
+test "a sign that's taken for ri is blamed alone" {
+  expect blamed("कुमार", "krimaar") == [Piece.sign(:u)]
 }
 
 test "a dot is only needed where it tells two pieces apart" {

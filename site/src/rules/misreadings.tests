@@ -208,7 +208,9 @@ fn signs_imagined(word: Word, at: Size) -> List<Misreading> {
   syllable = word.syllables[at]
   if not syllable.has_built_in_a() { return [] }
 
-  Sign.all.map(sign => Misreading {
+  // After the last consonant, "ri" is an extra syllable, as "ro" is.
+  signs = Sign.all.filter(sign => sign != :ri or at < word.syllables.size - 1)
+  signs.map(sign => Misreading {
     typed: typed_with(word, [(at, Typing { ..typing_of(syllable), vowel: sign.vowel.spelling })]),
     pieces: [syllable.base],
   })

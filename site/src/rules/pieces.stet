@@ -15,6 +15,7 @@ pub table Letter | char: Char | spelling: Str = name {
   ai             | 'ऐ'
   o              | 'ओ'
   au             | 'औ'
+  ri             | 'ऋ'
   k              | 'क'
   kh             | 'ख'
   g              | 'ग'
@@ -65,7 +66,12 @@ pub fn Letter.chars(self) -> List<Char> {
 }
 
 pub fn Letter.is_vowel(self) -> Bool {
-  self is :a | :aa | :i | :ii | :u | :uu | :e | :ai | :o | :au
+  self is :a | :aa | :i | :ii | :u | :uu | :e | :ai | :o | :au | :ri
+}
+
+// The vowel "ri" takes the same keys as "r" and then "i", so an answer holds it as those two.
+pub fn Letter.as_typed(self) -> List<Letter> {
+  if self == :ri { [:r, :i] } else { [self] }
 }
 
 // After a consonant, a vowel is written as a sign. The vowel "a" has none, since it's built in.
@@ -79,6 +85,7 @@ pub table Sign | char: Char | vowel: Letter {
   ai           | '\u{0948}' | :ai
   o            | '\u{094b}' | :o
   au           | '\u{094c}' | :au
+  ri           | '\u{0943}' | :ri
 }
 
 // The ways that two consonants are joined, when no vowel comes between them.
@@ -151,9 +158,9 @@ pub fn Piece.chars(self) -> List<Char> {
 // The letters that someone types for this piece.
 pub fn Piece.letters(self) -> List<Letter> {
   match self {
-    :letter(letter) => [letter]
+    :letter(letter) => letter.as_typed()
     :cluster(cluster) => [cluster.first, cluster.second]
-    :sign(sign) => [sign.vowel]
+    :sign(sign) => sign.vowel.as_typed()
     :nasal_dot => [:n]
   }
 }

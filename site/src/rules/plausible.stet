@@ -14,6 +14,7 @@ const offensive: List<Text> = [
 pub fn is_plausible(word: Word) -> Bool {
   [first, ..] = word.syllables else return false
   can_begin(first.base)
+    and word.syllables.all(is_natural)
     and word.syllables.last()?.is_nasal == false
     and every at in 1..word.syllables.size {
       can_follow(word.syllables[at - 1], word.syllables[at])
@@ -26,6 +27,13 @@ fn can_begin(base: Piece) -> Bool {
     :cluster(cluster) => cluster.second is :r | :y | :dot_sh or cluster.first is :s
     else => base is not :letter(:dot_n | :dot_sh | :dot_r | :dot_rh)
   }
+}
+
+// Hindi only puts the sign for "ri" on some plain consonants.
+fn is_natural(syllable: Syllable) -> Bool {
+  syllable.sign != :ri
+    or syllable.base
+      is :letter(:k | :g | :gh | :t | :d | :dh | :n | :p | :b | :bh | :m | :v | :sh | :s | :h)
 }
 
 fn can_follow(before: Syllable, next: Syllable) -> Bool {
@@ -71,6 +79,11 @@ test "a dotted letter neither hides an offensive word nor makes a new one" {
   expect not is_plausible(
     Word.of(each("भड़वा", "लौड़ा", "गांड़", "हिज़ड़ा", "क़मीना", "क़ाफ़िर", "नाज़ी", "फ़ुकर"))
   )
+}
+
+test "the sign for ri only goes where Hindi puts it" {
+  expect is_plausible(Word.of(each("कृपा", "अमृता", "ऋषि")))
+  expect not is_plausible(Word.of(each("रृपा", "प्रृता", "ज़ृमा")))
 }
 
 test "no name begins with a flapped r" {

@@ -25,9 +25,12 @@ pub fn Part.accepts(self, typed: [Letter]) -> Bool {
   // Only the unspoken vowel may be left off.
   claim if typed.is_empty() { result == (self == :unspoken_a) }
 
-  // A letter or a vowel sign has one spelling, so its lookalike never passes for it.
-  claim if self is :piece(:letter(letter)) { result == (typed == [letter]) }
-  claim if self is :piece(:sign(sign)) { result == (typed == [sign.vowel]) }
+  // Apart from "f" for "ph", no lookalike passes for a letter or a vowel sign.
+  claim if self is :piece(:letter(letter)) {
+    result == (typed == letter.as_typed() or (letter == :ph and typed == [:f]))
+  }
+
+  claim if self is :piece(:sign(sign)) { result == (typed == sign.vowel.as_typed()) }
   claim if self == :piece(:nasal_dot) { result == (typed == [:n] or typed == [:m]) }
   claim if self is :built_in_a | :unspoken_a and not typed.is_empty() { result == (typed == [:a]) }
 
@@ -44,6 +47,7 @@ pub fn Part.accepts(self, typed: [Letter]) -> Bool {
 fn Part.has_other_spelling(self, typed: [Letter]) -> Bool {
   match self {
     :unspoken_a => typed.is_empty()
+    :piece(:letter(:ph)) => typed is [:f]
     // The dot takes its sound from the consonant after it, so names spell it both ways.
     :piece(:nasal_dot) => typed is [:m]
     // No other cluster is spelled like these two, so their dots tell us nothing.

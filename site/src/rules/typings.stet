@@ -7,8 +7,10 @@ import ./slots { Part, Slot }
 pub const other_spellings: List<(Text, Letter)> = [("ee", :ii), ("oo", :uu), ("w", :v), ("f", :ph)]
 
 // The other spellings come first, so that "f" is read as "ph" unless the name has a use for it.
-pub const spellings: List<(Text, Letter)> =
-  other_spellings + Letter.all.map(letter => (Text(letter.spelling), letter))
+pub const spellings: List<(Text, Letter)> = other_spellings
+  + Letter.all
+    .filter(letter => letter.as_typed() == [letter])
+    .map(letter => (Text(letter.spelling), letter))
 
 // Some letters, and one way to type them.
 data Typing { text: Text = "", letters: List<Letter> = [] }

@@ -135,6 +135,6 @@ fn letter_figure(letter: Letter) -> Figure {
 // How the letters that were typed would have looked in the place of `piece`.
 fn typed_figures(piece: Piece, syllable: Syllable, typed: [Letter]) -> List<Figure> {
   if piece.is_base() { return typed.map(letter_figure) }
-  sign = Sign.all.first_where(sign => typed == [sign.vowel]) else return []
+  sign = Sign.all.first_where(sign => typed == sign.vowel.as_typed()) else return []
   [Figure { syllable: Syllable { ..syllable, sign }, caption: spell(typed), piece: :sign(sign) }]
 }

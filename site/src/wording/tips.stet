@@ -16,7 +16,7 @@ pub fn title_of(piece: Piece) -> Text { "{kind_of(piece)} {piece.spelling()}" }
 pub fn tip_for(piece: Piece) -> Text {
   match piece {
     :letter(letter) if letter.is_vowel() =>
-      "This form begins a word. It sounds like {sound_of(letter)}."
+      "This form begins a word, or follows another vowel. It sounds like {sound_of(letter)}."
     :letter(letter) if letter.has_dot_below() => dotted_tip(letter)
     :letter(letter) if letter.spelling.starts_with(".") =>
       "It sounds like {sound_of(letter)}, with the tongue curled back. Type the dot too."
@@ -54,6 +54,7 @@ table sign_tip(sign: Sign) -> Str {
   :ai => "It's two flags above the consonant."
   :o  => "It's an upright with one flag."
   :au => "It's an upright with two flags."
+  :ri => "It's a small hook underneath, which opens to the right."
 }
 
 table sound_of(letter: Letter) -> Str {
@@ -67,6 +68,7 @@ table sound_of(letter: Letter) -> Str {
   :ai            => "the a in “cat”, held longer"
   :o             => "the o in “go”"
   :au            => "the aw in “saw”"
+  :ri            => "the ri in “rip”"
   :k             => "the k in “skip”"
   :g             => "the g in “go”"
   :ch            => "the ch in “church”"
