@@ -6,17 +6,17 @@ import ./rules/words { Word }
 import ./script { DrawnWord }
 import ./tiles { Tiles }
 
-table Group  | title: Str                      | summary: Str {
-  consonants | "Consonants"                    | "Each carries an “a”, unless a sign replaces it."
-  signs      | "Vowel signs and the nasal dot" | "They can't stand alone, so each is shown on a faint “k”."
-  vowels     | "Vowel letters"                 | "These are for a vowel that has no consonant before it."
-  clusters   | "Joined clusters"               | "Two consonants join when no vowel comes between them."
+table Group  | title: Str                    | summary: Str {
+  consonants | "Consonants"                  | "Each carries an “a”, unless a sign replaces it."
+  signs      | "Vowel signs and nasal marks" | "They can't stand alone, so each is shown on a faint “k”."
+  vowels     | "Vowel letters"               | "These are for a vowel that has no consonant before it."
+  clusters   | "Joined clusters"             | "Two consonants join when no vowel comes between them."
 }
 
 fn group_of(piece: Piece) -> Group {
   match piece {
     :letter(letter) => if letter.is_vowel() { :vowels } else { :consonants }
-    :sign(_) | :nasal_dot => :signs
+    :sign(_) | :nasal_dot | :chandrabindu => :signs
     :cluster(_) => :clusters
   }
 }

@@ -7,11 +7,11 @@ test "the key lists every piece in its group" {
   tab = open_tab("/")
   tab.click("Spelling key")
   expect tab.texts(css(".group-signs .tile"))
-    == ["aa", "i", "ii", "u", "uu", "e", "ai", "o", "au", "ri", "n"]
+    == ["aa", "i", "ii", "u", "uu", "e", "ai", "o", "au", "ri", "n", "n"]
   expect tab.count(css(".group-consonants .tile")) == 38
   expect tab.count(css(".group-vowels .tile")) == 11
   expect tab.count(css(".group-clusters .tile")) == 23
-  expect tab.count(css(".tile.unmet")) == 83 - 5
+  expect tab.count(css(".tile.unmet")) == 84 - 5
   expect tab.texts(css(".rules b")) == ["kamal", "kiran", "prabhaa", "pa.tel"]
 }
 

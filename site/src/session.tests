@@ -101,7 +101,7 @@ fn open_with_saved(text: Str) -> BrowserTab {
 
 test "a reader whose progress can't be read is told, until they check an answer or start over" {
   tab = open_with_saved(`{oops`)
-  expect tab.is_visible(unreadable_message) and tab.is_visible("5 of 83 pieces are familiar")
+  expect tab.is_visible(unreadable_message) and tab.is_visible("5 of 84 pieces are familiar")
 
   if each(false, true) { erase(tab) } else { answer_with(tab, shown_word(tab).spelling()) }
   expect not tab.is_visible(unreadable_message)

@@ -15,6 +15,9 @@ const sign_width = 34
 // A hook for "r" that's pushed aside by a sign needs this much more, to clear the next syllable.
 const hook_overhang = 14
 
+// So does a chandrabindu, which is wider.
+const moon_overhang = 40
+
 pub fn draw(syllable: Syllable) -> Drawing {
   joined = glyphs_for(syllable.base)
   base_x = if syllable.sign == :i { sign_width } else { 0 }
@@ -38,9 +41,14 @@ pub fn draw(syllable: Syllable) -> Drawing {
   }
 
   last_stem = if syllable.sign is some(:aa | :ii | :o | :au) { base_end + 16 } else { axis }
-  if has_r_hook(syllable) and is_crowded(syllable) {
+  if syllable.has_r_hook() and syllable.has_vowel_above() {
     strokes.push(Stroke { piece: syllable.base, path: "M{width} 0 h{hook_overhang}" })
     width += hook_overhang
+  }
+
+  if syllable.nasal == :chandrabindu and (syllable.has_r_hook() or syllable.has_vowel_above()) {
+    strokes.push(Stroke { piece: syllable.base, path: "M{width} 0 h{moon_overhang}" })
+    width += moon_overhang
   }
 
   Drawing { strokes: strokes + marks_above(syllable, last_stem), width }
@@ -86,26 +94,25 @@ fn sign_beside_r(sign: Sign) -> (Text, Int) {
   ("M68 0 H122 M39 45 C56 40 84 46 84 66 C84 83 62 83 62 66 C62 32 112 30 112 62 q0 14 -10 25", 54)
 }
 
-fn has_r_hook(syllable: Syllable) -> Bool {
-  syllable.base is :cluster(cluster) and cluster.join == :r_above
-}
-
-// Whether a vowel has already put something above the bar.
-fn is_crowded(syllable: Syllable) -> Bool {
-  syllable.sign is some(:i | :ii | :e | :ai | :o | :au)
-    or syllable.base is :letter(:ii | :ai | :o | :au)
-}
-
 // The hook for "r" and the nasal dot go over the last stem, or to its right if that's crowded.
 fn marks_above(syllable: Syllable, last_stem: Int) -> List<Stroke> {
-  var marks = List<Stroke>(), x = if is_crowded(syllable) { last_stem + 17 } else { last_stem }
-  if has_r_hook(syllable) {
+  var marks = List<Stroke>()
+  var x = if syllable.has_vowel_above() { last_stem + 17 } else { last_stem }
+  if syllable.has_r_hook() {
     marks.push(Stroke { piece: syllable.base, path: top_hook(x) })
     x += 10
   }
 
-  if syllable.is_nasal {
+  if syllable.nasal == :nasal_dot {
     marks.push(Stroke { piece: :nasal_dot, path: dot_at(x, -24) })
+  }
+
+  if syllable.nasal == :chandrabindu {
+    if x > last_stem { x += 22 }
+    marks.push(Stroke {
+      piece: :chandrabindu,
+      path: "M{x - 21} -40 c4 32 38 32 42 0 {dot_at(x, -42)}",
+    })
   }
 
   marks

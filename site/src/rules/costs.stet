@@ -37,12 +37,12 @@ pub fn fill_cost(part: Part, typed: [Letter]) -> Int? {
 
   match (part, typed) {
     (:built_in_a, []) => built_in_a_gap
-    (:piece(:nasal_dot), []) => likely_slip
+    (:piece(:nasal_dot | :chandrabindu), []) => likely_slip
     (:piece(:cluster(_)), []) => skipped_cluster
     (:piece(:sign(:ri) | :letter(:ri)), _) => ri_cost(typed)
     (_, []) => part.letters().sum(gap_cost)
-    (:piece(:nasal_dot), [:dot_n]) => likely_slip
-    (:piece(:nasal_dot), _) => none
+    (:piece(:nasal_dot | :chandrabindu), [:dot_n]) => likely_slip
+    (:piece(:nasal_dot | :chandrabindu), _) => none
     (:piece(:cluster(cluster)), _) => cluster_cost(cluster, cluster.with_dots(typed))
     (:piece(:letter(shown)), _) => letter_cost(shown, typed)
     // For the sign "i", that would be its own letter after an extra "r".

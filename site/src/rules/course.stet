@@ -37,7 +37,7 @@ pub const teaching_order: Course = [
   :letter(:ii), :cluster(:ty), :letter(:dot_dh), :cluster(:shn), :letter(:o), :cluster(:rv),
   :cluster(:tt), :letter(:uu), :cluster(:dhy), :letter(:ai), :cluster(:ddh), :letter(:au),
   :cluster(:chchh), :cluster(:dy), :letter(:dot_r), :letter(:dot_rh), :letter(:z), :letter(:f),
-  :letter(:q), :letter(:dot_kh), :letter(:dot_g), :sign(:ri), :letter(:ri),
+  :letter(:q), :letter(:dot_kh), :letter(:dot_g), :sign(:ri), :letter(:ri), :chandrabindu,
 ]
 
 spec fn being_learned(standings: Standings) -> [Piece] {

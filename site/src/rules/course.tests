@@ -26,7 +26,7 @@ test "no new piece comes in while three are being learned" {
 test "a reader who makes no mistakes learns each new piece in three words" {
   set_time_limit(120s)
   var standings = Standings(), rng = random.new(7), last_focus: Piece? = none
-  for _ in 0..3 * (83 - 5) {
+  for _ in 0..3 * (84 - 5) {
     drill = next_drill(standings, last_focus, [], edit rng)
     expect not standings.is_familiar(drill.focus)
     standings.record(marked(drill.name.word.text(), drill.name.word.spelling()))

@@ -59,7 +59,7 @@ pub fn plainest_syllable(piece: Piece, carrier: Letter) -> Syllable {
 
   match piece {
     :sign(sign) => Syllable { base: :letter(carrier), sign }
-    :nasal_dot => Syllable { base: :letter(carrier), is_nasal: true }
+    :nasal_dot | :chandrabindu => Syllable { base: :letter(carrier), nasal: piece }
     else => Syllable { base: piece }
   }
 }

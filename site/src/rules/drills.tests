@@ -80,10 +80,10 @@ fn other_piece_off(word: Word, other: Base) -> List<(Word, Piece)> {
       variants.push((changed, syllable.base))
     }
 
-    if syllable.is_nasal {
+    if syllable.nasal is some(nasal) {
       var changed = copy word
-      changed.syllables[at].is_nasal = false
-      variants.push((changed, :nasal_dot))
+      changed.syllables[at].nasal = none
+      variants.push((changed, nasal))
     }
   }
 
@@ -131,7 +131,7 @@ test "in any name, dropping a built-in a blames no piece" (
 ) {
   word = drill_for(wanted, known, seed).name.word
   for at, syllable in word.syllables {
-    if not syllable.has_built_in_a() or syllable.is_nasal { continue }
+    if not syllable.has_built_in_a() or syllable.nasal is not none { continue }
     var spelled = word.syllables.map(other => other.spelling())
     spelled[at] = syllable.base.spelling()
     expect mark(word, read_answer(word, spelled.join(""))).outcome() != :misread

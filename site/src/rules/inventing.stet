@@ -4,7 +4,7 @@ import ./endings { Ending, Field }
 import ./lookalikes { lookalikes_of }
 import ./pieces { Piece, Sign, all_pieces }
 import ./standings { Standings, top_level }
-import ./words { Base, Syllable, Word }
+import ./words { Base, Nasal, Syllable, Word }
 
 const signs_by_commonness: List<Sign> = Sign.all + [:aa, :aa, :aa, :i, :i, :ii, :u, :e, :o]
 
@@ -66,7 +66,12 @@ fn dress(base: Base, familiar: [Piece], edit rng: Rng) -> Syllable {
   signs = signs_by_commonness.filter(sign => familiar.has(:sign(sign)))
   has_sign = not base.is_vowel_letter() and rng.chance(0.55)
   sign = if has_sign { rng.choice(signs) } else { none }
-  Syllable { base, sign, is_nasal: familiar.has(:nasal_dot) and rng.chance(0.08) }
+  Syllable { base, sign, nasal: choose_nasal(familiar, edit rng) }
+}
+
+fn choose_nasal(familiar: [Piece], edit rng: Rng) -> Nasal? {
+  if familiar.has(:nasal_dot) and rng.chance(0.08) { return :nasal_dot }
+  if familiar.has(:chandrabindu) and rng.chance(0.03) { :chandrabindu } else { none }
 }
 
 // The ending takes over the last syllable's vowel, so only a consonant or a cluster can go there.
@@ -85,7 +90,7 @@ fn work_in(focus: Piece, edit stem: List<Syllable>, edit rng: Rng) {
   at = rng.below(stem.size - 1)
   match focus {
     :sign(sign) if not stem[at].base.is_vowel_letter() => stem[at].sign = sign
-    :nasal_dot => stem[at].is_nasal = true
+    :nasal_dot | :chandrabindu => stem[at].nasal = focus
     else => {}
   }
 }

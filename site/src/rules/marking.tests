@@ -128,6 +128,11 @@ test "the nasal dot may be typed as n or m, but not left out" {
   expect misread("चंपा", "chapaa") == [("n", :left_out)]
 }
 
+test "the chandrabindu is typed like the nasal dot, but is a piece of its own" {
+  expect marked("झाँसी", each("jhaansii", "jhaamsii")).outcome() == :right
+  expect blamed("झाँसी", "jhaasii") == [Piece.chandrabindu]
+}
+
 test "ri spells the vowel, and still spells r with the sign for i" {
   (name, answer) = each(
     ("ऋषि", "ri.shi"),

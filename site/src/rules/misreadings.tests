@@ -18,7 +18,7 @@ fn typing_of(syllable: Syllable) -> Typing {
   Typing {
     base: syllable.base.spelling(),
     vowel: if syllable.has_built_in_a() { "a" } else { syllable.sign?.vowel.spelling else "" },
-    nasal: if syllable.is_nasal { "n" } else { "" },
+    nasal: if syllable.nasal is not none { "n" } else { "" },
   }
 }
 
@@ -152,7 +152,7 @@ test "a syllable that's skipped is blamed alone, whatever stands beside it" {
 // the same letter, or its lookalike.
 fn is_like_a_neighbour(word: Word, at: Size) -> Bool {
   alike = word.syllables[at].base.letters().flat_map(letter => lookalikes_of(letter) + [letter])
-  if word.syllables[at].is_nasal and alike.has(:n) { return true }
+  if word.syllables[at].nasal is not none and alike.has(:n) { return true }
   [at - 1, at + 1].any(beside => {
     word.syllables.get(beside) is some(neighbour)
       and neighbour.pieces().flat_map(piece => piece.letters()).any(letter => alike.has(letter))

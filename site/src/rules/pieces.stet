@@ -126,18 +126,17 @@ pub fn Cluster.with_dots(self, typed: [Letter]) -> List<Letter> {
   })
 }
 
-pub type Piece = letter(Letter) | cluster(Cluster) | sign(Sign) | nasal_dot
+pub type Piece = letter(Letter) | cluster(Cluster) | sign(Sign) | nasal_dot | chandrabindu
 pub Piece is Json
 
 pub const all_pieces: List<Piece> = Letter.all.map(letter => Piece.letter(letter))
   + Sign.all.map(sign => Piece.sign(sign))
-  + [Piece.nasal_dot]
+  + [Piece.nasal_dot, :chandrabindu]
   + Cluster.all.map(cluster => Piece.cluster(cluster))
 
 // Unicode stores this between the consonants of a cluster. It's never drawn there.
 pub const virama = '\u{094d}'
 pub const dot_below = '\u{093c}'
-pub const nasal_dot_char = '\u{0902}'
 
 // A base can begin a syllable. Every other piece has to be attached to a base.
 pub fn Piece.is_base(self) -> Bool { self is :letter(_) | :cluster(_) }
@@ -146,12 +145,15 @@ pub fn Piece.is_vowel_letter(self) -> Bool { self is :letter(letter) and letter.
 
 pub fn Piece.is_consonant(self) -> Bool { self is :letter(letter) and not letter.is_vowel() }
 
+pub fn Piece.is_nasal(self) -> Bool { self is :nasal_dot | :chandrabindu }
+
 pub fn Piece.chars(self) -> List<Char> {
   match self {
     :letter(letter) => letter.chars()
     :cluster(cluster) => cluster.first.chars() + [virama] + cluster.second.chars()
     :sign(sign) => [sign.char]
-    :nasal_dot => [nasal_dot_char]
+    :nasal_dot => ['\u{0902}']
+    :chandrabindu => ['\u{0901}']
   }
 }
 
@@ -161,7 +163,7 @@ pub fn Piece.letters(self) -> List<Letter> {
     :letter(letter) => letter.as_typed()
     :cluster(cluster) => [cluster.first, cluster.second]
     :sign(sign) => sign.vowel.as_typed()
-    :nasal_dot => [:n]
+    :nasal_dot | :chandrabindu => [:n]
   }
 }
 

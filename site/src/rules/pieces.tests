@@ -8,7 +8,7 @@ fn spelled(words: Str) -> Text {
 test "the key spells each vowel letter, and its sign in the same way" {
   expect spelled("अ आ इ ई उ ऊ ए ऐ ओ औ") == "a aa i ii u uu e ai o au"
   expect spelled("क का कि की कु कू के कै को कौ कं") == "ka kaa ki kii ku kuu ke kai ko kau kan"
-  expect spelled("ऋ कृ") == "ri kri"
+  expect spelled("ऋ कृ कँ") == "ri kri kan"
 }
 
 test "the key spells each consonant" {

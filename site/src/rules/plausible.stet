@@ -15,7 +15,7 @@ pub fn is_plausible(word: Word) -> Bool {
   [first, ..] = word.syllables else return false
   can_begin(first.base)
     and word.syllables.all(is_natural)
-    and word.syllables.last()?.is_nasal == false
+    and word.syllables.last()?.nasal is none
     and every at in 1..word.syllables.size {
       can_follow(word.syllables[at - 1], word.syllables[at])
     }
@@ -29,8 +29,13 @@ fn can_begin(base: Piece) -> Bool {
   }
 }
 
-// Hindi only puts the sign for "ri" on some plain consonants.
+// Hindi only puts the sign for "ri" on some plain consonants, and only writes the chandrabindu
+// where nothing else is above the bar.
 fn is_natural(syllable: Syllable) -> Bool {
+  if syllable.nasal == :chandrabindu and (syllable.has_vowel_above() or syllable.has_r_hook()) {
+    return false
+  }
+
   syllable.sign != :ri
     or syllable.base
       is :letter(:k | :g | :gh | :t | :d | :dh | :n | :p | :b | :bh | :m | :v | :sh | :s | :h)
@@ -41,8 +46,11 @@ fn can_follow(before: Syllable, next: Syllable) -> Bool {
 
   // With two signs for "i" in a row, an answer couldn't show which of them had been typed early.
   if before.sign == :i and next.sign == :i { return false }
+
+  // Both of these may be typed "f", so an answer couldn't show which of them had been skipped.
+  if before.base == :letter(:ph) and next.base == :letter(:f) { return false }
   if next.base == :letter(:h) and could_merge_with_h(before.base) { return false }
-  not before.is_nasal or next.base is :letter(letter) and letter is not :n | :m | :dot_n
+  before.nasal is none or next.base is :letter(letter) and letter is not :n | :m | :dot_n
 }
 
 // Someone who missed the vowel of "kah" or "kih" would type "kh", and be blamed for misreading the
@@ -84,6 +92,15 @@ test "a dotted letter neither hides an offensive word nor makes a new one" {
 test "the sign for ri only goes where Hindi puts it" {
   expect is_plausible(Word.of(each("कृपा", "अमृता", "ऋषि")))
   expect not is_plausible(Word.of(each("रृपा", "प्रृता", "ज़ृमा")))
+}
+
+test "the chandrabindu only goes where there's room for it" {
+  expect is_plausible(Word.of(each("झाँसी", "पूँजा", "अँबा")))
+  expect not is_plausible(Word.of(each("सिँगा", "मोँगा", "ईँटा", "शर्माँत")))
+}
+
+test "two letters that may both be typed f are kept apart, where a skip would blame the wrong one" {
+  expect not is_plausible(Word.of("फफ़नेर")) and is_plausible(Word.of("फ़फनेर"))
 }
 
 test "no name begins with a flapped r" {

@@ -82,7 +82,11 @@ pub fn is_early_i(fills: [Fill], sign_index: Int) -> Bool {
 
 // From the vowel at `index`, the next syllable's vowel is past any nasal dot, and then a base.
 fn next_vowel_at(fills: [Fill], index: Int) -> Int {
-  if fills.get(index + 1)?.slot.part == :piece(:nasal_dot) { index + 3 } else { index + 2 }
+  if fills.get(index + 1)?.slot.part is some(:piece(:nasal_dot | :chandrabindu)) {
+    index + 3
+  } else {
+    index + 2
+  }
 }
 
 fn letter_slip(shown: Letter, typed: [Letter]) -> Slip {

@@ -31,7 +31,7 @@ pub fn Part.accepts(self, typed: [Letter]) -> Bool {
   }
 
   claim if self is :piece(:sign(sign)) { result == (typed == sign.vowel.as_typed()) }
-  claim if self == :piece(:nasal_dot) { result == (typed == [:n] or typed == [:m]) }
+  claim if self is :piece(:nasal_dot | :chandrabindu) { result == (typed == [:n] or typed == [:m]) }
   claim if self is :built_in_a | :unspoken_a and not typed.is_empty() { result == (typed == [:a]) }
 
   // A cluster needs both of its consonants, in order and with nothing between them.
@@ -49,7 +49,7 @@ fn Part.has_other_spelling(self, typed: [Letter]) -> Bool {
     :unspoken_a => typed.is_empty()
     :piece(:letter(:ph)) => typed is [:f]
     // The dot takes its sound from the consonant after it, so names spell it both ways.
-    :piece(:nasal_dot) => typed is [:m]
+    :piece(:nasal_dot | :chandrabindu) => typed is [:m]
     // No other cluster is spelled like these two, so their dots tell us nothing.
     :piece(:cluster(:ksh)) => typed is [:k, :sh]
     :piece(:cluster(:shn)) => typed is [:dot_sh | :sh, :dot_n | :n]
@@ -122,7 +122,7 @@ spec fn parts_in(syllable: Syllable) -> [Part] {
     none => if syllable.base.is_vowel_letter() { [] } else { [:built_in_a] }
   }
 
-  nasal: [Part] = if syllable.is_nasal { [:piece(:nasal_dot)] } else { [] }
+  nasal: [Part] = if syllable.nasal is some(mark) { [:piece(mark)] } else { [] }
   [Part.piece(syllable.base)] + vowel + nasal
 }
 
@@ -177,9 +177,7 @@ pub fn slots_of(word: Word) -> List<Slot> {
       })
     }
 
-    if syllable.is_nasal {
-      slots.push(Slot { syllable: index, part: :piece(:nasal_dot) })
-    }
+    if syllable.nasal is some(nasal) { slots.push(Slot { syllable: index, part: :piece(nasal) }) }
   }
 
   slots

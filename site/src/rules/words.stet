@@ -1,13 +1,14 @@
 // A word is a row of syllables, and a syllable holds a base together with all that's attached to
 // it.
 import json { Json }
-import ./pieces { Cluster, Letter, Piece, Sign, dot_below, nasal_dot_char, virama }
+import ./pieces { Cluster, Letter, Piece, Sign, dot_below, virama }
 
 pub type Base = Piece where it.is_base()
+pub type Nasal = Piece where it.is_nasal()
 
 // No value of this type is a vowel sign without its consonant or cluster. So whatever works a
 // syllable at a time, as highlighting does, can't pull them apart.
-pub data Syllable { base: Base, sign: Sign? = none, is_nasal: Bool = false }
+pub data Syllable { base: Base, sign: Sign? = none, nasal: Nasal? = none }
   where sign is none or not base.is_vowel_letter()
 
 pub data Word { syllables: List<Syllable> }
@@ -18,26 +19,33 @@ pub fn Syllable.pieces(self) -> List<Piece> {
 
   var pieces: List<Piece> = [@base]
   if @sign is some(sign) { pieces.push(:sign(sign)) }
-  if @is_nasal { pieces.push(:nasal_dot) }
+  if @nasal is some(nasal) { pieces.push(nasal) }
   pieces
 }
 
 pub fn Syllable.has(self, piece: Piece) -> Bool {
   match piece {
     :sign(sign) => @sign == sign
-    :nasal_dot => @is_nasal
+    :nasal_dot | :chandrabindu => @nasal == piece
     else => @base == piece
   }
 }
 
 pub fn Syllable.has_built_in_a(self) -> Bool { @sign is none and not @base.is_vowel_letter() }
 
+pub fn Syllable.has_r_hook(self) -> Bool { @base is :cluster(cluster) and cluster.join == :r_above }
+
+// Whether its vowel puts something above the bar.
+pub fn Syllable.has_vowel_above(self) -> Bool {
+  @sign is some(:i | :ii | :e | :ai | :o | :au) or @base is :letter(:ii | :ai | :o | :au)
+}
+
 pub fn Syllable.chars(self) -> List<Char> {
   claim result == @pieces().flat_map(piece => piece.chars())
 
   var chars = @base.chars()
   if @sign is some(sign) { chars.push(sign.char) }
-  if @is_nasal { chars.push(nasal_dot_char) }
+  if @nasal is some(nasal) { chars.append(nasal.chars()) }
   chars
 }
 
@@ -45,7 +53,7 @@ pub fn Syllable.text(self) -> Text { @chars().map(char => "{char}").join("") }
 
 pub fn Syllable.spelling(self) -> Text {
   vowel = if @has_built_in_a() { "a" } else { @sign?.vowel.spelling else "" }
-  "{@base.spelling()}{vowel}{if @is_nasal { "n" } else { "" }}"
+  "{@base.spelling()}{vowel}{@nasal?.spelling() else ""}"
 }
 
 pub fn Word.pieces(self) -> List<Piece> { @syllables.flat_map(syllable => syllable.pieces()) }
@@ -62,7 +70,7 @@ pub fn Word.ends_in_unspoken_a(self) -> Bool {
     == (@syllables.last() is some(last)
       and last.chars().last() is some('\u{0915}'..='\u{0939}' | '\u{093c}'))
 
-  @syllables.last() is some(last) and last.has_built_in_a() and not last.is_nasal
+  @syllables.last() is some(last) and last.has_built_in_a() and last.nasal is none
 }
 
 // The word as the key spells it, without the unspoken final vowel.
@@ -89,7 +97,12 @@ fn read_syllable(edit rest: Str) -> Syllable? {
     _ = rest.next_char()
   }
 
-  Syllable { base, sign, is_nasal: skip_char(edit rest, nasal_dot_char) }
+  Syllable { base, sign, nasal: read_nasal(edit rest) }
+}
+
+fn read_nasal(edit rest: Str) -> Nasal? {
+  if skip_char(edit rest, Piece.nasal_dot.chars()[0]) { return :nasal_dot }
+  if skip_char(edit rest, Piece.chandrabindu.chars()[0]) { :chandrabindu } else { none }
 }
 
 fn read_base(edit rest: Str) -> Base? {

@@ -7,6 +7,7 @@ pub fn kind_of(piece: Piece) -> Str {
     :cluster(_) => "cluster"
     :sign(_) => "vowel sign"
     :nasal_dot => "nasal dot"
+    :chandrabindu => "chandrabindu"
   }
 }
 
@@ -24,6 +25,7 @@ pub fn tip_for(piece: Piece) -> Text {
     :cluster(cluster) => cluster_tip(cluster)
     :sign(sign) => "{sign_tip(sign)} It sounds like {sound_of(sign.vowel)}."
     :nasal_dot => "A dot above the bar adds “n” after the vowel. You may type “m” for it too."
+    :chandrabindu => "A dot in a crescent makes the vowel nasal. Type “n” after the vowel, or “m”."
   }
 }
 
