@@ -52,7 +52,10 @@ test "an answer that's blank or outside the key isn't marked, and can be mended"
 test "each other kind of refusal is explained, and saves nothing" {
   tab = open_tab("/")
   (typed, alert) = each(
-    ("ra.m", "A dot only goes before t, th, d, dh, n, sh, r, rh, kh or g. Nothing has been marked yet."),
+    (
+      "ra.m",
+      "A dot only goes before t, th, d, dh, n, sh, r, rh, kh or g. Nothing has been marked yet.",
+    ),
     ("cand", "The key has “ch” and “chh”, but no “c” by itself. Nothing has been marked yet."),
   )
   answer_with(tab, typed)

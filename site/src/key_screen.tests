@@ -10,8 +10,8 @@ test "the key lists every piece in its group" {
     == ["aa", "i", "ii", "u", "uu", "e", "ai", "o", "au", "ri", "n", "n"]
   expect tab.count(css(".group-consonants .tile")) == 38
   expect tab.count(css(".group-vowels .tile")) == 11
-  expect tab.count(css(".group-clusters .tile")) == 23
-  expect tab.count(css(".tile.unmet")) == 84 - 5
+  expect tab.count(css(".group-clusters .tile")) == 26
+  expect tab.count(css(".tile.unmet")) == 87 - 5
   expect tab.texts(css(".rules b")) == ["kamal", "kiran", "prabhaa", "pa.tel"]
 }
 

@@ -20,7 +20,7 @@ test "reading the last weak piece for the third time finishes the course" {
 
   answer_with(tab, shown_word(tab).spelling())
   expect tab.texts(css(".milestone b")) == ["The consonant jh is now familiar."]
-  expect tab.has_text(css(".milestone"), "That's all 84 pieces.")
+  expect tab.has_text(css(".milestone"), "That's all 87 pieces.")
   tab.click("Next name")
-  expect tab.is_visible("84 of 84 pieces are familiar") and tab.is_focused(css("#answer"))
+  expect tab.is_visible("87 of 87 pieces are familiar") and tab.is_focused(css("#answer"))
 }

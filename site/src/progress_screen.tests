@@ -18,7 +18,7 @@ fn open_after_five_names() -> BrowserTab {
 
 test "the totals count names" {
   tab = open_after_five_names()
-  expect tab.texts(css(".stats dd")) == ["5", "1", "5 of 84"]
+  expect tab.texts(css(".stats dd")) == ["5", "1", "5 of 87"]
   expect tab.texts(css(".slips b"))
     == ["2 names", "1 name", "0 names", "0 names", "1 name", "1 name", "0 names"]
   expect tab.texts(css(".slips li > span:first-child"))[..2]
@@ -56,7 +56,7 @@ test "progress that was saved with six kinds of slip still opens" {
   )
   tab.reload()
   tab.click("Progress")
-  expect tab.texts(css(".stats dd")) == ["6", "3", "5 of 84"]
+  expect tab.texts(css(".stats dd")) == ["6", "3", "5 of 87"]
   expect tab.texts(css(".slips b"))
     == ["1 name", "0 names", "0 names", "0 names", "0 names", "2 names", "0 names"]
   expect tab.texts(css("tbody td")) == ["consonant dh", "gh", "", "4", "1"]
@@ -67,7 +67,7 @@ test "a new reader is told what will go here" {
   tab = open_tab("/")
   tab.click("Progress")
   expect tab.is_visible("None so far. Any piece that trips you up will be listed here.")
-  expect tab.texts(css(".stats dd")) == ["0", "0", "5 of 84"] and tab.is_disabled("Start over")
+  expect tab.texts(css(".stats dd")) == ["0", "0", "5 of 87"] and tab.is_disabled("Start over")
 }
 
 test "starting over asks first, and then erases everything" {
@@ -80,6 +80,6 @@ test "starting over asks first, and then erases everything" {
 
   tab.click("Start over")
   tab.click("Erase my progress")
-  expect saved_progress(tab).names_read == 0 and tab.is_visible("5 of 84 pieces are familiar")
+  expect saved_progress(tab).names_read == 0 and tab.is_visible("5 of 87 pieces are familiar")
   expect tab.value(css("#answer")) == ""
 }

@@ -101,7 +101,7 @@ fn open_with_saved(text: Str) -> BrowserTab {
 
 test "a reader whose progress can't be read is told, until they check an answer or start over" {
   tab = open_with_saved(`{oops`)
-  expect tab.is_visible(unreadable_message) and tab.is_visible("5 of 84 pieces are familiar")
+  expect tab.is_visible(unreadable_message) and tab.is_visible("5 of 87 pieces are familiar")
 
   if each(false, true) { erase(tab) } else { answer_with(tab, shown_word(tab).spelling()) }
   expect not tab.is_visible(unreadable_message)
@@ -124,6 +124,32 @@ test "a refused answer, a skipped name and a reload leave the message, and the u
 test "neither a new reader nor one whose progress opens is told that it couldn't be read" {
   tab = if each(false, true) { open_tab("/") } else { open_as_changed_reader() }
   expect not tab.is_visible(unreadable_message)
+}
+
+// What the page saved for a reader who knew every piece, when there were 74.
+fn finished_old_course() -> Text {
+  kinds: List<(Text, Text)> = [
+    ("letter", "a aa i ii u uu e ai o au k kh g gh ch chh j jh dot_t dot_th dot_d dot_dh dot_n"),
+    ("letter", "t th d dh n p ph b bh m y r l v sh dot_sh s h"),
+    ("sign", "aa i ii u uu e ai o au"),
+    ("cluster", "st sv nd nt mb ll ty dhy chchh shn pr kr gr dr rm rg rv tr shr ksh tt ddh dy"),
+  ]
+  var pieces: List<Text> = [`"nasal_dot"`]
+  for (kind, names) in kinds {
+    for name in names.words() { pieces.push("\{\"{kind}\":\"{name}\"}") }
+  }
+
+  standing = `{"level":3,"times_right":3,"times_misread":0}`
+  met = pieces.map(piece => "[{piece},{standing}]").join(",")
+  "\{\"standings\":\{\"met\":[{met}]},\"names_read\":207,\"names_right\":207}"
+}
+
+test "a reader who had finished the course goes on to the first of the newer pieces" {
+  tab = open_with_saved(finished_old_course())
+  expect tab.is_visible("74 of 87 pieces are familiar")
+  kept = saved_progress(tab)
+  familiar = all_pieces.filter(piece => kept.standings.is_familiar(piece))
+  expect others_shown(tab, familiar) == [:letter(:dot_r)]
 }
 
 test "the next name follows what was saved in another tab" {

@@ -20,6 +20,7 @@ fn has_every_piece(pieces: [Piece]) -> Bool {
     and Sign.all.all(sign => pieces.has(:sign(sign)))
     and Cluster.all.all(cluster => pieces.has(:cluster(cluster)))
     and pieces.has(:nasal_dot)
+    and pieces.has(:chandrabindu)
 }
 
 // Common pieces come first. Each lookalike comes after its partner, and each cluster after its
@@ -38,6 +39,7 @@ pub const teaching_order: Course = [
   :cluster(:tt), :letter(:uu), :cluster(:dhy), :letter(:ai), :cluster(:ddh), :letter(:au),
   :cluster(:chchh), :cluster(:dy), :letter(:dot_r), :letter(:dot_rh), :letter(:z), :letter(:f),
   :letter(:q), :letter(:dot_kh), :letter(:dot_g), :sign(:ri), :letter(:ri), :chandrabindu,
+  :cluster(:gy), :cluster(:dv), :cluster(:dot_tt),
 ]
 
 spec fn being_learned(standings: Standings) -> [Piece] {

@@ -8,6 +8,11 @@ test "every piece is taught once" (piece: Piece) {
   expect teaching_order.size == all_pieces.size
 }
 
+test "the pieces that real names need are taught last" {
+  expect teaching_order[74..].map(piece => plainest_syllable(piece, :k).text()).join(" ")
+    == "ड़ ढ़ ज़ फ़ क़ ख़ ग़ कृ ऋ कँ ज्ञ द्व ट्ट"
+}
+
 test "a cluster is taught after both of its letters" {
   cluster = each(Cluster.all)
   earlier = teaching_order[..teaching_order.find(:cluster(cluster)) else 0]
@@ -26,7 +31,7 @@ test "no new piece comes in while three are being learned" {
 test "a reader who makes no mistakes learns each new piece in three words" {
   set_time_limit(120s)
   var standings = Standings(), rng = random.new(7), last_focus: Piece? = none
-  for _ in 0..3 * (84 - 5) {
+  for _ in 0..3 * (87 - 5) {
     drill = next_drill(standings, last_focus, [], edit rng)
     expect not standings.is_familiar(drill.focus)
     standings.record(marked(drill.name.word.text(), drill.name.word.spelling()))

@@ -133,6 +133,12 @@ test "the chandrabindu is typed like the nasal dot, but is a piece of its own" {
   expect blamed("झाँसी", "jhaasii") == [Piece.chandrabindu]
 }
 
+test "the three clusters that are taught last are typed by the key" {
+  (name, answer) = each(("ज्ञानेश", "gyaanesh"), ("द्विवेदी", "dvivedii"), ("भट्ट", "bha.t.t"))
+  expect marked(name, answer).outcome() == :right
+  expect misread("ज्ञान", each("jyaan", "myaan")) == [("gy", :other_letters)]
+}
+
 test "ri spells the vowel, and still spells r with the sign for i" {
   (name, answer) = each(
     ("ऋषि", "ri.shi"),

@@ -179,8 +179,11 @@ fn clusters_missed(word: Word, at: Size, dot: Str) -> List<Misreading> {
   syllable = word.syllables[at]
   :cluster(cluster) = syllable.base else return []
   own = typing_of(syllable)
-  first = cluster.first.spelling.replace(".", dot)
-  second = cluster.second.spelling.replace(".", dot)
+
+  // Leaving the dots off any other cluster would be a second slip.
+  typed_dot = if cluster is :ksh | :shn { dot } else { "." }
+  first = cluster.first.spelling.replace(".", typed_dot)
+  second = cluster.second.spelling.replace(".", typed_dot)
   var bases: List<Text> = ["{first}a{second}", first, second]
   var around_vowel: List<Text> = ["{first}{own.vowel}{second}"]
   if cluster.join == :r_above {

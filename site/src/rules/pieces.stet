@@ -91,6 +91,7 @@ pub table Sign | char: Char | vowel: Letter {
 // The ways that two consonants are joined, when no vowel comes between them.
 pub type Join = half_letter | r_below | r_above | new_shape
 
+// `first` and `second` are the letters that are typed. Only "gy" is written with others.
 pub table Cluster | first: Letter | second: Letter | join: Join {
   st              | :s            | :t             | :half_letter
   sv              | :s            | :v             | :half_letter
@@ -115,6 +116,9 @@ pub table Cluster | first: Letter | second: Letter | join: Join {
   tt              | :t            | :t             | :new_shape
   ddh             | :d            | :dh            | :new_shape
   dy              | :d            | :y             | :new_shape
+  gy              | :g            | :y             | :new_shape
+  dv              | :d            | :v             | :new_shape
+  dot_tt          | :dot_t        | :dot_t         | :new_shape
 }
 
 // No other cluster is spelled like ksh or shn, so their dots may be left off. This puts them back.
@@ -150,6 +154,7 @@ pub fn Piece.is_nasal(self) -> Bool { self is :nasal_dot | :chandrabindu }
 pub fn Piece.chars(self) -> List<Char> {
   match self {
     :letter(letter) => letter.chars()
+    :cluster(:gy) => ['ज', virama, 'ञ']
     :cluster(cluster) => cluster.first.chars() + [virama] + cluster.second.chars()
     :sign(sign) => [sign.char]
     :nasal_dot => ['\u{0902}']

@@ -23,4 +23,5 @@ test "the key spells each cluster" {
     == "sta sva nda nta mba lla tya dhya chchha .sh.na"
   expect spelled("प्र क्र ग्र द्र र्म र्ग र्व") == "pra kra gra dra rma rga rva"
   expect spelled("त्र श्र क्ष त्त द्ध द्य") == "tra shra k.sha tta ddha dya"
+  expect spelled("ज्ञ द्व ट्ट") == "gya dva .t.ta"
 }

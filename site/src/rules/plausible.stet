@@ -8,7 +8,8 @@ const offensive: List<Text> = [
   "bhadav", "bhangi", "bhos", "chamar", "chhinal", "chod", "chud", "chut", "dhed", "fag", "fak",
   "fud", "fuk", "gadha", "gand", "harami", "hijad", "hijar", "jhant", "kafir", "kamin", "katu",
   "kunt", "kuti", "kutt", "land", "laud", "lavad", "lod", "lund", "madar", "mull", "mut", "namard",
-  "nazi", "paki", "rand", "sala", "sali", "suvar", "tatti", "zina",
+  "nazi", "paki", "rand", "sala", "sali", "suvar", "tatta", "tatte", "tatti", "tatto", "tattu",
+  "zina",
 ]
 
 pub fn is_plausible(word: Word) -> Bool {
@@ -24,7 +25,7 @@ pub fn is_plausible(word: Word) -> Bool {
 
 fn can_begin(base: Piece) -> Bool {
   match base {
-    :cluster(cluster) => cluster.second is :r | :y | :dot_sh or cluster.first is :s
+    :cluster(cluster) => cluster.second is :r | :y | :v | :dot_sh or cluster.first is :s
     else => base is not :letter(:dot_n | :dot_sh | :dot_r | :dot_rh)
   }
 }
@@ -83,9 +84,9 @@ test "slurs and obscenities are kept out, in Hindi and in the English that their
   expect not is_plausible(Word.of(each("रान्दाबाद", "रांड", "ढेदलाल", "लवडा", "पाकी", "कुन्तू")))
 }
 
-test "a dotted letter neither hides an offensive word nor makes a new one" {
+test "the pieces that are taught last neither hide an offensive word nor make a new one" {
   expect not is_plausible(
-    Word.of(each("भड़वा", "लौड़ा", "गांड़", "हिज़ड़ा", "क़मीना", "क़ाफ़िर", "नाज़ी", "फ़ुकर"))
+    Word.of(each("भड़वा", "लौड़ा", "गांड़", "हिज़ड़ा", "क़मीना", "क़ाफ़िर", "नाज़ी", "टट्टा", "फ़ुकर"))
   )
 }
 

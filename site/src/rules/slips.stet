@@ -104,6 +104,8 @@ fn cluster_slip(cluster: Cluster, typed: [Letter], later: [Letter]) -> Slip {
   match typed.filter(letter => not letter.is_vowel()) {
     [one, two] if (one, two) == (first, second) => :cluster_split
     [one, two] if (one, two) == (second, first) => :cluster_reversed
+    // Neither of its letters is drawn, so neither was taken for a lookalike.
+    [_, _] if cluster == :gy => :other_letters
     [one, two] if one == first => letter_slip(second, [two])
     [one, two] if two == second => letter_slip(first, [one])
     [only] if only == first and later.has(second) => :cluster_split

@@ -106,10 +106,19 @@ fn read_nasal(edit rest: Str) -> Nasal? {
 }
 
 fn read_base(edit rest: Str) -> Base? {
+  if rest.strip_prefix("ज्ञ") is some(after) {
+    rest = after
+    return :cluster(:gy)
+  }
+
   first = try read_letter(edit rest)
   if not skip_char(edit rest, virama) { return :letter(first) }
   second = try read_letter(edit rest)
-  :cluster(try Cluster.all.first_where(known => known.first == first and known.second == second))
+  :cluster(
+    try Cluster.all.first_where(
+      known => known != :gy and known.first == first and known.second == second
+    )
+  )
 }
 
 fn read_letter(edit rest: Str) -> Letter? {

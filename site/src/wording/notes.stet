@@ -72,10 +72,10 @@ fn piece_note(slip: Slip, piece: Piece, syllable: Syllable, typed: [Letter]) -> 
       [Figure { ..in_place, caption: syllable.spelling() }],
     )
     :cluster_split | :cluster_reversed =>
-      ("This is the {what}. {tip_for(piece)}", [in_place] + piece.letters().map(letter_figure))
+      ("This is the {what}. {tip_for(piece)}", [in_place] + member_figures(piece))
     :cluster_halved(missed) => (
       "You missed {if typed == [missed] { "one" } else { "the" }} “{missed.spelling}” in the {what}. {tip_for(piece)}",
-      [in_place] + piece.letters().map(letter_figure),
+      [in_place] + member_figures(piece),
     )
     :left_out => ("You passed over the {what}. {tip_for(piece)}", [in_place])
     else => (
@@ -130,6 +130,11 @@ fn ringed_figure(letter: Letter, pair: Lookalike) -> Figure {
 
 fn letter_figure(letter: Letter) -> Figure {
   Figure { syllable: Syllable { base: :letter(letter) }, caption: letter.spelling }
+}
+
+// The letters that a cluster is drawn from. "gy" isn't drawn from the two that are typed for it.
+fn member_figures(cluster: Piece) -> List<Figure> {
+  if cluster == :cluster(:gy) { [] } else { cluster.letters().map(letter_figure) }
 }
 
 // How the letters that were typed would have looked in the place of `piece`.

@@ -22,6 +22,7 @@ pub fn tip_for(piece: Piece) -> Text {
     :letter(letter) if letter.spelling.starts_with(".") =>
       "It sounds like {sound_of(letter)}, with the tongue curled back. Type the dot too."
     :letter(letter) => "It sounds like {sound_of(letter)}."
+    :cluster(:gy) => "It's “j” fused with a rare nasal letter, and the whole shape is read as “gy”."
     :cluster(cluster) => cluster_tip(cluster)
     :sign(sign) => "{sign_tip(sign)} It sounds like {sound_of(sign.vowel)}."
     :nasal_dot => "A dot above the bar adds “n” after the vowel. You may type “m” for it too."
