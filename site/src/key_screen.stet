@@ -17,7 +17,7 @@ fn group_of(piece: Piece) -> Group {
   match piece {
     :letter(letter) => if letter.is_vowel() { :vowels } else { :consonants }
     :sign(_) | :nasal_dot | :chandrabindu => :signs
-    :cluster(_) => :clusters
+    :cluster(_) | :other_cluster(_) => :clusters
   }
 }
 

@@ -1,22 +1,87 @@
 // How joined consonants are drawn.
-import ../rules/pieces { Cluster }
+import ../rules/pieces { Cluster, Piece }
 import ./glyphs { Glyph, glyph_of, hanging, stemmed }
 
-// A cluster is drawn as its `main` glyph, which takes the signs, with any `half` letter before it.
-pub data Joined { half: Glyph? = none, main: Glyph }
+// A cluster is drawn as its `main` glyph, which takes the signs, with any `halves` before it.
+pub data Joined { halves: List<Glyph> = [], main: Glyph }
+
+// One of the shapes that stand in a row in a cluster: a consonant, "ksh" or "gy".
+pub data Link { base: Piece, has_r_below: Bool = false }
+
+pub fn join(base: Piece) -> Joined {
+  if single_glyph(base) is some(main) { return Joined { main } }
+
+  var links = links_of(base)
+  last = links.pop() else panic("a syllable begins with a letter or a cluster")
+  Joined { halves: links.map(link => link.half()), main: last.whole() }
+}
 
 // The hook for an r that comes first is left to the layout, since the vowel sign decides its place.
-pub fn join(cluster: Cluster) -> Joined {
-  if own_shape(cluster) is some(main) { return Joined { main } }
+pub fn links_of(cluster: Piece) -> List<Link> {
+  var links = List<Link>()
+  for at, member in cluster.members() {
+    if at == 0 and cluster.has_r_hook() { continue }
+    if edit links.last() is some(last) and last.take_in(member.piece()) { continue }
+    links.push(Link { base: member.piece() })
+  }
 
-  (first, second) = (glyph_of(cluster.first), glyph_of(cluster.second))
-  match cluster.join {
-    :r_above => Joined { main: second }
-    :r_below => Joined { main: Glyph { ..first, body: "{first.body} M{first.axis} 66 l-40 32" } }
-    else => Joined {
-      half: Glyph { ..first, has_stem: false, width: first.axis - 10 },
-      main: second,
-    }
+  links
+}
+
+// Returns false if `next` has to be a shape of its own.
+fn Link.take_in(edit self, next: Piece) -> Bool {
+  if @has_r_below { return false }
+
+  match (@base, next) {
+    (:letter(:k), :letter(:dot_sh)) => @base = :cluster(:ksh)
+    (:letter(:r | :dot_r | :dot_rh), _) => return false
+    (_, :letter(:r)) => @has_r_below = true
+    else => return false
+  }
+
+  true
+}
+
+fn Link.whole(self) -> Glyph {
+  glyph = single_glyph(@base) else panic("a link is one shape")
+  if not @has_r_below { return glyph }
+
+  if @base is :letter(letter)
+      and Cluster.made_of([:consonant(letter), :consonant(:r)]) is some(taught)
+      and own_shape(taught) is some(shape) {
+    return shape
+  }
+
+  if glyph.has_stem { return glyph.with_stroke("M{glyph.axis} 66 l-40 32") }
+  if @base == :letter(:h) { return glyph.with_stroke("M48 47 L30 76") }
+
+  // Under a round letter, the "r" slants both ways.
+  Glyph { ..glyph.with_stroke("M24 114 L46 96 L68 114"), foot: 114 }
+}
+
+pub fn Link.has_half_form(self) -> Bool { @whole().has_stem }
+
+fn Link.half(self) -> Glyph {
+  glyph = @whole()
+  if not @has_half_form() {
+    return glyph.with_stroke("M{glyph.axis - 8} {glyph.foot + 12} q14 2 24 16")
+  }
+
+  stemless = Glyph { ..glyph, has_stem: false, width: glyph.axis - 10 }
+  if not glyph.has_side_hook { return stemless }
+
+  // Without their stems, "k" and "ph" would be "v" and "p". So their hook is cut short instead.
+  Glyph {
+    ..stemless.with_stroke("M{glyph.axis} 0 V100 m0 -48 c10 -12 28 -12 46 -8"),
+    width: glyph.axis + 36,
+  }
+}
+
+fn single_glyph(base: Piece) -> Glyph? {
+  match base {
+    :letter(letter) => glyph_of(letter)
+    :cluster(cluster) => own_shape(cluster)
+    else => none
   }
 }
 

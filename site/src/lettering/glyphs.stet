@@ -10,17 +10,26 @@ pub data Glyph {
   axis: Int,
   width: Int,
   has_stem: Bool = false,
+  has_side_hook: Bool = false,
   bar_from: Int = 0,
   foot: Int = 100,
 }
 
 pub fn Glyph.path(self) -> Text {
-  if @has_stem { "{@body} M{@axis} 0 V100" } else { @body }
+  hook = if @has_side_hook { " M{@axis} 52 c12 -20 42 -20 42 4 c0 10 -4 19 -10 27" } else { "" }
+  if @has_stem { "{@body}{hook} M{@axis} 0 V100" } else { @body }
 }
+
+pub fn Glyph.with_stroke(self, path: Str) -> Glyph { Glyph { ..self, body: "{@body} {path}" } }
 
 // A letter that has an upright stem at `axis`, which its half form goes without.
 pub fn stemmed(axis: Int, body: Str, bar_from: Int = 0, right: Int = 18) -> Glyph {
   Glyph { body, axis, width: axis + right, has_stem: true, bar_from }
+}
+
+// A letter with a hook to the right of its stem.
+fn hooked(axis: Int, body: Str) -> Glyph {
+  Glyph { ..stemmed(axis, body, right: 54), has_side_hook: true }
 }
 
 pub fn hanging(axis: Int, width: Int, body: Str, foot: Int = 96) -> Glyph {
@@ -62,7 +71,7 @@ pub table glyph_of(letter: Letter) -> Glyph {
   :e      => hanging(62, 80, e_body)
   :ai     => hanging(62, 80, "{e_body} {one_flag(62)}")
   :ri     => stemmed(62, "M8 30 C26 18 46 30 62 50 L12 82 M62 50 C76 54 98 48 98 32 C98 18 80 20 84 34 C86 44 94 52 100 58 C76 64 78 94 106 88", right: 56)
-  :k      => stemmed(58, "M58 38 C46 24 10 24 10 53 C10 80 44 80 58 60 M58 52 C70 32 100 32 100 56 C100 66 96 75 90 83", right: 54)
+  :k      => hooked(58, "M58 38 C46 24 10 24 10 53 C10 80 44 80 58 60")
   :kh     => stemmed(108, "M36 0 C44 18 42 46 21 46 C5 46 9 28 18 39 C30 80 74 106 108 76 M108 33 C96 21 63 22 63 44 C63 64 96 64 108 50")
   :g      => stemmed(66, "M29 0 V56 C29 72 8 64 8 52 C8 45 16 44 29 44")
   :gh     => stemmed(74, "M24 0 C4 8 6 37 42 36 C10 38 12 79 44 79 C56 79 67 73 74 62")
@@ -81,7 +90,7 @@ pub table glyph_of(letter: Letter) -> Glyph {
   :dh     => stemmed(78, "M35 20 C48 15 46 -2 29 -2 C3 -2 3 40 44 39 C12 41 14 81 46 81 C59 81 70 75 78 64", bar_from: 63)
   :n      => stemmed(68, "M68 42 H19 C4 42 6 58 16 64 C29 70 29 54 27 42")
   :p      => stemmed(64, p_body)
-  :ph     => stemmed(64, "{p_body} M64 52 C76 32 106 32 106 56 C106 66 102 75 96 83", right: 54)
+  :ph     => hooked(64, p_body)
   :b      => stemmed(64, "{v_body} M24 33 L52 70")
   :bh     => stemmed(82, "M25 24 C4 24 3 -2 23 -2 C36 -2 41 8 41 22 V69 C41 85 19 75 19 63 C19 57 25 56 41 56 H82", bar_from: 63)
   :m      => stemmed(72, "M30 0 V69 C30 85 8 75 8 63 C8 57 14 56 30 56 H72")

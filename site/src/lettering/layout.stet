@@ -2,8 +2,8 @@
 // its consonant, and the hook for "r" moves to the end of its syllable.
 import ../rules/pieces { Piece, Sign }
 import ../rules/words { Syllable }
-import ./clusters { Joined, join }
-import ./glyphs { Glyph, dot_at, glyph_of, one_flag, top_hook, two_flags }
+import ./clusters { join }
+import ./glyphs { Glyph, dot_at, one_flag, top_hook, two_flags }
 
 // A path that's drawn `x` from the left of its syllable, and the piece that it's part of.
 pub data Stroke { piece: Piece, x: Int = 0, path: Text }
@@ -19,12 +19,13 @@ const hook_overhang = 14
 const moon_overhang = 40
 
 pub fn draw(syllable: Syllable) -> Drawing {
-  joined = glyphs_for(syllable.base)
-  base_x = if syllable.sign == :i { sign_width } else { 0 }
-  main_x = base_x + (joined.half?.width else 0)
+  joined = join(syllable.base)
+  var strokes = List<Stroke>(), main_x = if syllable.sign == :i { sign_width } else { 0 }
+  for half in joined.halves {
+    strokes.push(glyph_stroke(syllable.base, half, main_x))
+    main_x += half.width
+  }
 
-  var strokes = List<Stroke>()
-  if joined.half is some(half) { strokes.push(glyph_stroke(syllable.base, half, base_x)) }
   strokes.push(glyph_stroke(syllable.base, joined.main, main_x))
 
   (axis, base_end) = (main_x + joined.main.axis, main_x + joined.main.width)
@@ -41,25 +42,18 @@ pub fn draw(syllable: Syllable) -> Drawing {
   }
 
   last_stem = if syllable.sign is some(:aa | :ii | :o | :au) { base_end + 16 } else { axis }
-  if syllable.has_r_hook() and syllable.has_vowel_above() {
+  if syllable.base.has_r_hook() and syllable.has_vowel_above() {
     strokes.push(Stroke { piece: syllable.base, path: "M{width} 0 h{hook_overhang}" })
     width += hook_overhang
   }
 
-  if syllable.nasal == :chandrabindu and (syllable.has_r_hook() or syllable.has_vowel_above()) {
+  if syllable.nasal == :chandrabindu
+      and (syllable.base.has_r_hook() or syllable.has_vowel_above()) {
     strokes.push(Stroke { piece: syllable.base, path: "M{width} 0 h{moon_overhang}" })
     width += moon_overhang
   }
 
   Drawing { strokes: strokes + marks_above(syllable, last_stem), width }
-}
-
-fn glyphs_for(base: Piece) -> Joined {
-  match base {
-    :letter(letter) => Joined { main: glyph_of(letter) }
-    :cluster(cluster) => join(cluster)
-    else => panic("a syllable begins with a letter or a cluster")
-  }
 }
 
 fn glyph_stroke(piece: Piece, glyph: Glyph, x: Int) -> Stroke {
@@ -98,7 +92,7 @@ fn sign_beside_r(sign: Sign) -> (Text, Int) {
 fn marks_above(syllable: Syllable, last_stem: Int) -> List<Stroke> {
   var marks = List<Stroke>()
   var x = if syllable.has_vowel_above() { last_stem + 17 } else { last_stem }
-  if syllable.has_r_hook() {
+  if syllable.base.has_r_hook() {
     marks.push(Stroke { piece: syllable.base, path: top_hook(x) })
     x += 10
   }

@@ -49,3 +49,28 @@ test "a syllable's width has room for a sign that stands beside it" {
 test "so has the width of r, for the signs at its waist" {
   expect ["र", "रु", "रू"].map(text => drawing_of(text).width) == [68, 92, 122]
 }
+
+test "the sign for i is drawn before the whole of any other cluster too" {
+  expect drawing_of("क्ति").strokes.map(stroke => stroke.x) == [34, 128, 0]
+  expect drawing_of("क्ति").strokes[2].path.contains("M16 100 V0")
+}
+
+fn paths_of(text: Str) -> List<Text> { drawing_of(text).strokes.map(stroke => stroke.path) }
+
+test "another cluster is drawn with half letters and the forms of r" {
+  expect paths_of("न्द्र") == [paths_of("न्द")[0], paths_of("द्र")[0]]
+  expect paths_of("र्स्त") == paths_of("स्त") + [top_hook(76 + 66)]
+  expect paths_of("क्ष्म").size == 2 and paths_of("ष्ट्र").size == 2
+}
+
+test "a letter with no half form keeps its shape, and is given a visible virama" {
+  expect drawing_of("ड्ड").width == 2 * drawing_of("ड").width
+  expect paths_of("ड्ड")[0].replace(" M48 108 q14 2 24 16", "") == paths_of("ड")[0]
+}
+
+test "no two pairs of consonants are drawn alike" {
+  consonants =
+    all_pieces.filter(piece => piece.is_consonant()).map(base => Syllable { base }.text())
+  pairs = consonants.flat_map(first => consonants.map(second => paths_of("{first}\u{94d}{second}")))
+  expect Set.of(pairs).size == 38 * 38
+}

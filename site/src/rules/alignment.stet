@@ -111,7 +111,7 @@ fn best_fill(slot: Slot, letters: [Letter], at: Size, next_row: [Route]) -> Rout
   claim is_free_if_exact(result, slot, letters, at, next_row)
 
   var best: Route? = none
-  for taken in 0..=min(longest_fill, letters.size - at) {
+  for taken in 0..=min(longest_fill(slot.part), letters.size - at) {
     cost = fill_cost(slot.part, letters[at..at + taken]) else continue
     route = Route { cost: cost + next_row[at + taken].cost, taken }
     if best is some(rival) and rival.cost < route.cost { continue }

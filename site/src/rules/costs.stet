@@ -2,7 +2,7 @@
 // learners often make costs less than one that they seldom do. Consonants cost more to drop or add
 // than vowels, which makes them the anchors that the vowels fall between.
 import ./lookalikes { Lookalike, is_kh_in_halves }
-import ./pieces { Cluster, Letter }
+import ./pieces { Letter, Piece, left_after }
 import ./slots { Part }
 
 const built_in_a_gap = 2
@@ -21,7 +21,9 @@ pub const stray_syllable_cost = consonant_gap + built_in_a_gap
 pub const stray_cluster_cost = 2 * consonant_gap - 1
 
 // The most letters that a slip can put in one slot, as when the cluster "pr" is typed "par".
-pub const longest_fill = 3
+pub fn longest_fill(part: Part) -> Int {
+  if part is :piece(:other_cluster(_)) { 2 * part.letters().size - 1 } else { 3 }
+}
 
 // The cost of typing a letter that belongs to no slot, or of leaving one out.
 pub fn gap_cost(letter: Letter) -> Int {
@@ -38,12 +40,12 @@ pub fn fill_cost(part: Part, typed: [Letter]) -> Int? {
   match (part, typed) {
     (:built_in_a, []) => built_in_a_gap
     (:piece(:nasal_dot | :chandrabindu), []) => likely_slip
-    (:piece(:cluster(_)), []) => skipped_cluster
+    (:piece(:cluster(_) | :other_cluster(_)), []) => skipped_cluster
     (:piece(:sign(:ri) | :letter(:ri)), _) => ri_cost(typed)
     (_, []) => part.letters().sum(gap_cost)
     (:piece(:nasal_dot | :chandrabindu), [:dot_n]) => likely_slip
     (:piece(:nasal_dot | :chandrabindu), _) => none
-    (:piece(:cluster(cluster)), _) => cluster_cost(cluster, cluster.with_dots(typed))
+    (:piece(piece), _) if piece.is_cluster() => cluster_cost(piece, typed)
     (:piece(:letter(shown)), _) => letter_cost(shown, typed)
     // For the sign "i", that would be its own letter after an extra "r".
     (:piece(:sign(sign)), [:r, :i]) if sign != :i => wrong_consonant
@@ -73,12 +75,15 @@ fn ri_cost(typed: [Letter]) -> Int? {
 
 // Only a plain "a" can be taken to split a cluster. Any other vowel there was read from a sign,
 // which should get the credit for it.
-fn cluster_cost(cluster: Cluster, typed: [Letter]) -> Int? {
-  members = [cluster.first, cluster.second]
-  match typed {
-    [one, :a, two] if [one, two] == members or [two, one] == members => likely_slip
-    [_] | [_, _] if typed.all(letter => not letter.is_vowel()) =>
-      likely_slip + 2 * typed.count(letter => not members.has(letter))
-    else => none
+fn cluster_cost(cluster: Piece, typed: [Letter]) -> Int? {
+  for at, letter in typed {
+    is_inside = 0 < at < typed.size - 1 and not typed[at - 1].is_vowel()
+    if letter.is_vowel() and not (letter == :a and is_inside) { return none }
   }
+
+  own = cluster.letters()
+  consonants = cluster.with_dots(typed.filter(letter => letter != :a))
+  if consonants.size > own.size { return none }
+  if typed.has(:a) and not left_after(consonants, own).is_empty() { return none }
+  likely_slip + 2 * consonants.count(letter => not own.has(letter))
 }

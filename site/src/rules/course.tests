@@ -1,9 +1,9 @@
 import random
 import ./drills { plainest_syllable }
-import ./helpers { knowing, marked }
+import ./helpers { TaughtPiece, knowing, marked }
 import ./pieces { Cluster, all_pieces }
 
-test "every piece is taught once" (piece: Piece) {
+test "every piece is taught once" (piece: TaughtPiece) {
   expect teaching_order.count(taught => taught == piece) == 1
   expect teaching_order.size == all_pieces.size
 }

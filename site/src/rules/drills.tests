@@ -1,6 +1,6 @@
 import random
 import ./answers { read_answer }
-import ./helpers { knowing, marked }
+import ./helpers { TaughtPiece, knowing, marked }
 import ./marking { mark }
 import ./pieces { Sign, all_pieces }
 
@@ -17,7 +17,7 @@ test "even a new reader gets a whole name for any piece" {
 }
 
 test "every name is plausible, and its spelling by the key is marked right" (
-  wanted: Piece,
+  wanted: TaughtPiece,
   known: List<Piece>,
   seed: u32,
 ) {
@@ -53,7 +53,7 @@ fn one_piece_off(word: Word, letter: Letter, sign: Sign?) -> List<(Word, Piece)>
 }
 
 test "misreading one piece of a name blames that piece and no other" (
-  wanted: Piece,
+  wanted: TaughtPiece,
   known: List<Piece>,
   seed: u32,
   letter: Letter,
@@ -125,7 +125,7 @@ test "in any name, an i that's read where it's drawn is the only piece blamed" (
 }
 
 test "in any name, dropping a built-in a blames no piece" (
-  wanted: Piece,
+  wanted: TaughtPiece,
   known: List<Piece>,
   seed: u32,
 ) {
@@ -157,7 +157,7 @@ test "a reader with no familiar consonant is given a consonant by itself" {
 }
 
 test "whatever a reader knows, a name typed by the key is right" (
-  wanted: Piece,
+  wanted: TaughtPiece,
   standings: Standings,
   seed: u32,
 ) {

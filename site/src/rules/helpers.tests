@@ -5,6 +5,8 @@ import ./standings { Standings }
 import ./marking { Marking, mark }
 import ./words { Word }
 
+pub type TaughtPiece = Piece where it.is_taught()
+
 // No name that's dealt is longer, and marking a very long one is slow.
 pub type ShortWord = Word where it.syllables.size <= 5
 pub type FewLetters = List<Letter> where it.size <= max_answer_size

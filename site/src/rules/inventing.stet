@@ -17,7 +17,7 @@ pub fn propose(focus: Piece, standings: Standings, edit rng: Rng) -> Name {
   size = if tail.size < 2 and rng.chance(0.4) { 3 } else { 2 }
   var stem = familiar_stem(size, focus, standings, edit rng)
   if not ending.pieces().has(focus) { work_in(focus, edit stem, edit rng) }
-  stem[size - 1] = Syllable { base: stem[size - 1].base, sign: ending.link }
+  stem[size - 1] = Syllable { base: copy stem[size - 1].base, sign: ending.link }
   Name { word: Word { syllables: stem + tail }, field: ending.field }
 }
 
@@ -36,7 +36,11 @@ fn familiar_stem(size: Size, focus: Piece, standings: Standings, edit rng: Rng) 
   for at in 0..size {
     bases = familiar.filter(piece => piece.is_base() and (at == 0 or not piece.is_vowel_letter()))
     weights = bases.map(base => {
-      if stem.last()?.base == base { 0.01 } else { weight_of(base, focus, standings) }
+      if stem.last() is some(last) and last.base == base {
+        0.01
+      } else {
+        weight_of(base, focus, standings)
+      }
     })
 
     // A reader who has no familiar consonant is given a weak one, which can fill the whole stem.
@@ -81,7 +85,7 @@ fn work_in(focus: Piece, edit stem: List<Syllable>, edit rng: Rng) {
       stem[0] = Syllable { base }
     } else {
       at = rng.below(stem.size)
-      stem[at] = Syllable { ..stem[at], base }
+      stem[at].base = base
     }
 
     return

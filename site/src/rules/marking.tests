@@ -89,11 +89,11 @@ test "an early i is still a slip when it's typed in its own place too" {
 test "a missed cluster is noticed" {
   expect misread("प्रभा", "parabhaa") == [("pr", :cluster_split)]
   expect misread("प्रिया", "piryaa") == [("pr", :cluster_split)]
-  expect misread("प्रभा", "pabhaa") == [("pr", :cluster_halved(:r))]
-  expect misread("शर्मा", "shamaa") == [("rm", :cluster_halved(:r))]
+  expect misread("प्रभा", "pabhaa") == [("pr", :cluster_halved([:r]))]
+  expect misread("शर्मा", "shamaa") == [("rm", :cluster_halved([:r]))]
   expect misread("शर्मा", each("shamraa", "shamaar")) == [("rm", :cluster_reversed)]
   expect misread("धर्म", "dhamar") == [("rm", :cluster_reversed)]
-  expect misread("दिल्ली", "dilii") == [("ll", :cluster_halved(:l))]
+  expect misread("दिल्ली", "dilii") == [("ll", :cluster_halved([:l]))]
 }
 
 test "a cluster that's split by its own vowel sign is the only piece blamed" {
@@ -139,6 +139,35 @@ test "the three clusters that are taught last are typed by the key" {
   expect misread("ज्ञान", each("jyaan", "myaan")) == [("gy", :other_letters)]
 }
 
+test "any other cluster is typed as its consonants, with ksh, shn and gy inside it" {
+  (name, answer) = each(
+    ("मुज़फ़्फ़रपुर", "muzaffarapur"),
+    ("अर्जुन", "arjun"),
+    ("महाराष्ट्र", "mahaaraa.sh.tra"),
+    ("लक्ष्मी", "lak.shmii"),
+    ("लक्ष्मी", "lakshmii"),
+    ("तीक्ष्ण", "tiikshn"),
+    ("वार्ष्णेय", "vaarshney"),
+    ("ज्ञ्या", "gyyaa"),
+    ("भाग्य", "bhaagy"),
+    ("अफ्सर", "afsar"),
+    ("इस्हाक़", "ishaaq"),
+  )
+  expect marked(name, answer).outcome() == :right
+}
+
+test "any other cluster is missed as one piece" {
+  expect misread("गुप्ता", "gupataa") == [("pt", :cluster_split)]
+  expect misread("लक्ष्मी", each("lakshamii", "lakashamii")) == [("k.shm", :cluster_split)]
+  expect misread("लक्ष्मी", "lamii") == [("k.shm", :cluster_halved([:k, :dot_sh]))]
+  expect misread("अर्जुन", each("ajrun", "ajurn")) == [("rj", :cluster_reversed)]
+  expect misread("लक्ष्मी", "lakshbhii") == [("k.shm", :lookalike(:m, :bh))]
+  expect misread("महाराष्ट्र", "mahaaraash.tr") == [(".sh.tr", :other_letters)]
+  expect misread("मुज़फ़्फ़र", "muzaphfar") == [("ff", :lookalike(:f, :ph))]
+  expect blamed("शक्ति", "shikta") == [Piece.sign(:i)]
+  expect blamed("इस्हाक़", "ishaak") == [Piece.letter(:q)]
+}
+
 test "ri spells the vowel, and still spells r with the sign for i" {
   (name, answer) = each(
     ("ऋषि", "ri.shi"),
@@ -169,9 +198,9 @@ test "a dot is only needed where it tells two pieces apart" {
 
 test "a cluster that may be typed without its dots is still noticed when it's missed" {
   expect misread("विष्णु", "vishanu") == [(".sh.n", :cluster_split)]
-  expect misread("विष्णु", "vishu") == [(".sh.n", :cluster_halved(:dot_n))]
+  expect misread("विष्णु", "vishu") == [(".sh.n", :cluster_halved([:dot_n]))]
   expect misread("रक्षा", "rakashaa") == [("k.sh", :cluster_split)]
-  expect misread("रक्षा", "rashaa") == [("k.sh", :cluster_halved(:k))]
+  expect misread("रक्षा", "rashaa") == [("k.sh", :cluster_halved([:k]))]
 }
 
 fn letters_of(word: Word) -> List<Letter> { slots_of(word).flat_map(slot => slot.part.letters()) }

@@ -121,18 +121,58 @@ pub table Cluster | first: Letter | second: Letter | join: Join {
   dot_tt          | :dot_t        | :dot_t         | :new_shape
 }
 
-// No other cluster is spelled like ksh or shn, so their dots may be left off. This puts them back.
-pub fn Cluster.with_dots(self, typed: [Letter]) -> List<Letter> {
-  typed.map(letter => match (self, letter) {
-    (:ksh | :shn, :sh) => Letter.dot_sh
-    (:shn, :n) => :dot_n
-    else => letter
-  })
+pub type Consonant = Letter where not it.is_vowel()
+
+// What a cluster is written with. The key only has the second letter of "gy" as part of that shape.
+pub type Member = consonant(Consonant) | gy
+
+pub fn Cluster.members(self) -> List<Member> {
+  if self == :gy { [:gy] } else { [:consonant(@first), :consonant(@second)] }
 }
 
-pub type Piece = letter(Letter) | cluster(Cluster) | sign(Sign) | nasal_dot | chandrabindu
+pub fn Cluster.made_of(members: [Member]) -> Cluster? {
+  Cluster.all.first_where(cluster => cluster.members() == members)
+}
+
+pub fn Member.chars(self) -> List<Char> {
+  match self {
+    :consonant(letter) => letter.chars()
+    :gy => ['ज', virama, 'ञ']
+  }
+}
+
+// The piece that it would be by itself.
+pub fn Member.piece(self) -> Piece {
+  if self is :consonant(letter) { :letter(letter) } else { :cluster(:gy) }
+}
+
+pub fn joined_chars(members: [Member]) -> List<Char> {
+  members[0].chars() + members[1..].flat_map(member => [virama] + member.chars())
+}
+
+fn letters_of(members: [Member]) -> List<Letter> {
+  members.flat_map(member => if member is :consonant(letter) { [letter] } else { [Letter.g, :y] })
+}
+
+pub const longest_cluster = 4
+
+pub type OtherCluster = List<Member>
+  where it.size >= 2 and letters_of(it).size <= longest_cluster and Cluster.made_of(it) is none
+
+pub type Piece =
+  | letter(Letter)
+  | cluster(Cluster)
+  | sign(Sign)
+  | nasal_dot
+  | chandrabindu
+  | other_cluster(OtherCluster)
+
 pub Piece is Json
 
+// Only a pasted name has a piece that isn't taught, and such a piece has no standing.
+pub fn Piece.is_taught(self) -> Bool { self is not :other_cluster(_) }
+
+// All the pieces that are taught.
 pub const all_pieces: List<Piece> = Letter.all.map(letter => Piece.letter(letter))
   + Sign.all.map(sign => Piece.sign(sign))
   + [Piece.nasal_dot, :chandrabindu]
@@ -143,7 +183,21 @@ pub const virama = '\u{094d}'
 pub const dot_below = '\u{093c}'
 
 // A base can begin a syllable. Every other piece has to be attached to a base.
-pub fn Piece.is_base(self) -> Bool { self is :letter(_) | :cluster(_) }
+pub fn Piece.is_base(self) -> Bool { self is :letter(_) or @is_cluster() }
+
+pub fn Piece.is_cluster(self) -> Bool { self is :cluster(_) | :other_cluster(_) }
+
+// A cluster's first "r" is drawn as a hook above the bar.
+pub fn Piece.has_r_hook(self) -> Bool { @members() is [:consonant(:r), ..] }
+
+// Only a cluster has any.
+pub fn Piece.members(self) -> List<Member> {
+  match self {
+    :cluster(cluster) => cluster.members()
+    :other_cluster(members) => members
+    else => []
+  }
+}
 
 pub fn Piece.is_vowel_letter(self) -> Bool { self is :letter(letter) and letter.is_vowel() }
 
@@ -154,8 +208,7 @@ pub fn Piece.is_nasal(self) -> Bool { self is :nasal_dot | :chandrabindu }
 pub fn Piece.chars(self) -> List<Char> {
   match self {
     :letter(letter) => letter.chars()
-    :cluster(:gy) => ['ज', virama, 'ञ']
-    :cluster(cluster) => cluster.first.chars() + [virama] + cluster.second.chars()
+    :cluster(_) | :other_cluster(_) => joined_chars(@members())
     :sign(sign) => [sign.char]
     :nasal_dot => ['\u{0902}']
     :chandrabindu => ['\u{0901}']
@@ -167,11 +220,47 @@ pub fn Piece.letters(self) -> List<Letter> {
   match self {
     :letter(letter) => letter.as_typed()
     :cluster(cluster) => [cluster.first, cluster.second]
+    :other_cluster(members) => letters_of(members)
     :sign(sign) => sign.vowel.as_typed()
     :nasal_dot | :chandrabindu => [:n]
   }
 }
 
+// Nothing that's taught is spelled like "ksh" or "shn", so their dots may be left off, inside a
+// longer cluster too. This is what may then be typed for the cluster's letter at `at`.
+pub fn without_dot(letters: [Letter], at: Size) -> Letter {
+  (before, after) = (letters.get(at - 1), letters.get(at + 1))
+  match letters[at] {
+    :dot_sh if before == :k or after == :dot_n => :sh
+    :dot_n if before == :dot_sh => :n
+    else => letters[at]
+  }
+}
+
+// Puts back the dots that may be left off this cluster.
+pub fn Piece.with_dots(self, typed: [Letter]) -> List<Letter> {
+  own = @letters()
+  var dotted: List<Letter> = typed
+  for at, letter in own {
+    plain = without_dot(own, at)
+    if not own.has(plain) {
+      dotted = dotted.map(other => if other == plain { letter } else { other })
+    }
+  }
+
+  dotted
+}
+
 pub fn Piece.spelling(self) -> Text { spell(@letters()) }
 
 pub fn spell(letters: [Letter]) -> Text { letters.map(letter => letter.spelling).join("") }
+
+// What remains of `letters` when each of `taken` has been struck out once.
+pub fn left_after(letters: [Letter], taken: [Letter]) -> List<Letter> {
+  var left: List<Letter> = letters
+  for letter in taken {
+    if left.find(letter) is some(at) { _ = left.remove(at) }
+  }
+
+  left
+}

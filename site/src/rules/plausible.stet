@@ -33,7 +33,8 @@ fn can_begin(base: Piece) -> Bool {
 // Hindi only puts the sign for "ri" on some plain consonants, and only writes the chandrabindu
 // where nothing else is above the bar.
 fn is_natural(syllable: Syllable) -> Bool {
-  if syllable.nasal == :chandrabindu and (syllable.has_vowel_above() or syllable.has_r_hook()) {
+  if syllable.nasal == :chandrabindu
+      and (syllable.has_vowel_above() or syllable.base.has_r_hook()) {
     return false
   }
 

@@ -107,7 +107,9 @@ fn Progress.record(edit self, marking: Marking) -> Review {
   }
 
   for slipped in marks {
-    if slipped.piece() is some(piece) { @last_taken_for[piece] = spell(slipped.taken_for()) }
+    if slipped.piece() is some(piece) and piece.is_taught() {
+      @last_taken_for[piece] = spell(slipped.taken_for())
+    }
   }
 
   Review { marking, before, after: @standings }

@@ -1,7 +1,7 @@
 // Works out what kind of slip put the wrong letters in a slot.
 import ./alignment { Alignment, Fill }
 import ./lookalikes { Lookalike, is_kh_in_halves }
-import ./pieces { Cluster, Letter }
+import ./pieces { Letter, Piece, left_after }
 
 pub type Slip =
   | left_out
@@ -10,7 +10,7 @@ pub type Slip =
   | kh_in_halves
   | drawn_before
   | cluster_split
-  | cluster_halved(missed: Letter)
+  | cluster_halved(missed: List<Letter>)
   | cluster_reversed
   // The last three are slips at a built-in "a", where there's no piece to misread.
   | a_dropped
@@ -48,7 +48,7 @@ pub fn diagnose(alignment: Alignment, index: Int) -> Slip {
     :piece(:sign(_)) if typed is [] | [:a] => :left_out
     :piece(_) if typed.is_empty() => :left_out
     :piece(:letter(shown)) => letter_slip(shown, typed)
-    :piece(:cluster(cluster)) => cluster_slip(
+    :piece(cluster) if cluster.is_cluster() => cluster_slip(
       cluster,
       cluster.with_dots(typed),
       cluster.with_dots(alignment.strays_before(index + 2)),
@@ -99,19 +99,24 @@ fn letter_slip(shown: Letter, typed: [Letter]) -> Slip {
 }
 
 // Half of a cluster may have been typed after the vowel, so `later` has the strays from there.
-fn cluster_slip(cluster: Cluster, typed: [Letter], later: [Letter]) -> Slip {
-  (first, second) = (cluster.first, cluster.second)
-  match typed.filter(letter => not letter.is_vowel()) {
-    [one, two] if (one, two) == (first, second) => :cluster_split
-    [one, two] if (one, two) == (second, first) => :cluster_reversed
-    // Neither of its letters is drawn, so neither was taken for a lookalike.
-    [_, _] if cluster == :gy => :other_letters
-    [one, two] if one == first => letter_slip(second, [two])
-    [one, two] if two == second => letter_slip(first, [one])
-    [only] if only == first and later.has(second) => :cluster_split
-    [only] if only == second and later.has(first) => :cluster_reversed
-    [only] if only == first => :cluster_halved(second)
-    [only] if only == second => :cluster_halved(first)
-    else => :other_letters
+fn cluster_slip(cluster: Piece, typed: [Letter], later: [Letter]) -> Slip {
+  own = cluster.letters()
+  consonants = typed.filter(letter => not letter.is_vowel())
+  if consonants == own { return :cluster_split }
+
+  missed = left_after(own, consonants)
+  if missed.is_empty() { return :cluster_reversed }
+  if left_after(consonants, own).is_empty() {
+    if not left_after(missed, later).is_empty() { return :cluster_halved(missed) }
+    return if own.starts_with(consonants) { :cluster_split } else { :cluster_reversed }
   }
+
+  // The letters of "gy" aren't drawn, so they can't be taken for their lookalikes.
+  at = own.common_prefix(consonants).size
+  is_one_off = consonants.size == own.size and consonants[at + 1..] == own[at + 1..]
+  if is_one_off and cluster.members().any(member => member.piece() == :letter(own[at])) {
+    return letter_slip(own[at], [consonants[at]])
+  }
+
+  :other_letters
 }

@@ -1,6 +1,6 @@
 // A slot is a place in a word that an answer has to fill. Every piece has one, and so does each
 // built-in "a", which is typed although nothing is drawn for it.
-import ./pieces { Letter, Piece }
+import ./pieces { Letter, Piece, without_dot }
 import ./words { Syllable, Word }
 
 pub type Part = piece(Piece) | built_in_a | unspoken_a
@@ -20,7 +20,7 @@ pub fn Part.is_vowel(self) -> Bool { self is :piece(:sign(_)) | :built_in_a | :u
 
 pub fn Part.accepts(self, typed: [Letter]) -> Bool {
   claim if typed == @letters() { result }
-  claim if result { typed.size <= 2 }
+  claim if result { typed.size <= @letters().size }
 
   // Only the unspoken vowel may be left off.
   claim if typed.is_empty() { result == (self == :unspoken_a) }
@@ -41,6 +41,11 @@ pub fn Part.accepts(self, typed: [Letter]) -> Bool {
       and undotted(second) == undotted(cluster.second)
   }
 
+  claim if result and self is :piece(:other_cluster(_)) {
+    typed.size == @letters().size
+      and every at in 0..typed.size { undotted(typed[at]) == undotted(@letters()[at]) }
+  }
+
   typed == @letters() or @has_other_spelling(typed)
 }
 
@@ -50,9 +55,14 @@ fn Part.has_other_spelling(self, typed: [Letter]) -> Bool {
     :piece(:letter(:ph)) => typed is [:f]
     // The dot takes its sound from the consonant after it, so names spell it both ways.
     :piece(:nasal_dot | :chandrabindu) => typed is [:m]
-    // No other cluster is spelled like these two, so their dots tell us nothing.
+    // No other taught cluster is spelled like these two, so their dots tell us nothing.
     :piece(:cluster(:ksh)) => typed is [:k, :sh]
     :piece(:cluster(:shn)) => typed is [:dot_sh | :sh, :dot_n | :n]
+    :piece(:other_cluster(_)) => {
+      own = @letters()
+      typed.size == own.size
+        and every at in 0..own.size { typed[at] == own[at] or typed[at] == without_dot(own, at) }
+    }
     else => false
   }
 }

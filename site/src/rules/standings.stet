@@ -68,6 +68,7 @@ pub fn Standings.record(edit self, marking: Marking) {
   before = copy self
   for mark in marking.marks {
     piece = mark.piece() else continue
+    if not piece.is_taught() { continue }
     @met[piece] = before.of(piece).after(marking.is_misread(piece))
   }
 }

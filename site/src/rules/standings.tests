@@ -26,3 +26,9 @@ test "a missed cluster doesn't count against its letters" {
   expect standings.of(:cluster(:rm)).times_misread == 1
   expect not standings.has_met(:letter(:r)) and not standings.has_met(:letter(:m))
 }
+
+test "a cluster that isn't taught has no standing, and moves nothing within it" {
+  var standings = Standings()
+  standings.record(marked("न्द्र", each("ndr", "nadar")))
+  expect standings == Standings()
+}

@@ -1,7 +1,6 @@
 // A word is a row of syllables, and a syllable holds a base together with all that's attached to
 // it.
-import json { Json }
-import ./pieces { Cluster, Letter, Piece, Sign, dot_below, virama }
+import ./pieces { Cluster, Consonant, Letter, Member, OtherCluster, Piece, Sign, dot_below, virama }
 
 pub type Base = Piece where it.is_base()
 pub type Nasal = Piece where it.is_nasal()
@@ -12,7 +11,6 @@ pub data Syllable { base: Base, sign: Sign? = none, nasal: Nasal? = none }
   where sign is none or not base.is_vowel_letter()
 
 pub data Word { syllables: List<Syllable> }
-pub Word is Json
 
 pub fn Syllable.pieces(self) -> List<Piece> {
   claim every piece: Piece { result.has(piece) == @has(piece) }
@@ -32,8 +30,6 @@ pub fn Syllable.has(self, piece: Piece) -> Bool {
 }
 
 pub fn Syllable.has_built_in_a(self) -> Bool { @sign is none and not @base.is_vowel_letter() }
-
-pub fn Syllable.has_r_hook(self) -> Bool { @base is :cluster(cluster) and cluster.join == :r_above }
 
 // Whether its vowel puts something above the bar.
 pub fn Syllable.has_vowel_above(self) -> Bool {
@@ -79,55 +75,84 @@ pub fn Word.spelling(self) -> Text {
   if @ends_in_unspoken_a() { full.trim_suffix("a") } else { full }
 }
 
-// Breaks Devanagari text into pieces. The result is none if it has a piece that isn't taught here.
-pub fn Word.read(text: Str) -> Word? {
-  var rest = text, syllables = List<Syllable>()
-  while not rest.is_empty() { syllables.push(try read_syllable(edit rest)) }
+// Why some text can't be broken into pieces.
+pub type Flaw = not_in_key(Char) | misplaced_sign(Char) | final_virama | long_cluster
+
+const all_nasals: List<Nasal> = [:nasal_dot, :chandrabindu]
+
+const all_members: List<Member> = Letter.all
+    .filter_map(letter => Consonant.of(letter))
+    .map(letter => Member.consonant(letter))
+  + [:gy]
+
+// Breaks Devanagari text into pieces.
+pub fn Word.read(text: Str) -> Word fails Flaw { read_chars(text.chars.list()) }
+
+// For words that are written in the source.
+pub fn Word.of(text: Str) -> Word {
+  Word.read(text) catch _ { panic("a word that can't be read") }
+}
+
+fn read_chars(chars: [Char]) -> Word fails Flaw {
+  var at = 0, syllables = List<Syllable>()
+  while at < chars.size {
+    syllable = first_syllable(chars[at..])
+    at += syllable.chars().size
+    syllables.push(syllable)
+  }
+
   Word { syllables }
 }
 
-// For words that are written in the source.
-pub fn Word.of(text: Str) -> Word { Word.read(text) else panic("a piece that isn't taught") }
+// A sign that this syllable can't take is left for the next, which can't begin with it.
+fn first_syllable(chars: [Char]) -> Syllable fails Flaw {
+  base = first_base(chars)
+  var at = base.chars().size
+  sign = Sign.all.first_where(sign => chars.get(at) == sign.char and not base.is_vowel_letter())
+  if sign is not none { at += 1 }
+  Syllable {
+    base,
+    sign,
+    nasal: all_nasals.first_where(nasal => chars[at..].starts_with(nasal.chars())),
+  }
+}
 
-fn read_syllable(edit rest: Str) -> Syllable? {
-  base = try read_base(edit rest)
-  sign = Sign.all.first_where(sign => rest.starts_with("{sign.char}"))
-  if sign is not none {
-    if base.is_vowel_letter() { return none }
-    _ = rest.next_char()
+fn first_base(chars: [Char]) -> Base fails Flaw {
+  vowel = Letter.all.first_where(letter => letter.is_vowel() and chars.first() == letter.char)
+  if vowel is some(letter) { return :letter(letter) }
+
+  members = first_members(chars)
+  if members is [:consonant(letter)] { return :letter(letter) }
+  if Cluster.made_of(members) is some(cluster) { return :cluster(cluster) }
+  :other_cluster(OtherCluster.of(members) else fail Flaw.long_cluster)
+}
+
+// The first consonant, and all those that are joined to it.
+fn first_members(chars: [Char]) -> List<Member> fails Flaw {
+  var members: List<Member> = [first_member(chars)]
+  var at = members[0].chars().size
+  while chars.get(at) == virama {
+    member = first_member(chars[at + 1..])
+    at += 1 + member.chars().size
+    members.push(member)
   }
 
-  Syllable { base, sign, nasal: read_nasal(edit rest) }
+  members
 }
 
-fn read_nasal(edit rest: Str) -> Nasal? {
-  if skip_char(edit rest, Piece.nasal_dot.chars()[0]) { return :nasal_dot }
-  if skip_char(edit rest, Piece.chandrabindu.chars()[0]) { :chandrabindu } else { none }
+// A dotted letter or "gy" begins like a plain letter, and is listed after it.
+fn first_member(chars: [Char]) -> Member fails Flaw {
+  char = chars.first() else fail Flaw.final_virama
+  all_members.last_where(member => chars.starts_with(member.chars())) else fail flaw_of(char)
 }
 
-fn read_base(edit rest: Str) -> Base? {
-  if rest.strip_prefix("ज्ञ") is some(after) {
-    rest = after
-    return :cluster(:gy)
-  }
+// What's wrong with finding `char` where a consonant is due.
+fn flaw_of(char: Char) -> Flaw {
+  if Letter.all.any(letter => letter.char == char) { return :misplaced_sign(virama) }
 
-  first = try read_letter(edit rest)
-  if not skip_char(edit rest, virama) { return :letter(first) }
-  second = try read_letter(edit rest)
-  :cluster(
-    try Cluster.all.first_where(
-      known => known != :gy and known.first == first and known.second == second
-    )
-  )
-}
-
-fn read_letter(edit rest: Str) -> Letter? {
-  char = try rest.next_char()
-  has_dot = skip_char(edit rest, dot_below)
-  Letter.all.first_where(letter => letter.char == char and letter.has_dot_below() == has_dot)
-}
-
-fn skip_char(edit rest: Str, char: Char) -> Bool {
-  rest = rest.strip_prefix("{char}") else return false
-  true
+  is_sign = char == virama
+    or char == dot_below
+    or Sign.all.any(sign => sign.char == char)
+    or all_nasals.any(nasal => nasal.chars() == [char])
+  if is_sign { :misplaced_sign(char) } else { :not_in_key(char) }
 }

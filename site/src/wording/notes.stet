@@ -6,7 +6,7 @@ import ../rules/marking { Mark, Marking }
 import ../rules/pieces { Letter, Piece, Sign, spell }
 import ../rules/slips { Slip, SlipKind }
 import ../rules/words { Syllable }
-import ./tips { kind_of, tip_for }
+import ./tips { kind_of, listed, tip_for }
 
 // A syllable with a caption. `piece` is the part to ink in, and `ring` a spot to draw a ring round.
 pub data Figure { syllable: Syllable, caption: Text, piece: Piece? = none, ring: Spot? = none }
@@ -74,7 +74,7 @@ fn piece_note(slip: Slip, piece: Piece, syllable: Syllable, typed: [Letter]) -> 
     :cluster_split | :cluster_reversed =>
       ("This is the {what}. {tip_for(piece)}", [in_place] + member_figures(piece))
     :cluster_halved(missed) => (
-      "You missed {if typed == [missed] { "one" } else { "the" }} “{missed.spelling}” in the {what}. {tip_for(piece)}",
+      "You missed {if missed is [only] and typed.has(only) { "one" } else { "the" }} {listed(missed.map(letter => Piece.letter(letter)))} in the {what}. {tip_for(piece)}",
       [in_place] + member_figures(piece),
     )
     :left_out => ("You passed over the {what}. {tip_for(piece)}", [in_place])
@@ -128,13 +128,16 @@ fn ringed_figure(letter: Letter, pair: Lookalike) -> Figure {
   Figure { ..letter_figure(letter), ring: tell_on(letter, pair) }
 }
 
-fn letter_figure(letter: Letter) -> Figure {
-  Figure { syllable: Syllable { base: :letter(letter) }, caption: letter.spelling }
+fn letter_figure(letter: Letter) -> Figure { base_figure(:letter(letter)) }
+
+fn base_figure(base: Piece) -> Figure {
+  Figure { syllable: Syllable { base }, caption: base.spelling() }
 }
 
 // The letters that a cluster is drawn from. "gy" isn't drawn from the two that are typed for it.
 fn member_figures(cluster: Piece) -> List<Figure> {
-  if cluster == :cluster(:gy) { [] } else { cluster.letters().map(letter_figure) }
+  if cluster == :cluster(:gy) { return [] }
+  cluster.members().map(member => base_figure(member.piece()))
 }
 
 // How the letters that were typed would have looked in the place of `piece`.

@@ -55,6 +55,16 @@ test "a missed cluster is shown beside its letters" {
   expect only_note("दिल्ली", "dilii").text.starts_with("You missed one “l” in the cluster “ll”.")
 }
 
+test "any other cluster is explained as one, by the way that it's drawn" {
+  note = only_note("राष्ट्र", "raa.t")
+  expect note.title == "A missed cluster"
+    and figures_in(note) == ["ष्ट्र .sh.tr", "ष .sh", "ट .t", "र r"]
+  expect note.text
+    == "You missed the “.sh” and “r” in the cluster “.sh.tr”. It joins “.sh”, “.t” and “r”, with no vowel between. An “r” that follows a letter slants from its foot."
+  expect only_note("अर्जुन", "ajun").text.ends_with("an “r”, which is read first.")
+  expect only_note("हुड्डा", "hu.daa").text.ends_with("takes away its “a”.")
+}
+
 test "a wrong sign is shown beside the one that was typed" {
   expect figures_in(only_note("मोर", "maur")) == ["मो o", "मौ au"]
 }

@@ -1,17 +1,18 @@
 // What the page says about each piece.
+import ../lettering/clusters { links_of }
 import ../rules/pieces { Cluster, Letter, Piece, Sign }
 
 pub fn kind_of(piece: Piece) -> Str {
   match piece {
     :letter(letter) => if letter.is_vowel() { "vowel letter" } else { "consonant" }
-    :cluster(_) => "cluster"
+    :cluster(_) | :other_cluster(_) => "cluster"
     :sign(_) => "vowel sign"
     :nasal_dot => "nasal dot"
     :chandrabindu => "chandrabindu"
   }
 }
 
-// No two pieces have the same title, though some share a spelling.
+// No two taught pieces have the same title, though some share a spelling.
 pub fn title_of(piece: Piece) -> Text { "{kind_of(piece)} {piece.spelling()}" }
 
 pub fn tip_for(piece: Piece) -> Text {
@@ -24,6 +25,7 @@ pub fn tip_for(piece: Piece) -> Text {
     :letter(letter) => "It sounds like {sound_of(letter)}."
     :cluster(:gy) => "It's “j” fused with a rare nasal letter, and the whole shape is read as “gy”."
     :cluster(cluster) => cluster_tip(cluster)
+    :other_cluster(_) => other_cluster_tip(piece)
     :sign(sign) => "{sign_tip(sign)} It sounds like {sound_of(sign.vowel)}."
     :nasal_dot => "A dot above the bar adds “n” after the vowel. You may type “m” for it too."
     :chandrabindu => "A dot in a crescent makes the vowel nasal. Type “n” after the vowel, or “m”."
@@ -45,6 +47,32 @@ fn cluster_tip(cluster: Cluster) -> Text {
     :r_above => "The hook above the bar is an “r”. It's drawn last, but read before the “{second}”."
     :new_shape => "The “{first}” and the “{second}” fuse into one shape, with no vowel between."
   }
+}
+
+fn other_cluster_tip(cluster: Piece) -> Text {
+  links = links_of(cluster)
+  var tip =
+    "It joins {listed(cluster.members().map(member => member.piece()))}, with no vowel between."
+  if cluster.has_r_hook() {
+    tip.add(" The hook above the bar is an “r”, which is read first.")
+  }
+
+  if links.any(link => link.has_r_below) {
+    tip.add(" An “r” that follows a letter slants from its foot.")
+  }
+
+  if links[..links.size - 1].any(link => not link.has_half_form()) {
+    tip.add(" The short tail under a letter takes away its “a”.")
+  }
+
+  tip
+}
+
+// As in “s”, “t” and “r”.
+pub fn listed(pieces: [Piece]) -> Text {
+  var quoted = pieces.map(piece => "“{piece.spelling()}”")
+  last = quoted.pop() else panic("nothing to list")
+  if quoted.is_empty() { last } else { "{quoted.join(", ")} and {last}" }
 }
 
 table sign_tip(sign: Sign) -> Str {
