@@ -1,0 +1,55 @@
+// Turns pasted text into a list of names. A word is taken just as it's written, or not at all.
+import unicode
+import ./words { Flaw, Word }
+
+pub const max_paste_size = 2000
+pub const max_syllables = 12
+
+pub type Reason = flawed(Flaw) | too_many_syllables
+pub data SetAside { text: Text, reason: Reason }
+pub data NameList { names: List<Word> = [], set_aside: List<SetAside> = [] }
+
+pub type PasteRefusal = too_long | nothing_readable(List<SetAside>)
+
+pub fn read_paste(pasted: Str) -> NameList fails PasteRefusal {
+  if pasted.char_count() > max_paste_size { fail PasteRefusal.too_long }
+
+  var list = NameList {}
+  for text in distinct_words(pasted) {
+    name = read_name(text) catch reason {
+      list.set_aside.push(SetAside { text, reason })
+      continue
+    }
+
+    list.names.push(name)
+  }
+
+  if list.names.is_empty() { fail PasteRefusal.nothing_readable(list.set_aside) }
+  list
+}
+
+// In Unicode's normal form, each of the key's dotted letters is two characters.
+fn distinct_words(pasted: Str) -> List<Text> {
+  var visible = ""
+  for char in pasted.chars {
+    if not unicode.is_default_ignorable(char) { visible.push_char(char) }
+  }
+
+  normal = unicode.nfc(visible)
+  var words = List<Text>()
+  for word in unicode.split_where(normal, parts_words) {
+    if not word.is_empty() and not words.has(word) { words.push(word) }
+  }
+
+  words
+}
+
+fn parts_words(char: Char) -> Bool {
+  char.is_space() or char is ',' | '.' | '-' | '/' | '(' | ')' | '।'
+}
+
+fn read_name(text: Str) -> Word fails Reason {
+  word = Word.read(text) catch flaw { fail Reason.flawed(flaw) }
+  if word.syllables.size > max_syllables { fail Reason.too_many_syllables }
+  word
+}
