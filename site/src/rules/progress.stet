@@ -5,7 +5,7 @@ import ./marking { Marking, mark }
 import ./pieces { Letter, Piece, all_pieces, spell }
 import ./slips { SlipKind }
 import ./slots { slots_of, spells }
-import ./standings { Standings }
+import ./standings { Source, Standings }
 import ./words { Word }
 
 pub data Progress {
@@ -26,8 +26,14 @@ pub fn Review.newly_familiar(self) -> List<Piece> {
   all_pieces.filter(piece => @after.is_familiar(piece) and not @before.is_familiar(piece))
 }
 
+// Whether this answer made a familiar piece of `word` weak.
+pub fn Review.weakens(self, word: Word) -> Bool {
+  word.pieces().any(piece => @before.is_familiar(piece) and not @after.is_familiar(piece))
+}
+
 // Reads what was typed for `word`, marks it, and moves the standings.
-pub fn Progress.record_answer(edit self, word: Word, typed: Str) -> Review fails Refusal {
+pub fn Progress.record_answer(edit self, word: Word, typed: Str, source: Source = :drill) -> Review
+    fails Refusal {
   // Only an answer that can't be read is refused, and that changes nothing.
   claim succeeds == (read_answer(word, typed) succeeds)
   claim if fails { identical(self, old self) }
@@ -42,7 +48,7 @@ pub fn Progress.record_answer(edit self, word: Word, typed: Str) -> Review fails
   // A misread piece loses 2, the rest of the word gains 1, and nothing else changes.
   claim if succeeds {
     every piece: Piece {
-      if not word.has(piece) {
+      if not word.has(piece) or not old @standings.can_move(piece, source) {
         @standings.of(piece) == old @standings.of(piece)
       } else if result.marking.is_misread(piece) {
         @standings.level(piece) == max(old @standings.level(piece) - 2, 0)
@@ -56,7 +62,7 @@ pub fn Progress.record_answer(edit self, word: Word, typed: Str) -> Review fails
   claim if succeeds {
     if spells(slots_of(word), read_answer(word, typed)) {
       @names_right == old @names_right + 1 and every piece: Piece {
-        if word.has(piece) {
+        if word.has(piece) and old @standings.can_move(piece, source) {
           @standings.level(piece) == min(old @standings.level(piece) + 1, 4)
         }
       }
@@ -76,13 +82,13 @@ pub fn Progress.record_answer(edit self, word: Word, typed: Str) -> Review fails
     }
   }
 
-  @record(mark(word, read_answer(word, typed)))
+  @record(mark(word, read_answer(word, typed)), source)
 }
 
-fn Progress.record(edit self, marking: Marking) -> Review {
+fn Progress.record(edit self, marking: Marking, source: Source) -> Review {
   claim identical(result, Review { marking, before: old @standings, after: @standings })
   claim every piece: Piece {
-    if not marking.has_piece(piece) {
+    if not marking.has_piece(piece) or not old @standings.can_move(piece, source) {
       @standings.of(piece) == old @standings.of(piece)
     } else if marking.is_misread(piece) {
       @standings.level(piece) == max(old @standings.level(piece) - 2, 0)
@@ -95,7 +101,7 @@ fn Progress.record(edit self, marking: Marking) -> Review {
   claim @names_right == old @names_right + if marking.outcome() == :right { 1 } else { 0 }
 
   before = copy @standings
-  @standings.record(marking)
+  @standings.record(marking, source)
   @names_read += 1
   if marking.outcome() == :right { @names_right += 1 }
 
@@ -107,7 +113,7 @@ fn Progress.record(edit self, marking: Marking) -> Review {
   }
 
   for slipped in marks {
-    if slipped.piece() is some(piece) and piece.is_taught() {
+    if slipped.piece() is some(piece) and before.can_move(piece, source) {
       @last_taken_for[piece] = spell(slipped.taken_for())
     }
   }

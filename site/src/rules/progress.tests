@@ -73,3 +73,40 @@ test "a dotted letter has a standing of its own" {
   expect word.pieces().map(piece => progress.standings.level(piece)) == [4, 4, 4, 1, 4]
   expect progress.standings.level(:letter(:dot_d)) == 3
 }
+
+// Each piece whose level is changed by an answer to a pasted name, with its new level.
+fn moved_by(edit progress: Progress, name: Str, answer: Str) -> Text {
+  review = progress.record_answer(Word.of(name), answer, source: :pasted)
+  moved = all_pieces.filter(piece => review.after.of(piece) != review.before.of(piece))
+  moved.map(piece => "{piece.spelling()}={progress.standings.level(piece)}").join(" ")
+}
+
+test "a pasted name moves the pieces that were lent, and leaves the others unmet" {
+  var progress = Progress {}
+  expect moved_by(edit progress, "कमला", "kamalaa") == "m=4 l=4 aa=4"
+  expect moved_by(edit progress, "वर्मा", "varmii") == "aa=2"
+  expect (progress.names_read, progress.names_right) == (2, 1)
+  expect all_pieces.filter(piece => progress.standings.has_met(piece))
+    == [:letter(:m), :letter(:l), :sign(:aa)]
+}
+
+test "an unmet piece that's misread counts as a slip, but leaves no record of its own" {
+  var progress = Progress {}
+  expect moved_by(edit progress, "धुप्ती", "ghupatii") == ""
+  expect progress.times_slipped(:lookalike) == 1 and progress.times_slipped(:missed_cluster) == 1
+  expect progress.standings == Standings() and progress.last_taken_for.size == 0
+}
+
+test "once a piece has been met in the drill, a pasted name moves it too" {
+  var progress = Progress {}
+  _ = progress.record_answer(Word.of("क"), "ph")
+  expect moved_by(edit progress, "कवि", "kavi") == "k=1"
+}
+
+test "a cluster that isn't taught moves none of the letters or clusters within it" {
+  var progress = all_at_three()
+  expect moved_by(edit progress, "गुप्ता", "gupataa") == "g=4 aa=4 u=4"
+  expect progress.times_slipped(:missed_cluster) == 1 and progress.names_right == 0
+  expect moved_by(edit progress, "नरेन्द्र", "narendra") == "n=4 r=4 e=4"
+  expect progress.names_right == 1
+}

@@ -41,8 +41,16 @@ pub fn Standings.is_introduced(self, piece: Piece) -> Bool {
   @has_met(piece) or starter_pieces.has(piece)
 }
 
+// Where a name came from.
+pub type Source = drill | pasted
+
+// A pasted name doesn't bring in a new piece, so that the course keeps its pace.
+pub fn Standings.can_move(self, piece: Piece, source: Source) -> Bool {
+  piece.is_taught() and (source == :drill or @is_introduced(piece))
+}
+
 // Each piece moves once. One that comes up twice, and is misread either time, counts as misread.
-pub fn Standings.record(edit self, marking: Marking) {
+pub fn Standings.record(edit self, marking: Marking, source: Source = :drill) {
   // Only the pieces that were misread lose standing.
   claim every piece: Piece {
     @level(piece) >= old @level(piece) or marking.is_misread(piece)
@@ -50,14 +58,14 @@ pub fn Standings.record(edit self, marking: Marking) {
 
   // A misread piece always does, if it has any to lose, and is no longer familiar.
   claim every piece: Piece {
-    if marking.is_misread(piece) {
+    if marking.is_misread(piece) and old @can_move(piece, source) {
       @level(piece) == max(old @level(piece) - 2, 0) and not @is_familiar(piece)
     }
   }
 
   // The rest of the word earns credit.
   claim every piece: Piece {
-    if marking.has_piece(piece) and not marking.is_misread(piece) {
+    if marking.has_piece(piece) and not marking.is_misread(piece) and old @can_move(piece, source) {
       @level(piece) == min(old @level(piece) + 1, top_level)
     }
   }
@@ -65,10 +73,16 @@ pub fn Standings.record(edit self, marking: Marking) {
   // Nothing happens to a piece that wasn't in the word.
   claim every piece: Piece { marking.has_piece(piece) or @of(piece) == old @of(piece) }
 
+  // Nor to one that can't move, and no piece is ever met in a pasted name unless it was lent.
+  claim every piece: Piece { old @can_move(piece, source) or @of(piece) == old @of(piece) }
+  claim every piece: Piece {
+    source == :drill or @is_introduced(piece) == old @is_introduced(piece)
+  }
+
   before = copy self
   for mark in marking.marks {
     piece = mark.piece() else continue
-    if not piece.is_taught() { continue }
+    if not before.can_move(piece, source) { continue }
     @met[piece] = before.of(piece).after(marking.is_misread(piece))
   }
 }
