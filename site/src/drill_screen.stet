@@ -1,10 +1,14 @@
 import ./breakdown { Breakdown }
 import ./form_card { FormCard }
 import ./new_pieces { NewPieces }
+import ./rules/attempts { Stage }
+import ./rules/words { Word }
 import ./session
 import ./side_key { SideKey }
 
 pub view DrillScreen() {
+  live word = session.drill.name.word
+
   <div class="drill">
     <div class="work">
       if session.is_progress_unreadable {
@@ -12,13 +16,18 @@ pub view DrillScreen() {
           "Your saved progress couldn't be read, so you're starting afresh."
         </p>
       }
-      <FormCard/>
-      match session.stage {
-        :asking => <NewPieces/>
-        :marked(review) => <Breakdown review={review} is_answered={true}/>
-        :revealed(review) => <Breakdown review={review} is_answered={false}/>
-      }
+      <FormCard word={@word} caption={session.drill.name.field.label} attempt={session.attempt} on.answer={session.type_answer(value)} on.check={session.check_answer()} on.give_up={session.reveal_answer()} on.next={session.next_name()}/>
+      <Pieces word={@word} stage={session.attempt.stage}/>
     </div>
-    <SideKey/>
+    <SideKey word={@word}/>
   </div>
+}
+
+// A name's new pieces until it's answered, and all of them afterward.
+pub view Pieces(word: Word, stage: Stage) {
+  match stage {
+    :asking => <NewPieces word={word}/>
+    :marked(review) => <Breakdown review={review} is_answered={true}/>
+    :revealed(review) => <Breakdown review={review} is_answered={false}/>
+  }
 }

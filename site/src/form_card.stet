@@ -5,22 +5,22 @@ import ./milestones { Milestones }
 import ./note_list { NoteList }
 import ./preferences
 import ./rules/answers { Refusal, max_answer_size }
+import ./rules/attempts { Attempt }
 import ./rules/highlights { light_misread, unlit }
 import ./rules/marking { Outcome }
+import ./rules/words { Word }
 import ./script { DrawnWord, PrintedWord }
-import ./session
 import ./wording/notes { notes_for }
 
-pub view FormCard() {
-  live name = session.drill.name
-  live spans = match session.stage {
+pub view FormCard(word: Word, caption: Str, attempt: Attempt, on.answer: Text, on.check, on.give_up, on.next) {
+  live spans = match attempt.stage {
     :marked(review) => light_misread(review.marking)
-    else => unlit(@name.word)
+    else => unlit(word)
   }
 
   <section class="sheet form-card" aria-label="The name to read">
     <header>
-      <h2 class="caption">{@name.field.label}</h2>
+      <h2 class="caption">{caption}</h2>
       <label>
         <input
           type="checkbox"
@@ -31,7 +31,7 @@ pub view FormCard() {
         "Device font"
       </label>
     </header>
-    <div class="name" key={@name.word.text()}>
+    <div class="name" key={word.text()}>
       if preferences.uses_device_font {
         <PrintedWord spans={@spans}/>
       } else {
@@ -41,20 +41,20 @@ pub view FormCard() {
     if preferences.uses_device_font {
       <small class="muted">"If you see empty boxes, this device has no Devanagari font."</small>
     }
-    match session.stage {
-      :asking => <AnswerForm/>
+    match attempt.stage {
+      :asking => <AnswerForm attempt={attempt} on.answer={on.answer(value)} on.check={on.check()} on.give_up={on.give_up()}/>
       :marked(review) => {
-        <Verdict outcome={review.marking.outcome()}/>
+        <Verdict word={word} answer={attempt.answer} outcome={review.marking.outcome()} on.next={on.next()}/>
         <Milestones review={review}/>
         <NoteList notes={notes_for(review.marking)}/>
       }
-      :revealed(_) => <Verdict outcome={none}/>
+      :revealed(_) => <Verdict word={word} on.next={on.next()}/>
     }
   </section>
 }
 
-view AnswerForm() {
-  <form on.submit={session.check_answer()}>
+view AnswerForm(attempt: Attempt, on.answer: Text, on.check, on.give_up) {
+  <form on.submit={on.check()}>
     <label for="answer">"Type this name, letter for letter"</label>
     <div class="answer-row">
       <input
@@ -66,14 +66,14 @@ view AnswerForm() {
         autocorrect="off"
         spellcheck="false"
         aria-describedby="answer-help"
-        aria-invalid={if session.refusal is not none { "true" }}
-        value={session.answer}
-        on.input={session.type_answer(value)}
+        aria-invalid={if attempt.refusal is not none { "true" }}
+        value={attempt.answer}
+        on.input={on.answer(value)}
       />
       <button class="primary">"Check"</button>
-      <button type="button" class="ghost" on.click={session.reveal_answer()}>"Show me"</button>
+      <button type="button" class="ghost" on.click={on.give_up()}>"Show me"</button>
     </div>
-    if session.refusal is some(refusal) {
+    if attempt.refusal is some(refusal) {
       <p id="answer-help" class="refusal" role="alert">{explain_refusal(refusal)}</p>
     } else {
       <p id="answer-help" class="muted">
@@ -92,14 +92,14 @@ table explain_refusal(refusal: Refusal) -> Text {
 }
 
 // There's no outcome if the reader asked to be shown the answer.
-view Verdict(outcome: Outcome?) {
+view Verdict(word: Word, answer: Str = "", outcome: Outcome? = none, on.next) {
   <div class="verdict verdict-{outcome?.name else "revealed"}">
     <div id="verdict">
       <h3>{headline(outcome)}</h3>
       <p>
-        "It reads " <b class="spelling reading">{session.drill.name.word.spelling()}</b>
+        "It reads " <b class="spelling reading">{word.spelling()}</b>
         if outcome is some(:nearly | :misread) {
-          ", and you typed " <span class="spelling">{unicode.trim(session.answer)}</span>
+          ", and you typed " <span class="spelling">{unicode.trim(answer)}</span>
         }
         "."
       </p>
@@ -110,7 +110,7 @@ view Verdict(outcome: Outcome?) {
       autofocus
       aria-describedby="verdict"
       on.keydown.enter={if event.repeat { event.prevent_default() }}
-      on.click={if event.click_count < 2 { session.next_name() }}
+      on.click={if event.click_count < 2 { on.next() }}
     >
       "Next name" <Icon name={icons.corner_down_left}/>
     </button>

@@ -1,20 +1,19 @@
 // Introduces the pieces of a name that the reader hasn't met, so that nobody is asked to guess.
 import ./rules/pieces { Piece }
-import ./rules/words { Syllable }
+import ./rules/words { Syllable, Word }
 import ./script { DrawnSyllable }
 import ./session
 import ./wording/tips { kind_of, tip_for }
 
-pub view NewPieces() {
-  live word = session.drill.name.word
-  live unmet = Set.of(@word.pieces().filter(piece => not session.standings.has_met(piece)))
+pub view NewPieces(word: Word) {
+  live unmet = Set.of(word.pieces().filter(piece => not session.standings.has_met(piece)))
 
   if not @unmet.is_empty() {
     <section class="sheet" aria-label="New in this name">
       <h2 class="caption">"New in this name"</h2>
       <ul class="new-pieces">
         for piece in @unmet key piece {
-          syllable = @word.syllables.first_where(syllable => syllable.has(piece)) else continue
+          syllable = word.syllables.first_where(syllable => syllable.has(piece)) else continue
           <NewPiece piece={piece} syllable={syllable}/>
         }
       </ul>

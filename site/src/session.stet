@@ -2,12 +2,12 @@
 import random
 import storage
 import ./rules/answers { Refusal }
+import ./rules/attempts { Attempt }
 import ./rules/course { next_drill }
 import ./rules/drills { Drill, make_drill }
-import ./rules/marking { mark }
 import ./rules/pieces { Piece }
 import ./rules/progress { Progress, Review }
-import ./rules/slots { slots_of }
+import ./rules/standings { Source }
 import ./rules/words { Word }
 
 // How many names go by before one may be repeated.
@@ -15,45 +15,27 @@ const names_remembered = 30
 
 const storage_key = "progress"
 
-pub type Stage = asking | marked(Review) | revealed(Review)
-
 live saved = storage.slot(storage_key, Progress {})
 pub live progress = @saved.value
 pub live standings = @progress.standings
 pub live is_progress_unreadable = @saved.is_unreadable
 
 pub var drill = deal(none, [])
-pub var stage = Stage.asking
-pub var answer = ""
-pub var refusal: Refusal? = none
+pub var attempt = Attempt {}
 var recent: List<Word> = []
 
-pub fn type_answer(text: Str) {
-  @answer = text
-  @refusal = none
-}
+pub fn type_answer(text: Str) { @attempt.type_answer(text) }
 
 pub fn check_answer() {
-  if @stage is not :asking { return }
-
   word = @drill.name.word
-  typed = @answer
-  review = @saved.change(it => it.record_answer(word, typed)) catch reason {
-    @refusal = reason
-    return
-  }
-
-  @stage = :marked(review)
+  @attempt = @attempt.checked(typed => save_answer(word, typed, :drill))
 }
 
-// Nothing was misread if nothing was typed, so giving up changes no standing.
-pub fn reveal_answer() {
-  if @stage is not :asking { return }
-
-  word = @drill.name.word
-  marking = mark(word, slots_of(word).flat_map(slot => slot.part.letters()))
-  @stage = :revealed(Review { marking, before: @standings, after: @standings })
+fn save_answer(word: Word, typed: Str, source: Source) -> Review fails Refusal {
+  @saved.change(it => it.record_answer(word, typed, source: source))
 }
+
+pub fn reveal_answer() { @attempt.give_up(@drill.name.word, @standings) }
 
 pub fn next_name() {
   claim before begin(next) { last deal returned next }
@@ -100,8 +82,7 @@ fn begin(next: Drill) {
   proved require next.suits(@standings)
 
   @drill = next
-  @stage = :asking
-  type_answer("")
+  @attempt = Attempt {}
 }
 
 fn deal(last_focus: Piece?, to_avoid: [Word]) -> Drill {

@@ -2,12 +2,13 @@
 import ./preferences
 import ./rules/pieces { all_pieces }
 import ./rules/standings { familiar_level }
+import ./rules/words { Word }
 import ./session
 import ./tiles { Tiles }
 
-pub view SideKey() {
+pub view SideKey(word: Word?) {
   live known = all_pieces.filter(piece => {
-    session.standings.is_introduced(piece) or session.drill.name.word.has(piece)
+    session.standings.is_introduced(piece) or word?.has(piece) == true
   })
 
   // The weak pieces come first, since they're the ones that get looked up.
