@@ -2,17 +2,20 @@ import widgets/dialog
 import widgets/tabs
 import ./drill_screen { DrillScreen }
 import ./key_screen { KeyScreen }
+import ./names_screen { NamesScreen }
 import ./navigation { Screen }
 import ./piece_dialog { PieceDialog }
 import ./progress_screen { ProgressScreen }
 import ./rules/words { Word }
 import ./script { DrawnSyllable }
+import ./own_names
 import ./preferences
 import ./session
 
 // Nothing moves a standing but a checked answer, or starting over after a yes.
 claim never uses Storage.set except [
   session.check_answer,
+  own_names.check_answer,
   session.erase_progress,
   preferences.hide_spellings,
   preferences.use_device_font,
@@ -47,6 +50,7 @@ view Page() {
       <tabs.Panel id="screens">
         match navigation.screen {
           :drill => <DrillScreen/>
+          :names => <NamesScreen/>
           :key => <KeyScreen/>
           :progress => <ProgressScreen/>
         }

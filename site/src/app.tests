@@ -147,7 +147,7 @@ test "every screen fits a phone, even with a long wrong answer" {
   tab = open_tab("/")
   tab.resize(340, 700)
   answer_with(tab, each("chh".repeat(13), "{"m".repeat(31)}naakalaal", "aa".repeat(20)))
-  for screen in ["Read names", "Spelling key", "Progress"] {
+  for screen in ["Read names", "Your names", "Spelling key", "Progress"] {
     tab.click(screen)
     expect not tab.overflows_horizontally(css("html"))
   }

@@ -39,3 +39,4 @@
 .change { display: flex; align-items: center; gap: 0.25rem; height: 1.25rem; color: var(--right); }
 .change small { color: inherit; font-size: 0.75rem; font-weight: 700; }
 .fell { color: var(--misread); }
+.unmoved { color: var(--muted-foreground); font-size: 0.7rem; }

@@ -50,7 +50,13 @@ view Column(mark: Mark, syllable: Syllable, review: Review, is_answered: Bool) {
     if is_answered {
       <Typed mark={mark}/>
       if mark.piece() is some(piece) and review.marking.deciding_mark(piece) == mark {
-        <Change piece={piece} review={review}/>
+        if review.after.has_met(piece) {
+          <Change piece={piece} review={review}/>
+        } else {
+          <small class="unmoved">
+            if piece.is_taught() { "not met yet" } else { "no standing" }
+          </small>
+        }
       }
     }
   </div>

@@ -4,15 +4,25 @@ import unicode
 import ./milestones { Milestones }
 import ./note_list { NoteList }
 import ./preferences
-import ./rules/answers { Refusal, max_answer_size }
+import ./rules/answers { Refusal, longest_answer }
 import ./rules/attempts { Attempt }
 import ./rules/highlights { light_misread, unlit }
 import ./rules/marking { Outcome }
+import ./rules/standings { Source }
 import ./rules/words { Word }
 import ./script { DrawnWord, PrintedWord }
 import ./wording/notes { notes_for }
 
-pub view FormCard(word: Word, caption: Str, attempt: Attempt, on.answer: Text, on.check, on.give_up, on.next) {
+pub view FormCard(
+  word: Word,
+  source: Source,
+  caption: Str,
+  attempt: Attempt,
+  on.answer: Text,
+  on.check,
+  on.give_up,
+  on.next,
+) {
   live spans = match attempt.stage {
     :marked(review) => light_misread(review.marking)
     else => unlit(word)
@@ -42,9 +52,21 @@ pub view FormCard(word: Word, caption: Str, attempt: Attempt, on.answer: Text, o
       <small class="muted">"If you see empty boxes, this device has no Devanagari font."</small>
     }
     match attempt.stage {
-      :asking => <AnswerForm attempt={attempt} on.answer={on.answer(value)} on.check={on.check()} on.give_up={on.give_up()}/>
+      :asking => <AnswerForm
+        word={word}
+        source={source}
+        attempt={attempt}
+        on.answer={on.answer(value)}
+        on.check={on.check()}
+        on.give_up={on.give_up()}
+      />
       :marked(review) => {
-        <Verdict word={word} answer={attempt.answer} outcome={review.marking.outcome()} on.next={on.next()}/>
+        <Verdict
+          word={word}
+          answer={attempt.answer}
+          outcome={review.marking.outcome()}
+          on.next={on.next()}
+        />
         <Milestones review={review}/>
         <NoteList notes={notes_for(review.marking)}/>
       }
@@ -53,7 +75,14 @@ pub view FormCard(word: Word, caption: Str, attempt: Attempt, on.answer: Text, o
   </section>
 }
 
-view AnswerForm(attempt: Attempt, on.answer: Text, on.check, on.give_up) {
+view AnswerForm(
+  word: Word,
+  source: Source,
+  attempt: Attempt,
+  on.answer: Text,
+  on.check,
+  on.give_up,
+) {
   <form on.submit={on.check()}>
     <label for="answer">"Type this name, letter for letter"</label>
     <div class="answer-row">
@@ -74,7 +103,7 @@ view AnswerForm(attempt: Attempt, on.answer: Text, on.check, on.give_up) {
       <button type="button" class="ghost" on.click={on.give_up()}>"Show me"</button>
     </div>
     if attempt.refusal is some(refusal) {
-      <p id="answer-help" class="refusal" role="alert">{explain_refusal(refusal)}</p>
+      <p id="answer-help" class="refusal" role="alert">{explain_refusal(refusal, word, source)}</p>
     } else {
       <p id="answer-help" class="muted">
         "A consonant with no vowel sign is followed by “a”. At the end of a name, that “a” is optional."
@@ -83,12 +112,17 @@ view AnswerForm(attempt: Attempt, on.answer: Text, on.check, on.give_up) {
   </form>
 }
 
-table explain_refusal(refusal: Refusal) -> Text {
-  :empty            => "Type the name first, or choose “Show me”."
-  :too_long         => "No name here takes more than {max_answer_size} letters."
-  :not_in_key('.')  => "A dot only goes before t, th, d, dh, n, sh, r, rh, kh or g. Nothing has been marked yet."
-  :not_in_key('c')  => "The key has “ch” and “chh”, but no “c” by itself. Nothing has been marked yet."
-  :not_in_key(char) => "The key has no “{char}”. Nothing has been marked yet."
+fn explain_refusal(refusal: Refusal, word: Word, source: Source) -> Text {
+  match refusal {
+    :empty => "Type the name first, or choose “Show me”."
+    :too_long if source == :drill => "No name here takes more than {longest_answer(word)} letters."
+    :too_long => "This name takes fewer than {longest_answer(word)} letters."
+    :not_in_key('.') =>
+      "A dot only goes before t, th, d, dh, n, sh, r, rh, kh or g. Nothing has been marked yet."
+    :not_in_key('c') =>
+      "The key has “ch” and “chh”, but no “c” by itself. Nothing has been marked yet."
+    :not_in_key(char) => "The key has no “{char}”. Nothing has been marked yet."
+  }
 }
 
 // There's no outcome if the reader asked to be shown the answer.

@@ -3,6 +3,7 @@ import ./rules/pieces { Piece }
 
 pub table Screen | label: Str {
   drill          | "Read names"
+  names          | "Your names"
   key            | "Spelling key"
   progress       | "Progress"
 }

@@ -6,7 +6,9 @@ import ./session
 import ./wording/tips { kind_of, tip_for }
 
 pub view NewPieces(word: Word) {
-  live unmet = Set.of(word.pieces().filter(piece => not session.standings.has_met(piece)))
+  live unmet = Set.of(
+    word.pieces().filter(piece => piece.is_taught() and not session.standings.has_met(piece))
+  )
 
   if not @unmet.is_empty() {
     <section class="sheet" aria-label="New in this name">
@@ -23,7 +25,7 @@ pub view NewPieces(word: Word) {
 
 view NewPiece(piece: Piece, syllable: Syllable) {
   <li>
-    <span class="drawing"><DrawnSyllable syllable={syllable} piece={piece}/></span>
+    <span class="drawing"><DrawnSyllable syllable={syllable} piece={copy piece}/></span>
     <div>
       <b class="spelling">{piece.spelling()}</b>
       <small>{kind_of(piece)}</small>

@@ -12,7 +12,7 @@ li {
   background: var(--marigold-wash);
 }
 
-.figures { --script-height: 5rem; display: flex; gap: 0.75rem; color: var(--ink); }
+.figures { --script-height: 5rem; display: flex; flex-wrap: wrap; gap: 0.75rem; color: var(--ink); }
 figure { margin: 0; text-align: center; }
 figcaption { margin: -0.3rem 0 0; color: inherit; font-size: 0.95rem; font-weight: 700; }
 

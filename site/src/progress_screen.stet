@@ -1,6 +1,7 @@
 // What the reader's answers add up to: how they slip, and on which pieces.
 import widgets/dialog
 import ./navigation
+import ./own_names
 import ./rules/pieces { all_pieces }
 import ./rules/slips { SlipKind }
 import ./session
@@ -32,7 +33,9 @@ pub view ProgressScreen() {
     <footer>
       <span class="muted">"Your progress is kept in this browser, and is sent nowhere."</span>
       <button
-        disabled={@progress.names_read == 0 and not session.is_progress_unreadable}
+        disabled={
+          @progress.names_read == 0 and not session.is_progress_unreadable and own_names.is_empty
+        }
         on.click={await start_over()}
       >
         "Start over"
@@ -61,12 +64,13 @@ view SlipBars() {
 fn start_over() {
   is_sure = await dialog.confirm(
     "Start over?",
-    detail: "Every piece's standing will be erased from this browser.",
+    detail: "Every piece's standing will be erased from this browser, and so will any names that you've pasted.",
     accept: "Erase my progress",
     is_destructive: true,
   )
   if not is_sure { return }
 
   session.start_over()
+  own_names.forget()
   navigation.go_to(:drill)
 }

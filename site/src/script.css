@@ -20,7 +20,8 @@
   margin: 0;
   font: 500 min(var(--script-height) * 0.5, 13vw) / var(--script-height) "Noto Sans Devanagari",
     "Nirmala UI", "Kohinoor Devanagari", Mangal, sans-serif;
-  white-space: nowrap;
+  text-align: center;
+  overflow-wrap: anywhere;
 }
 
 /* A selection that's made by hand takes whole syllables too. */

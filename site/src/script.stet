@@ -75,7 +75,7 @@ pub view DrawnSyllable(syllable: Syllable, piece: Piece? = none, ring: Spot? = n
 
 // A piece as a primer would show it, with a faint "k" to carry it if it's a sign.
 pub view DrawnPiece(piece: Piece) {
-  <DrawnSyllable syllable={plainest_syllable(piece, :k)} piece={piece}/>
+  <DrawnSyllable syllable={plainest_syllable(piece, :k)} piece={copy piece}/>
 }
 
 view Strokes(drawing: Drawing, piece: Piece? = none) {

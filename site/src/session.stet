@@ -31,6 +31,14 @@ pub fn check_answer() {
   @attempt = @attempt.checked(typed => save_answer(word, typed, :drill))
 }
 
+pub fn save_pasted_answer(word: Word, typed: Str) -> Review fails Refusal {
+  review = save_answer(word, typed, :pasted)
+
+  // The drill's name would otherwise have a second weak piece.
+  if @attempt.stage is :asking and review.weakens(@drill.name.word) { next_name() }
+  review
+}
+
 fn save_answer(word: Word, typed: Str, source: Source) -> Review fails Refusal {
   @saved.change(it => it.record_answer(word, typed, source: source))
 }

@@ -45,7 +45,7 @@ fn familiar_stem(size: Size, focus: Piece, standings: Standings, edit rng: Rng) 
 
     // A reader who has no familiar consonant is given a weak one, which can fill the whole stem.
     base = if rng.weighted(weights) is some(chosen) { bases[chosen] } else { focus }
-    stem.push(dress(Base.of(base) else :letter(:m), familiar, edit rng))
+    stem.push(dress(Base.of(copy base) else :letter(:m), familiar, edit rng))
   }
 
   stem
