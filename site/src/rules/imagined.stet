@@ -104,20 +104,23 @@ fn unexplained(fills: [Fill], index: Size, strays: [Letter]) -> List<Letter> {
   missing = fills[(last_typed_before(fills, index) else -1) + 1..index]
   if missing.any(fill => fill.slot.part is :piece(_)) { return [] }
 
-  // A cluster that's split or reversed may have its other half typed after its vowel.
+  // A cluster that's split or reversed may have the rest of it typed after its vowel.
   base = fills[..index].last_where(fill => fill.slot.part.is_base()) else return strays
-  half = strays.find_where(letter => completes(base, letter)) else return strays
-  strays[half + 1..]
+  size = max(base.slot.part.letters().size - base.typed.size, 1)
+  for end in size..=strays.size {
+    if completes(base, strays[end - size..end]) { return strays[end..] }
+  }
+
+  strays
 }
 
 fn last_typed_before(fills: [Fill], index: Size) -> Size? {
   fills[..index].find_last_where(fill => not fill.is_empty())
 }
 
-fn completes(fill: Fill, letter: Letter) -> Bool {
+fn completes(fill: Fill, rest: [Letter]) -> Bool {
   not fill.is_accepted()
-    and (fill.slot.part.accepts(fill.typed + [letter])
-      or fill.slot.part.accepts([letter] + fill.typed))
+    and (fill.slot.part.accepts(fill.typed + rest) or fill.slot.part.accepts(rest + fill.typed))
 }
 
 fn imagined_vowel(alignment: Alignment, base_index: Size) -> Letter? {

@@ -1,10 +1,10 @@
-// Misreads invented names in the ways that learners do, one slip at a time. Each answer is built as
+// Misreads names in the ways that learners do, one slip at a time. Each answer is built as
 // text, since the letters on either side of a slip can run together when they're read back.
 import random
 import ./drills { make_drill }
 import ./helpers { knowing, marked }
 import ./lookalikes { lookalikes_of }
-import ./pieces { Piece, Sign, all_pieces }
+import ./pieces { Piece, Sign, all_pieces, spell }
 import ./slips { SlipKind }
 import ./words { Syllable, Word }
 
@@ -42,6 +42,13 @@ fn dealt_names() -> List<Word> {
   names
 }
 
+// These have shapes that no invented name has.
+const real_names = """
+  मुंबई लखनऊ साहिल देसाई चेन्नई मदुरई रईस सईद भाऊ नईम शोएब गोआ मऊ कोयंबटूर सुबहान अजहर सहाय अख़्तर
+  गुप्ता शक्ति अर्जुन लक्ष्मी लक्ष्मण महाराष्ट्र नरेन्द्र शास्त्री मुज़फ़्फ़रपुर ग्वालियर हुड्डा ब्रह्मपुत्र
+  मल्होत्रा इस्हाक़ सक्सेना कुलकर्णी चटर्जी विश्वनाथ ज्योत्स्ना वार्ष्णेय पृथ्वी उज्ज्वल इम्फाल स्मृति
+  """
+
 // Whether the marking blames just the pieces that were misread, and calls the slip `kind`.
 fn is_noticed(word: Word, misreading: Misreading, kind: SlipKind) -> Bool {
   marking = marked(word.text(), misreading.typed)
@@ -52,7 +59,7 @@ fn is_noticed(word: Word, misreading: Misreading, kind: SlipKind) -> Bool {
 // `misread` gives the ways to slip at one syllable of a word.
 fn expect_noticed(kind: SlipKind, misread: fn(Word, Size) -> List<Misreading>) {
   var tried = 0, missed = List<Text>()
-  for word in dealt_names() {
+  for word in dealt_names() + real_names.words().list().map(name => Word.of(name)) {
     for at in 0..word.syllables.size {
       for misreading in misread(word, at) {
         tried += 1
@@ -207,12 +214,54 @@ test "a cluster that's missed is blamed alone, and is called that, with its dots
   expect_noticed(:missed_cluster, (word, at) => clusters_missed(word, at, dot))
 }
 
+test "so is a cluster that isn't taught, wherever it's split and whichever part is missed" {
+  var tried = 0, missed = List<Text>()
+  for name in real_names.words() {
+    word = Word.of(name)
+    for at, syllable in word.syllables {
+      if syllable.base.is_taught() { continue }
+
+      for typing in ways_to_miss(syllable) {
+        tried += 1
+        typed = typed_with(word, [(at, typing)])
+        if not is_noticed(word, Misreading { typed, pieces: [syllable.base] }, :missed_cluster) {
+          missed.push("{name} typed {typed}")
+        }
+      }
+    }
+  }
+
+  expect missed == []
+  expect tried > 150
+}
+
+fn ways_to_miss(syllable: Syllable) -> List<Typing> {
+  (own, letters) = (typing_of(syllable), syllable.base.letters())
+  var typings = List<Typing>()
+  for cut in 1..letters.size {
+    (before, after) = (spell(letters[..cut]), spell(letters[cut..]))
+    for base in ["{before}a{after}", before, after, before + spell(letters[cut + 1..])] {
+      typings.push(Typing { ..own, base })
+    }
+
+    typings.push(Typing { ..own, base: "{before}{own.vowel}{after}", vowel: "" })
+  }
+
+  if syllable.base.has_r_hook() {
+    typings.push(Typing { ..own, base: spell(letters[1..]), vowel: "{own.vowel}r" })
+  }
+
+  typings
+}
+
 fn signs_imagined(word: Word, at: Size) -> List<Misreading> {
   syllable = word.syllables[at]
   if not syllable.has_built_in_a() { return [] }
 
-  // After the last consonant, "ri" is an extra syllable, as "ro" is.
-  signs = Sign.all.filter(sign => sign != :ri or at < word.syllables.size - 1)
+  // After the last consonant, "ri" is an extra syllable, as "ro" is. Before the letter "ii" it's
+  // unclear, since "riii" may as well begin with the extra syllable "rii".
+  is_ri_clear = word.syllables.get(at + 1) is some(next) and next.base != :letter(:ii)
+  signs = Sign.all.filter(sign => sign != :ri or is_ri_clear)
   signs.map(sign => Misreading {
     typed: typed_with(word, [(at, Typing { ..typing_of(syllable), vowel: sign.vowel.spelling })]),
     pieces: [syllable.base],
