@@ -29,4 +29,6 @@ main { max-width: none; margin: 0; padding: 0; }
 
 @media (max-width: 40rem) {
   hgroup p { display: none; }
+  header :global([role="tablist"]) { flex-grow: 1; justify-content: space-between; gap: 0.4rem; }
+  header :global([role="tab"]) { font-size: 0.85rem; }
 }

@@ -150,6 +150,7 @@ test "every screen fits a phone, even with a long wrong answer" {
   for screen in ["Read names", "Your names", "Spelling key", "Progress"] {
     tab.click(screen)
     expect not tab.overflows_horizontally(css("html"))
+    expect not tab.overflows_horizontally(css("[role=tablist]"))
   }
 }
 

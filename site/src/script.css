@@ -18,12 +18,12 @@
 
 .printed {
   margin: 0;
-  font: 500 min(var(--script-height) * 0.5, 13vw) / var(--script-height) "Noto Sans Devanagari",
+  padding-block: calc(var(--script-height) / 2 - 0.8em);
+  font: 500 min(var(--script-height) * 0.5, 13vw) / 1.6 "Noto Sans Devanagari",
     "Nirmala UI", "Kohinoor Devanagari", Mangal, sans-serif;
   text-align: center;
-  overflow-wrap: anywhere;
 }
 
-/* A selection that's made by hand takes whole syllables too. */
-.printed .syllable { -webkit-user-select: all; user-select: all; }
+/* A long name wraps between syllables, and a selection that's made by hand takes whole ones too. */
+.printed .syllable { display: inline-block; -webkit-user-select: all; user-select: all; }
 .printed .lit { border-radius: 0.1em; background: var(--misread-wash); color: var(--misread); }

@@ -37,9 +37,9 @@ pub view SideKey(word: Word?) {
     <p class="muted">
       "A piece gains a pip when you read it, and loses two when you misread it. With {familiar_level} it's familiar. "
       if @familiar < all_pieces.size {
-        "Each name is built round one piece that isn't."
+        "Each invented name is built round one piece that isn't."
       } else {
-        "They all are, so each name now reviews one that stands lowest."
+        "They all are, so each invented name now reviews one that stands lowest."
       }
     </p>
   </aside>

@@ -67,7 +67,9 @@ fn Link.half(self) -> Glyph {
     return glyph.with_stroke("M{glyph.axis - 8} {glyph.foot + 12} q14 2 24 16")
   }
 
-  stemless = Glyph { ..glyph, has_stem: false, width: glyph.axis - 10 }
+  // These don't reach their stems, so the next letter moves closer.
+  overlap = if @base is :letter(:g | :dot_g | :dot_n | :sh) and not @has_r_below { 22 } else { 10 }
+  stemless = Glyph { ..glyph, has_stem: false, width: glyph.axis - overlap }
   if not glyph.has_side_hook { return stemless }
 
   // Without their stems, "k" and "ph" would be "v" and "p". So their hook is cut short instead.

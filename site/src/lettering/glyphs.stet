@@ -118,13 +118,13 @@ fn dotted(plain: Letter, letter: Letter) -> Glyph {
   Glyph {
     ..glyph,
     body: "{glyph.body} {dot_at(x, y)}",
-    foot: if glyph.has_stem { glyph.foot } else { y + 6 },
+    foot: if glyph.has_stem { glyph.foot } else { 116 },
   }
 }
 
 pub table dot_under(letter: Letter) -> (Int, Int) {
-  :dot_r  => (38, 114)
-  :dot_rh => (42, 114)
+  :dot_r  => (26, 113)
+  :dot_rh => (22, 109)
   :z      => (28, 100)
   :f      => (20, 84)
   :q      => (14, 94)
