@@ -98,7 +98,7 @@ fn deal(last_focus: Piece?, to_avoid: [Word]) -> Drill {
 
   // A name with no weak piece suits the reader too, but would teach them nothing.
   claim if @standings.is_familiar(result.focus) {
-    every piece: Piece { @standings.is_familiar(piece) }
+    every piece: Piece { @standings.is_familiar(piece) or not piece.is_taught() }
   }
 
   var rng = new_rng()

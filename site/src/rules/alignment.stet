@@ -72,7 +72,18 @@ fn plan_routes(slots: [Slot], letters: [Letter]) -> List<List<Route>> {
 
   slot = slots.first() else return [past_the_end(letters)]
   later = plan_routes(slots[1..], letters)
-  [plan_row(slot, letters, later[0])] + later
+  row = plan_row(slot, letters, later[0])
+  prove is_row_for(later[0], slots[1..], letters)
+  prove every at in 0..=letters.size {
+    every size in 0..=letters.size - at {
+      if slot.part.accepts(letters[at..][..size]) and spells(slots[1..], letters[at..][size..]) {
+        fits_exactly(slot, letters, at, at + size, later[0]) and row[at].cost == 0
+      }
+    }
+  }
+
+  prove is_row_for(row, slots, letters)
+  [row] + later
 }
 
 fn past_the_end(letters: [Letter]) -> List<Route> {
@@ -112,6 +123,10 @@ fn best_fill(slot: Slot, letters: [Letter], at: Size, next_row: [Route]) -> Rout
 
   var best: Route? = none
   for taken in 0..=min(longest_fill(slot.part), letters.size - at) {
+    invariant every end in at..at + taken {
+      if fits_exactly(slot, letters, at, end, next_row) { best is some(found) and found.cost == 0 }
+    }
+
     cost = fill_cost(slot.part, letters[at..at + taken]) else continue
     route = Route { cost: cost + next_row[at + taken].cost, taken }
     if best is some(rival) and rival.cost < route.cost { continue }

@@ -2,8 +2,8 @@
 import unicode
 import ./alignment { align }
 import ./pieces { Letter }
-import ./slots { Slot, slots_of }
-import ./typings { cut_to_fit, spellings }
+import ./slots { Slot, slots_of, spells }
+import ./typings { can_be_cut, cut_to_fit, spellings }
 import ./words { Word }
 
 pub const max_answer_size = 40
@@ -63,11 +63,16 @@ fn is_spacing(char: Char) -> Bool {
 
 fn read_keys(word: Word, keys: [Char]) -> List<Letter> fails Refusal {
   if keys.is_empty() { fail Refusal.empty }
+  read_text(word, keys.map(key => "{key}").join(""))
+}
+
+fn read_text(word: Word, text: Str) -> List<Letter> fails Refusal {
+  // Text that can be cut into the name's spellings is right, however long it is.
+  claim if can_be_cut(slots_of(word), text) { succeeds and spells(slots_of(word), result) }
 
   slots = slots_of(word)
-  text = keys.map(key => "{key}").join("")
   if cut_to_fit(slots, text) is some(letters) { return letters }
-  if keys.size > longest_answer(word) { fail Refusal.too_long }
+  if text.char_count() > longest_answer(word) { fail Refusal.too_long }
   read_wrong_answer(slots, text)
 }
 

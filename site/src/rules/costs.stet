@@ -22,6 +22,8 @@ pub const stray_cluster_cost = 2 * consonant_gap - 1
 
 // The most letters that a slip can put in one slot, as when the cluster "pr" is typed "par".
 pub fn longest_fill(part: Part) -> Int {
+  claim result >= part.letters().size
+
   if part is :piece(:other_cluster(_)) { 2 * part.letters().size - 1 } else { 3 }
 }
 

@@ -13,7 +13,7 @@ type Course = List<Piece> where has_every_piece(it)
 
 fn has_every_piece(pieces: [Piece]) -> Bool {
   claim if result {
-    every piece: Piece { pieces.has(piece) }
+    every piece: Piece { pieces.has(piece) or not piece.is_taught() }
   }
 
   Letter.all.all(letter => pieces.has(:letter(letter)))
@@ -76,7 +76,7 @@ pub fn next_drill(
 ) -> Drill {
   claim result.suits(standings)
   claim if standings.is_familiar(result.focus) {
-    every piece: Piece { standings.is_familiar(piece) }
+    every piece: Piece { standings.is_familiar(piece) or not piece.is_taught() }
   }
 
   // No new piece is brought in while three are being learned.

@@ -100,12 +100,18 @@ fn extra_letters(alignment: Alignment, index: Size) -> List<Letter> {
 }
 
 fn unexplained(fills: [Fill], index: Size, strays: [Letter]) -> List<Letter> {
+  claim if every fill in fills { fill.slot.part is not :piece(_) or fill.is_accepted() } {
+    result == strays
+  }
+
   // Letters where a piece is missing were typed for it, as when a nasal dot is taken for an "r".
   missing = fills[(last_typed_before(fills, index) else -1) + 1..index]
   if missing.any(fill => fill.slot.part is :piece(_)) { return [] }
 
   // A cluster that's split or reversed may have the rest of it typed after its vowel.
   base = fills[..index].last_where(fill => fill.slot.part.is_base()) else return strays
+  if base.is_accepted() { return strays }
+
   size = max(base.slot.part.letters().size - base.typed.size, 1)
   for end in size..=strays.size {
     if completes(base, strays[end - size..end]) { return strays[end..] }
@@ -119,8 +125,7 @@ fn last_typed_before(fills: [Fill], index: Size) -> Size? {
 }
 
 fn completes(fill: Fill, rest: [Letter]) -> Bool {
-  not fill.is_accepted()
-    and (fill.slot.part.accepts(fill.typed + rest) or fill.slot.part.accepts(rest + fill.typed))
+  fill.slot.part.accepts(fill.typed + rest) or fill.slot.part.accepts(rest + fill.typed)
 }
 
 fn imagined_vowel(alignment: Alignment, base_index: Size) -> Letter? {

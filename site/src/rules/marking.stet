@@ -43,7 +43,7 @@ pub fn mark(word: Word, answer: [Letter]) -> Marking {
 
   // However the answer is aligned, a consonant that's nowhere in it doesn't pass as read.
   claim every letter: Letter {
-    if not letter.is_vowel() and word.has(:letter(letter)) and not answer.has(letter) {
+    if word.has(:letter(letter)) and letter.is_missing_from(answer) {
       result.is_misread(:letter(letter))
     }
   }
@@ -63,7 +63,20 @@ pub fn mark(word: Word, answer: [Letter]) -> Marking {
   }
 
   var marking = mark_letters(word, without_unspoken_a(word, answer))
+  spec first = marking
+  spec shortened = without_unspoken_a(word, answer)
+  prove spells(slots_of(word), shortened) == spells(slots_of(word), answer)
+  prove answer == shortened
+    or (answer == shortened + [:a] and keys_for(answer) == keys_for(shortened) + [:a])
+  prove keys_for(first.letters() + [:a]) == keys_for(shortened) + [:a]
   if word.ends_in_unspoken_a() { marking.put_back_last_a() }
+  prove identical(marking, first)
+    or (not spells(slots_of(word), answer)
+      and keys_for(marking.letters()) == keys_for(shortened) + [:a])
+  prove every index in 0..marking.marks.size {
+    marking.marks[index].imagined is none or first.marks[index].imagined is not none
+  }
+
   marking
 }
 
@@ -97,10 +110,16 @@ fn Marking.put_back_last_a(edit self) {
     identical(@marks[index], old @marks[index])
       or (@marks[index].fill.slot == old @marks[index].fill.slot
         and @marks[index].fill.slot.part == :built_in_a
+        and (old @marks[index]).fill.is_empty()
         and every later in index + 1..@marks.size { @marks[later].fill.is_empty() })
   }
 
   claim identical(self, old self) or @letters() == old @letters() + [:a]
+  claim every piece: Piece { @has_piece(piece) == old @has_piece(piece) }
+  claim identical(self, old self) or any mark in old @marks { not mark.fill.is_exact() }
+  claim if shows_something_extra(old @fills(), @left_over) {
+    shows_something_extra(@fills(), @left_over)
+  }
 
   last = @marks.find_last_where(mark => not mark.fill.is_empty()) else return
   ends_in_consonant = @left_over.is_empty() and @marks[last].fill.typed.last()?.is_vowel() == false
@@ -113,9 +132,10 @@ fn Marking.put_back_last_a(edit self) {
 fn mark_letters(word: Word, letters: [Letter]) -> Marking {
   claim result.word == word
   claim result.marks.map(mark => mark.fill.slot) == slots_of(word)
+  claim every piece: Piece { result.has_piece(piece) == word.has(piece) }
   claim is_record_of(result.letters(), letters, word)
   claim every letter: Letter {
-    if not letter.is_vowel() and word.has(:letter(letter)) and not letters.has(letter) {
+    if word.has(:letter(letter)) and letter.is_missing_from(letters) {
       result.is_misread(:letter(letter))
     }
   }
@@ -142,6 +162,7 @@ fn mark_letters(word: Word, letters: [Letter]) -> Marking {
     every letter in fill.typed { letter.is_vowel() or letters.has(letter) }
   }
 
+  prove alignment.is_exact() == spells(slots, letters)
   prove if alignment.is_exact() {
     not shows_something_extra(alignment.fills, alignment.left_over)
   }

@@ -12,10 +12,30 @@ pub data NameList { names: List<Word> = [], set_aside: List<SetAside> = [] }
 pub type PasteRefusal = too_long | nothing_readable(List<SetAside>)
 
 pub fn read_paste(pasted: Str) -> NameList fails PasteRefusal {
+  claim (fails :too_long) == (pasted.char_count() > 2000)
+  claim if succeeds { not result.names.is_empty() }
+
   if pasted.char_count() > max_paste_size { fail PasteRefusal.too_long }
 
+  list = sort_out(distinct_words(pasted))
+  if list.names.is_empty() { fail PasteRefusal.nothing_readable(list.set_aside) }
+  list
+}
+
+fn sort_out(words: [Text]) -> NameList {
+  // No word is altered or lost. It's set aside, or else it's a name exactly as it's written.
+  claim result.names.size + result.set_aside.size == words.size
+  claim every text in words {
+    (any aside in result.set_aside { aside.text == text })
+      or any name in result.names { name.is_exactly(text) }
+  }
+
+  claim every name in result.names {
+    name.syllables.size <= 12 and any text in words { name.is_exactly(text) }
+  }
+
   var list = NameList {}
-  for text in distinct_words(pasted) {
+  for text in words {
     name = read_name(text) catch reason {
       list.set_aside.push(SetAside { text, reason })
       continue
@@ -24,7 +44,6 @@ pub fn read_paste(pasted: Str) -> NameList fails PasteRefusal {
     list.names.push(name)
   }
 
-  if list.names.is_empty() { fail PasteRefusal.nothing_readable(list.set_aside) }
   list
 }
 

@@ -56,6 +56,11 @@ pub table Letter | char: Char | spelling: Str = name {
   dot_g          | 'ग'        | ".g"
 }
 
+// Whether this is a consonant that's nowhere in `answer`, which may have "f" for "ph".
+pub spec fn Letter.is_missing_from(self, answer: [Letter]) -> Bool {
+  not @is_vowel() and not answer.has(self) and not (self == :ph and answer.has(:f))
+}
+
 // These are written as a plain letter, which is their `char`, with a dot under it.
 pub fn Letter.has_dot_below(self) -> Bool {
   self is :dot_r | :dot_rh | :z | :f | :q | :dot_kh | :dot_g
@@ -146,18 +151,48 @@ pub fn Member.piece(self) -> Piece {
   if self is :consonant(letter) { :letter(letter) } else { :cluster(:gy) }
 }
 
-pub fn joined_chars(members: [Member]) -> List<Char> {
-  members[0].chars() + members[1..].flat_map(member => [virama] + member.chars())
+fn joined_chars(members: [Member]) -> List<Char> {
+  require 1 <= members.size <= longest_cluster
+  claim result == written(members)
+
+  var chars = members[0].chars()
+  for at in 1..members.size {
+    invariant chars.size <= 4 * at and chars == written(members[..at])
+
+    chars.push(virama)
+    chars.append(members[at].chars())
+  }
+
+  chars
+}
+
+pub spec fn written(members: [Member]) -> [Char] {
+  if members.is_empty() { return [] }
+  last = members[members.size - 1].chars()
+  if members.size == 1 { last } else { written(members[..members.size - 1]) + [virama] + last }
 }
 
 fn letters_of(members: [Member]) -> List<Letter> {
-  members.flat_map(member => if member is :consonant(letter) { [letter] } else { [Letter.g, :y] })
+  require members.size <= longest_cluster
+  claim members.size <= result.size <= 2 * members.size
+  claim every letter in result { not letter.is_vowel() }
+
+  var letters = List<Letter>()
+  for at, member in members {
+    invariant at <= letters.size <= 2 * at
+
+    if member is :consonant(letter) { letters.push(letter) } else { letters.extend([:g, :y]) }
+  }
+
+  letters
 }
 
 pub const longest_cluster = 4
 
 pub type OtherCluster = List<Member>
-  where it.size >= 2 and letters_of(it).size <= longest_cluster and Cluster.made_of(it) is none
+  where 2 <= it.size <= longest_cluster
+    and letters_of(it).size <= longest_cluster
+    and Cluster.made_of(it) is none
 
 pub type Piece =
   | letter(Letter)

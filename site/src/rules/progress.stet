@@ -74,9 +74,7 @@ pub fn Progress.record_answer(edit self, word: Word, typed: Str, source: Source 
   // Nobody comes to be thought familiar with a consonant that they didn't type.
   claim if succeeds {
     every letter: Letter {
-      if not letter.is_vowel()
-          and word.has(:letter(letter))
-          and not read_answer(word, typed).has(letter) {
+      if word.has(:letter(letter)) and letter.is_missing_from(read_answer(word, typed)) {
         not @standings.is_familiar(:letter(letter))
       }
     }

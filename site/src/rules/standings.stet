@@ -46,6 +46,10 @@ pub type Source = drill | pasted
 
 // A pasted name doesn't bring in a new piece, so that the course keeps its pace.
 pub fn Standings.can_move(self, piece: Piece, source: Source) -> Bool {
+  claim result
+    == (piece is not :other_cluster(_)
+      and (source == :drill or @met.has(piece) or piece is :letter(:m | :n | :r | :l) | :sign(:aa)))
+
   piece.is_taught() and (source == :drill or @is_introduced(piece))
 }
 
@@ -75,12 +79,21 @@ pub fn Standings.record(edit self, marking: Marking, source: Source = :drill) {
 
   // Nor to one that can't move, and no piece is ever met in a pasted name unless it was lent.
   claim every piece: Piece { old @can_move(piece, source) or @of(piece) == old @of(piece) }
+  claim every piece: Piece { piece.is_taught() or @has_met(piece) == old @has_met(piece) }
   claim every piece: Piece {
     source == :drill or @is_introduced(piece) == old @is_introduced(piece)
   }
 
   before = copy self
-  for mark in marking.marks {
+  for at, mark in marking.marks {
+    invariant every done in marking.marks[..at] {
+      if done.piece() is some(moved)
+          and before.can_move(moved, source)
+          and not marking.is_misread(moved) {
+        @level(moved) == min(before.level(moved) + 1, top_level)
+      }
+    }
+
     piece = mark.piece() else continue
     if not before.can_move(piece, source) { continue }
     @met[piece] = before.of(piece).after(marking.is_misread(piece))

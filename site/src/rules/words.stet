@@ -1,6 +1,8 @@
 // A word is a row of syllables, and a syllable holds a base together with all that's attached to
 // it.
-import ./pieces { Cluster, Consonant, Letter, Member, OtherCluster, Piece, Sign, dot_below, virama }
+import ./pieces {
+  Cluster, Consonant, Letter, Member, OtherCluster, Piece, Sign, dot_below, virama, written,
+}
 
 pub type Base = Piece where it.is_base()
 pub type Nasal = Piece where it.is_nasal()
@@ -86,7 +88,18 @@ const all_members: List<Member> = Letter.all
   + [:gy]
 
 // Breaks Devanagari text into pieces.
-pub fn Word.read(text: Str) -> Word fails Flaw { read_chars(text.chars.list()) }
+pub fn Word.read(text: Str) -> Word fails Flaw {
+  claim if succeeds { result.is_exactly(text) }
+
+  var chars = List<Char>()
+  for char in text.chars { chars.push(char) }
+  read_chars(chars)
+}
+
+// Whether the pieces make up this text, with nothing dropped, added or moved.
+pub spec fn Word.is_exactly(self, text: Str) -> Bool {
+  @syllables.flat_map(syllable => syllable.chars()).map(char => Int(char)) == utf8_chars(text)
+}
 
 // For words that are written in the source.
 pub fn Word.of(text: Str) -> Word {
@@ -94,6 +107,10 @@ pub fn Word.of(text: Str) -> Word {
 }
 
 fn read_chars(chars: [Char]) -> Word fails Flaw {
+  claim if succeeds {
+    result.syllables.flat_map(syllable => syllable.chars()) == chars
+  }
+
   var at = 0, syllables = List<Syllable>()
   while at < chars.size {
     syllable = first_syllable(chars[at..])
@@ -106,6 +123,8 @@ fn read_chars(chars: [Char]) -> Word fails Flaw {
 
 // A sign that this syllable can't take is left for the next, which can't begin with it.
 fn first_syllable(chars: [Char]) -> Syllable fails Flaw {
+  claim if succeeds { result.chars().is_prefix_of(chars) }
+
   base = first_base(chars)
   var at = base.chars().size
   sign = Sign.all.first_where(sign => chars.get(at) == sign.char and not base.is_vowel_letter())
@@ -118,6 +137,8 @@ fn first_syllable(chars: [Char]) -> Syllable fails Flaw {
 }
 
 fn first_base(chars: [Char]) -> Base fails Flaw {
+  claim if succeeds { result.chars().is_prefix_of(chars) }
+
   vowel = Letter.all.first_where(letter => letter.is_vowel() and chars.first() == letter.char)
   if vowel is some(letter) { return :letter(letter) }
 
@@ -129,9 +150,13 @@ fn first_base(chars: [Char]) -> Base fails Flaw {
 
 // The first consonant, and all those that are joined to it.
 fn first_members(chars: [Char]) -> List<Member> fails Flaw {
+  claim if succeeds { result.size > 0 and written(result).is_prefix_of(chars) }
+
   var members: List<Member> = [first_member(chars)]
   var at = members[0].chars().size
   while chars.get(at) == virama {
+    invariant members.size > 0 and at <= chars.size and written(members) == chars[..at]
+
     member = first_member(chars[at + 1..])
     at += 1 + member.chars().size
     members.push(member)
@@ -142,6 +167,8 @@ fn first_members(chars: [Char]) -> List<Member> fails Flaw {
 
 // A dotted letter or "gy" begins like a plain letter, and is listed after it.
 fn first_member(chars: [Char]) -> Member fails Flaw {
+  claim if succeeds { result.chars().is_prefix_of(chars) }
+
   char = chars.first() else fail Flaw.final_virama
   all_members.last_where(member => chars.starts_with(member.chars())) else fail flaw_of(char)
 }
