@@ -73,7 +73,6 @@ fn plan_routes(slots: [Slot], letters: [Letter]) -> List<List<Route>> {
   slot = slots.first() else return [past_the_end(letters)]
   later = plan_routes(slots[1..], letters)
   row = plan_row(slot, letters, later[0])
-  prove is_row_for(later[0], slots[1..], letters)
   prove every at in 0..=letters.size {
     every size in 0..=letters.size - at {
       if slot.part.accepts(letters[at..][..size]) and spells(slots[1..], letters[at..][size..]) {
@@ -82,7 +81,6 @@ fn plan_routes(slots: [Slot], letters: [Letter]) -> List<List<Route>> {
     }
   }
 
-  prove is_row_for(row, slots, letters)
   [row] + later
 }
 

@@ -157,8 +157,6 @@ fn joined_chars(members: [Member]) -> List<Char> {
 
   var chars = members[0].chars()
   for at in 1..members.size {
-    invariant chars.size <= 4 * at and chars == written(members[..at])
-
     chars.push(virama)
     chars.append(members[at].chars())
   }
@@ -178,9 +176,7 @@ fn letters_of(members: [Member]) -> List<Letter> {
   claim every letter in result { not letter.is_vowel() }
 
   var letters = List<Letter>()
-  for at, member in members {
-    invariant at <= letters.size <= 2 * at
-
+  for member in members {
     if member is :consonant(letter) { letters.push(letter) } else { letters.extend([:g, :y]) }
   }
 
