@@ -1,5 +1,5 @@
 import random
-import ./answers { read_answer }
+import ./answers { longest_answer, read_answer }
 import ./helpers { TaughtPiece, knowing, marked }
 import ./marking { mark }
 import ./pieces { Sign, all_pieces }
@@ -23,6 +23,7 @@ test "every name is plausible, and its spelling by the key is marked right" (
 ) {
   word = drill_for(wanted, known, seed).name.word
   expect is_plausible(word) and 2 <= word.syllables.size <= 5
+  expect word.pieces().all(piece => piece.is_taught()) and longest_answer(word) == 40
   expect mark(word, read_answer(word, word.spelling())).outcome() == :right
   if word.ends_in_unspoken_a() {
     expect mark(word, read_answer(word, "{word.spelling()}a")).outcome() == :right

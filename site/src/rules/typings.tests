@@ -1,0 +1,37 @@
+// The claims take the ways to type each part on trust, so here they're found in another way.
+import ./pieces { all_pieces }
+import ./words { Word }
+
+fn ways_to_type(part: Part) -> List<Text> {
+  right_typings(part).map(typing => typing.text).sorted()
+}
+
+test "a taught piece may be typed in every spelling that it accepts" {
+  part = Part.piece(each(all_pieces))
+  var found = Set<Text>()
+  for (first_text, first) in spellings {
+    if part.accepts([first]) { _ = found.add(first_text) }
+    for (second_text, second) in spellings {
+      if part.accepts([first, second]) { _ = found.add(first_text + second_text) }
+    }
+  }
+
+  expect ways_to_type(part).size == found.size and ways_to_type(part).all(way => found.has(way))
+}
+
+test "so may any other cluster" {
+  (cluster, ways) = each(
+    ("क्ष्ण", "k.sh.n k.shn ksh.n kshn"),
+    ("ष्ट्र", ".sh.tr"),
+    ("ण्ड", ".n.d"),
+    ("न्द्र", "ndr"),
+    ("फ्व", "fv fw phv phw"),
+    ("फ़्त", "ft"),
+    ("र्ज्ञ", "rgy"),
+  )
+  expect ways_to_type(:piece(Word.of(cluster).syllables[0].base)).join(" ") == ways
+}
+
+test "only the unspoken vowel may be left off" {
+  expect ways_to_type(:built_in_a) == ["a"] and ways_to_type(:unspoken_a) == ["", "a"]
+}
