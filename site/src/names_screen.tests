@@ -59,6 +59,7 @@ test "a new reader's names move only the pieces that were lent, and are never sa
   saved = tab.stored(:local, "progress") else panic("nothing was saved")
   expect saved.bytes.all(byte => byte < 128)
     and not ["\\u", "kamal", "varm"].any(part => saved.contains(part))
+  expect saved_progress(tab).last_misread_in.size == 0
   expect not is_list_empty(tab)
   tab.reload()
   expect is_list_empty(tab) and saved_progress(tab).standings == standings

@@ -1,5 +1,6 @@
 // Decides which stretches of a word are highlighted. The page only ever draws a word from spans.
 import ./marking { Marking }
+import ./pieces { Piece }
 import ./words { Syllable, Word }
 
 // A span is a whole syllable, so its vowel sign is lit or unlit together with its cluster.
@@ -23,6 +24,20 @@ pub fn light_misread(marking: Marking) -> List<Span> {
   var spans = List<Span>()
   for index, syllable in marking.word.syllables {
     is_lit = marking.marks.any(mark => mark.fill.slot.syllable == index and mark.is_misread_piece())
+    spans.push(Span { syllable, is_lit })
+  }
+
+  spans
+}
+
+// Lights each syllable where `piece` was misread, whatever became of the other pieces.
+pub fn light_piece(marking: Marking, piece: Piece) -> List<Span> {
+  var spans = List<Span>()
+  for index, syllable in marking.word.syllables {
+    is_lit = marking.marks.any(mark => {
+      mark.fill.slot.syllable == index and mark.piece() == piece and mark.is_wrong()
+    })
+
     spans.push(Span { syllable, is_lit })
   }
 

@@ -1,6 +1,7 @@
 // All that's remembered about a reader between visits.
 import json { Json }
 import ./answers { Refusal, read_answer }
+import ./highlights { Span, light_piece }
 import ./marking { Marking, mark }
 import ./pieces { Letter, Piece, all_pieces, spell }
 import ./slips { SlipKind }
@@ -14,6 +15,7 @@ pub data Progress {
   names_right: Size = 0,
   names_by_slip: Map<SlipKind, Size> = Map(),
   last_taken_for: Map<Piece, Text> = Map(),
+  last_misread_in: Map<Piece, List<Span>> = Map(),
 }
 
 pub Progress is Json
@@ -113,6 +115,11 @@ fn Progress.record(edit self, marking: Marking, source: Source) -> Review {
   for slipped in marks {
     if slipped.piece() is some(piece) and before.can_move(piece, source) {
       @last_taken_for[piece] = spell(slipped.taken_for())
+      match source {
+        :drill => @last_misread_in[piece] = light_piece(marking, piece)
+        // A pasted name is never saved, and an earlier name wouldn't go with what was just typed.
+        :pasted => _ = @last_misread_in.swap_remove(piece)
+      }
     }
   }
 

@@ -110,3 +110,50 @@ test "a cluster that isn't taught moves none of the letters or clusters within i
   expect moved_by(edit progress, "नरेन्द्र", "narendra") == "n=4 r=4 e=4"
   expect progress.names_right == 1
 }
+
+// What `piece` was last taken for, and in which name, with brackets around what's highlighted.
+fn last_slip(progress: Progress, piece: Piece) -> Text {
+  name = progress.last_misread_in.get(piece).map(spans => {
+    spans
+      .map(span => if span.is_lit { "[{span.syllable.text()}]" } else { span.syllable.text() })
+      .join("")
+  })
+
+  "{progress.last_taken_for.get(piece) else "never misread"} in {name else "no name"}"
+}
+
+fn progress_after(name: Str, answer: Str) -> Progress {
+  var progress = Progress {}
+  _ = progress.record_answer(Word.of(name), answer)
+  progress
+}
+
+test "each misread piece keeps the name, lit only where that piece was misread" {
+  progress = progress_after("नाकलाल", "naavalil")
+  expect last_slip(progress, :letter(:k)) == "v in ना[क]लाल"
+  expect last_slip(progress, :sign(:aa)) == "i in नाक[ला]ल"
+  expect progress.last_misread_in.size == 2
+}
+
+test "a piece that comes up twice is lit each time that it was misread" {
+  expect last_slip(progress_after("ममता", "mabhataa"), :letter(:m)) == "bh in म[म]ता"
+  expect last_slip(progress_after("ममता", "bhamataa"), :letter(:m)) == "bh in [म]मता"
+  expect last_slip(progress_after("ममता", "bhabhataa"), :letter(:m)) == "bh in [म][म]ता"
+}
+
+test "only a piece's next misreading replaces its name" {
+  var progress = progress_after("कमल", "vamal")
+  _ = progress.record_answer(Word.of("नकल"), "naphal")
+  _ = progress.record_answer(Word.of("कमल"), each("kamal", "kmal", "kabhal"), each(:drill, :pasted))
+  expect progress.record_answer(Word.of("कमल"), "xamal") fails _
+  expect last_slip(progress, :letter(:k)) == "ph in न[क]ल"
+}
+
+test "a misreading in a pasted name drops that piece's name, until the drill gives it another" {
+  var progress = progress_after("नाकलाल", "naavalil")
+  _ = progress.record_answer(Word.of("कमला"), "phamalaa", source: :pasted)
+  expect last_slip(progress, :letter(:k)) == "ph in no name"
+  expect last_slip(progress, :sign(:aa)) == "i in नाक[ला]ल"
+  _ = progress.record_answer(Word.of("कमल"), "komal")
+  expect last_slip(progress, :letter(:k)) == "ko in [क]मल"
+}
