@@ -24,9 +24,9 @@ pub fn saved_progress(tab: BrowserTab) -> Progress {
   json.decode<Progress>(tab.stored(:local, "progress") else "\{}")
 }
 
-// Saves the progress of someone who gave these answers to these words, and loads the page again.
+// Adds these answers to these words to the saved progress, and loads the page again.
 pub fn save_progress_after(tab: BrowserTab, answers: [(Text, Text)]) {
-  var progress = Progress {}
+  var progress = saved_progress(tab)
   for (word, answer) in answers { _ = progress.record_answer(Word.of(word), answer) }
   tab.store(:local, "progress", json.encode(progress))
   tab.reload()

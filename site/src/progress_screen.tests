@@ -29,7 +29,7 @@ test "the totals count names" {
 test "the misread pieces are listed, with the worst first" {
   tab = open_after_five_names()
   expect tab.texts(css("tbody td"))
-    == ["consonant dh", "gh", "", "0", "3", "vowel sign i", "a", "", "0", "1"]
+    == ["consonant dh", "gh", "dhanik", "", "0", "3", "vowel sign i", "a", "dhanik", "", "0", "1"]
   tab.click("About the consonant dh")
   expect tab.texts(css("dialog figcaption")) == ["gh", "dh"]
 }
@@ -40,7 +40,7 @@ test "seeing what isn't there is counted once for a name, and listed as it was t
   tab.click("Progress")
   expect tab.texts(css(".slips li > span:first-child")).last() == "Seeing what isn't there"
   expect tab.texts(css(".slips b")) == List.filled(6, Text("0 names")) + ["1 name"]
-  expect tab.texts(css("tbody .spelling")) == ["ko", "mu"]
+  expect tab.texts(css("tbody .spelling")) == ["ko", "kamal", "mu", "kamal"]
 }
 
 test "progress that was saved with six kinds of slip still opens" {
@@ -59,7 +59,7 @@ test "progress that was saved with six kinds of slip still opens" {
   expect tab.texts(css(".stats dd")) == ["6", "3", "5 of 87"]
   expect tab.texts(css(".slips b"))
     == ["1 name", "0 names", "0 names", "0 names", "0 names", "2 names", "0 names"]
-  expect tab.texts(css("tbody td")) == ["consonant dh", "gh", "", "4", "1"]
+  expect tab.texts(css("tbody td")) == ["consonant dh", "gh", "—", "", "4", "1"]
   expect tab.attribute(css("tbody .meter"), "aria-label") == "Standing 2 of 4"
 }
 

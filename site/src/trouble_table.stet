@@ -3,15 +3,26 @@ import fields
 import extra/data_table
 import ./meter { Meter }
 import ./navigation
-import ./rules/pieces { all_pieces }
+import ./rules/pieces { Piece, all_pieces }
 import ./rules/progress { Progress }
 import ./rules/standings { Level }
-import ./script { DrawnPiece }
+import ./rules/words { Word }
+import ./script { DrawnPiece, DrawnWord }
 import ./session
 import ./wording/tips { title_of }
 
-// `position` is the piece's place in `all_pieces`.
-data Trouble { position: Int, piece: Text, misread: Int, right: Int, taken_for: Text, level: Level }
+// `position` is the piece's place in `all_pieces`. `misread_in` is the name's spelling, which its
+// column is sorted by, and is empty if there's no name.
+data Trouble {
+  position: Int,
+  piece: Text,
+  misread: Int,
+  right: Int,
+  taken_for: Text,
+  misread_in: Text,
+  level: Level,
+}
+
 Trouble is fields.Fields
 
 fn troubles_in(progress: Progress) -> List<Trouble> {
@@ -25,6 +36,7 @@ fn troubles_in(progress: Progress) -> List<Trouble> {
       misread: standing.times_misread,
       right: standing.times_right,
       taken_for: progress.last_taken_for.get(piece) else "",
+      misread_in: spelling_of_name(progress, piece),
       level: standing.level,
     })
   }
@@ -32,10 +44,16 @@ fn troubles_in(progress: Progress) -> List<Trouble> {
   troubles
 }
 
+fn spelling_of_name(progress: Progress, piece: Piece) -> Text {
+  spans = progress.last_misread_in.get(piece) else return ""
+  Word { syllables: spans.map(span => span.syllable) }.spelling()
+}
+
 pub view TroubleTable() {
   live columns = [
     data_table.column("piece", "Piece"),
-    data_table.column("taken_for", "Last taken for"),
+    data_table.column("taken_for", "Last taken for", cell_class: "wrap"),
+    data_table.column("misread_in", "Last misread in", cell_class: "wrap"),
     data_table.column("level", "Standing"),
     data_table.column("right", "Read correctly", numeric: true),
     data_table.column("misread", "Misread", numeric: true),
@@ -50,6 +68,7 @@ pub view TroubleTable() {
   )
 
   <data_table.Table
+    class="in-pane"
     table={@table}
     label="Pieces that you've misread"
     empty="None so far. Any piece that trips you up will be listed here."
@@ -59,6 +78,7 @@ pub view TroubleTable() {
         "piece" => <PieceLink row={row}/>
         "taken_for" if row.taken_for.is_empty() => <span class="muted">"nothing"</span>
         "taken_for" => <span class="spelling">{row.taken_for}</span>
+        "misread_in" => <MisreadName row={row}/>
         "level" => <Meter level={row.level}/>
         else => "{@table.cell_text(row, field)}"
       }
@@ -77,4 +97,15 @@ view PieceLink(row: Trouble) {
     <span class="drawing"><DrawnPiece piece={@piece}/></span>
     {row.piece}
   </button>
+}
+
+view MisreadName(row: Trouble) {
+  if session.progress.last_misread_in.get(all_pieces[row.position]) is some(spans) {
+    <span class="misread-name">
+      <DrawnWord spans={spans}/>
+      <span class="spelling">{row.misread_in}</span>
+    </span>
+  } else {
+    <span class="muted">"—"</span>
+  }
 }
