@@ -22,5 +22,5 @@
 /* On a phone's card, the name goes under its label, so that a long one needn't shrink. */
 @media (max-width: 30rem) {
   .in-pane :global(td):has(.misread-name) { padding-inline: 0; }
-  .in-pane :global(td):has(.misread-name)::before { position: static; }
+  .in-pane :global(td):has(.misread-name)::before { float: none; margin: 0; }
 }

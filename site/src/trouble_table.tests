@@ -168,6 +168,9 @@ test "at any width the names are large, and nothing overlaps, is cut off or scro
       // A highlight is as tall as the lettering, which only shrinks in the tightest table.
       expect highlights[row].height >= if width == 872 { 45.0 } else { 63.0 }
       expect not drawings[row].overlaps(spellings[row])
+
+      // On a phone, the card's label has a line above the name.
+      if width <= 390 { expect drawings[row].y - cell.y >= 16.0 }
       for box in [drawings[row], spellings[row]] {
         expect cell.x <= box.x and box.x + box.width <= cell.x + cell.width
         expect cell.y <= box.y and box.y + box.height <= cell.y + cell.height
