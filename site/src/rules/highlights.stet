@@ -1,6 +1,7 @@
 // Decides which stretches of a word are highlighted. The page only ever draws a word from spans.
 import ./marking { Marking }
 import ./pieces { Piece }
+import ./slots { Slot }
 import ./words { Syllable, Word }
 
 // A span is a whole syllable, so its vowel sign is lit or unlit together with its cluster.
@@ -32,6 +33,13 @@ pub fn light_misread(marking: Marking) -> List<Span> {
 
 // Lights each syllable where `piece` was misread, whatever became of the other pieces.
 pub fn light_piece(marking: Marking, piece: Piece) -> List<Span> {
+  claim result.map(span => span.syllable) == marking.word.syllables
+  claim every index in 0..result.size {
+    result[index].is_lit == any mark in marking.marks {
+      mark.fill.slot == Slot { syllable: index, part: :piece(piece) } and mark.is_misread_piece()
+    }
+  }
+
   var spans = List<Span>()
   for index, syllable in marking.word.syllables {
     is_lit = marking.marks.any(mark => {

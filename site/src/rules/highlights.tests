@@ -1,4 +1,5 @@
-import ./helpers { marked }
+import ./helpers { FewLetters, ShortWord, marked }
+import ./marking { mark }
 
 fn lit(word: Str, answer: Str) -> List<Text> {
   light_misread(marked(word, answer)).filter(span => span.is_lit).map(span => span.syllable.text())
@@ -24,4 +25,16 @@ test "nothing is lit unless a piece was misread" {
 test "where a piece comes up twice, only the syllable that it was misread in is lit" {
   expect lit("कीमाके", "kiimaaphe") == ["के"]
   expect lit("कीमाके", "phiimaake") == ["की"]
+}
+
+test "a piece's own highlight is only on syllables that have it" (
+  word: ShortWord,
+  answer: FewLetters,
+) {
+  marking = mark(word, answer)
+  for piece in word.pieces() {
+    spans = light_piece(marking, piece).filter(span => span.is_lit)
+    expect spans.all(span => span.syllable.has(piece))
+    expect spans.is_empty() == not marking.is_misread(piece)
+  }
 }

@@ -259,6 +259,11 @@ pub fn Marking.deciding_mark(self, piece: Piece) -> Mark? {
 
 // A misread piece often takes a built-in "a" with it, which isn't then a slip worth reporting.
 pub fn Marking.marks_to_explain(self) -> List<Mark> {
+  claim every mark in result { @marks.has(mark) and mark.is_wrong() }
+  claim every piece: Piece {
+    @is_misread(piece) == any mark in result { mark.piece() == piece }
+  }
+
   misread = @marks.filter(mark => mark.is_misread_piece())
   if misread.is_empty() { @marks.filter(mark => mark.slip is not none) } else { misread }
 }

@@ -82,7 +82,44 @@ pub fn Progress.record_answer(edit self, word: Word, typed: Str, source: Source 
     }
   }
 
+  // A misreading replaces what the piece was taken for and its name together, and nothing else
+  // does.
+  claim if succeeds {
+    every piece: Piece {
+      if result.marking.is_misread(piece) and old @standings.can_move(piece, source) {
+        @holds_slip(piece, result.marking, source)
+      } else {
+        @last_taken_for.get(piece) == old @last_taken_for.get(piece)
+          and @last_misread_in.get(piece) == old @last_misread_in.get(piece)
+      }
+    }
+  }
+
+  // Nobody is shown a name that they typed correctly, or one that hasn't the piece in it.
+  claim every piece, spans in @last_misread_in {
+    old @last_misread_in.get(piece) == spans
+      or (spans.map(span => span.syllable) == word.syllables
+        and word.has(piece)
+        and not spells(slots_of(word), read_answer(word, typed)))
+  }
+
+  // A pasted name may be a real person's, and is never kept.
+  claim if source == :pasted {
+    every piece, spans in @last_misread_in { old @last_misread_in.get(piece) == spans }
+  }
+
   @record(mark(word, read_answer(word, typed)), source)
+}
+
+// Whether what's kept of `piece`'s last misreading is all from this one answer.
+spec fn Progress.holds_slip(self, piece: Piece, marking: Marking, source: Source) -> Bool {
+  @last_misread_in.get(piece)
+      == if source == :drill { some(light_piece(marking, piece)) } else { none }
+    and any slipped in marking.marks {
+      slipped.piece() == piece
+        and slipped.is_wrong()
+        and @last_taken_for.get(piece) == spell(slipped.taken_for())
+    }
 }
 
 fn Progress.record(edit self, marking: Marking, source: Source) -> Review {
@@ -94,6 +131,15 @@ fn Progress.record(edit self, marking: Marking, source: Source) -> Review {
       @standings.level(piece) == max(old @standings.level(piece) - 2, 0)
     } else {
       @standings.level(piece) == min(old @standings.level(piece) + 1, 4)
+    }
+  }
+
+  claim every piece: Piece {
+    if marking.is_misread(piece) and old @standings.can_move(piece, source) {
+      @holds_slip(piece, marking, source)
+    } else {
+      @last_taken_for.get(piece) == old @last_taken_for.get(piece)
+        and @last_misread_in.get(piece) == old @last_misread_in.get(piece)
     }
   }
 
@@ -112,7 +158,16 @@ fn Progress.record(edit self, marking: Marking, source: Source) -> Review {
     }
   }
 
-  for slipped in marks {
+  for at, slipped in marks {
+    invariant every piece: Piece {
+      if before.can_move(piece, source) and any done in marks[..at] { done.piece() == piece } {
+        @holds_slip(piece, marking, source)
+      } else {
+        @last_taken_for.get(piece) == old @last_taken_for.get(piece)
+          and @last_misread_in.get(piece) == old @last_misread_in.get(piece)
+      }
+    }
+
     if slipped.piece() is some(piece) and before.can_move(piece, source) {
       @last_taken_for[piece] = spell(slipped.taken_for())
       match source {
