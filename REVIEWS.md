@@ -37,3 +37,33 @@ README.md allows each of these, but each could hurt a reader.
 - **Pasting.** I tried odd spaces, invisible marks, punctuation, markup, emoji, a paste near the limit, and the same list twice. A 204-letter wrong answer to a name of 12 long clusters takes up to about 8 seconds. No pasted name reached local or session storage.
 - **Saving.** I tried progress that was cut short and then put back, "Start over" in one tab while another answers, and full storage, which the page reports.
 - **Looking.** In Chromium I looked at all 87 pieces, about 55 crowded syllables, and Progress on a desktop and a phone. A double click on "Next name" doesn't reveal the next name. This machine has no Devanagari font, so "Device font" is still unseen.
+
+## 2027-01-09, second review, at 3301dab
+
+I found one more bug, in the released site in Chromium. The program wasn't changed.
+
+### Bug: the page asks for a name that it has scrolled partly or wholly out of sight
+
+The whole name should be in view when the page puts the cursor in the answer box. SPEC.md says that the page shows the name, and README.md that you can open a piece "to read a name with it at once". Each window below has room for both the name and the box. Sizes are of the page's area, in CSS pixels.
+
+| Window | Reader, and steps | What the page did |
+|-|-|-|
+| 820 × 1100, a tablet | All 87 pieces are familiar. Scroll to the end of "Spelling key", open `rm`, and choose "Read a name with it". | The empty box is at the top of the window, and none of the name shows. Answering with Enter left the next three names out of sight too. Opening `dv` from "Your pieces" does the same. |
+| 740 × 340, a phone on its side | 37 pieces are familiar. Just open the page. | Nearly all that's above the name's bar is cut off, in six names out of six. कसकोट looks like कसकाट, and `kasakaa.t` is marked as a misreading of ो. |
+| 1366 × 650, a laptop | A new reader. Scroll "Spelling key" down by 600 pixels, open the vowel sign `e`, and choose "Read a name with it". | In three names out of eight, such as नामनेर, the top 15 pixels are cut off. That's over half of े, the piece that was asked for. |
+
+Scrolling up shows the name, and nothing is lost. But where only the top is cut off, the name still looks whole, so a reader can lose standing for a mark that wasn't shown. With "Read a name with it", a phone at 390 × 844 showed the whole name each time.
+
+### For the owner to decide
+
+1. **In high-contrast mode, standings can't be seen.** With forced colours, the pips vanish, so the "Standing" column in Progress is blank. The bars under "How you slip" vanish too, though their counts stay.
+2. **The released site saves one more thing than README.md says.** On loading, it writes a `stet:newest build` key to local storage, which "Start over" leaves. It holds a time and the script's address, and nothing about the reader.
+
+### What I tried
+
+- **A whole course.** I gave 300 right answers in the browser, spelled by a separate script. All were marked right, and all 87 pieces became familiar.
+- **A full table.** With all 87 pieces misread, scrolling reached every row on a desktop, a tablet and a phone, and Tab did on the desktop. I sorted each column both ways. Nothing scrolled sideways at six widths from 320 to 1,024 pixels.
+- **Marking.** I tried 13,000 answers to 250 invented names, with a syllable added or repeated, a word such as `singh` after the name, or a skipped syllable together with the other spellings. Only 27 blamed a piece that wasn't skipped. Those that I read can fairly be taken that way, as when a repeated उ gives `uu`.
+- **Upgrading.** Progress that was saved by the builds of 9464ca3 and fbfa5d4 opens in this one. An old build's tab that's left open can't overwrite newer progress, and says that it couldn't save.
+- **Storage.** With storage blocked, the page works and says that it can't save. A pasted name was in none of the browser profile's files afterward.
+- **Input and looks.** I tried the keyboard alone, an input method, undo and dark mode. Phones and tablets were emulated, with no on-screen keyboard. "Device font" is still unseen.
