@@ -1,5 +1,7 @@
 import json
 import test_tabs { BrowserTab, css, open_tab }
+import ./rules/helpers { all_at_three }
+import ./rules/pieces { Piece }
 import ./rules/progress { Progress }
 import ./rules/words { Word }
 
@@ -30,4 +32,18 @@ pub fn save_progress_after(tab: BrowserTab, answers: [(Text, Text)]) {
   for (word, answer) in answers { _ = progress.record_answer(Word.of(word), answer) }
   tab.store(:local, "progress", json.encode(progress))
   tab.reload()
+}
+
+// Opens the page for a reader who has met just these pieces, and stands at 3 in each.
+pub fn open_knowing(pieces: [Piece]) -> BrowserTab {
+  tab = open_tab("/")
+  tab.store(:local, "progress", json.encode(Progress { standings: all_at_three(pieces) }))
+  tab.reload()
+  tab
+}
+
+pub fn paste(tab: BrowserTab, text: Str) {
+  tab.click("Your names")
+  tab.type(css("#pasted"), text)
+  tab.click("Read these names")
 }

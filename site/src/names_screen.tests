@@ -1,14 +1,8 @@
 import test_tabs { BrowserTab, css, open_tab, role }
-import ./helpers { answer_with, open_at_naakalaal, saved_progress, shown_word }
+import ./helpers { answer_with, open_at_naakalaal, paste, saved_progress, shown_word }
 import ./rules/pieces { Piece }
 
 with test_tabs
-
-fn paste(tab: BrowserTab, text: Str) {
-  tab.click("Your names")
-  tab.type(css("#pasted"), text)
-  tab.click("Read these names")
-}
 
 fn open_with(text: Str) -> BrowserTab {
   tab = open_at_naakalaal()

@@ -1,3 +1,4 @@
+import json
 import ./answers { max_answer_size, read_answer }
 import ./drills { plainest_syllable }
 import ./pieces { Letter, Piece }
@@ -32,4 +33,9 @@ pub fn knowing(known: [Piece]) -> Standings {
   }
 
   standings
+}
+
+pub fn all_at_three(pieces: [Piece]) -> Standings {
+  met = pieces.map(piece => "[{json.encode(piece)}, \{\"level\": 3}]").join(",")
+  json.decode<Standings>("\{\"met\": [{met}]}")
 }
