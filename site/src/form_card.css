@@ -14,7 +14,9 @@ header {
 header label { font-size: 0.85rem; font-weight: 400; }
 
 .name {
-  --script-height: clamp(8rem, 24vh, 12.5rem);
+  /* It only shrinks below its usual height in a window that's too short to show it whole. */
+  --usual-height: clamp(8rem, 24vh, 12.5rem);
+  --script-height: min(var(--usual-height), 100vh - 1.5rem);
   display: flex;
   justify-content: center;
   padding: 0.5rem 1rem;
@@ -29,6 +31,7 @@ form p { margin: 0; font-size: 0.875rem; }
 
 .answer-row { display: flex; flex-wrap: wrap; gap: 0.5rem; }
 .answer-row input { flex: 1 1 12rem; width: 0; min-width: 0; height: 3rem; font-size: 1.35rem; }
+#answer { scroll-margin-block: 0.5rem; }
 button { height: 3rem; padding-inline: 1.25rem; }
 
 .verdict {
@@ -46,7 +49,7 @@ button { height: 3rem; padding-inline: 1.25rem; }
 .reading { font-size: 1.15rem; }
 
 @media (max-width: 40rem) {
-  .name { --script-height: 8rem; padding: 0.25rem; }
+  .name { --usual-height: 8rem; padding: 0.25rem; }
   .answer-row input { flex-basis: 100%; }
   button.primary { flex-grow: 1; }
 }

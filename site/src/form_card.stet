@@ -41,7 +41,7 @@ pub view FormCard(
         "Device font"
       </label>
     </header>
-    <div class="name" key={word.text()}>
+    <div id="name" class="name" key={word.text()}>
       if preferences.uses_device_font {
         <PrintedWord spans={@spans}/>
       } else {
@@ -75,6 +75,16 @@ pub view FormCard(
   </section>
 }
 
+// Puts the cursor in the answer box, and brings the box and the name into view. The form does this
+// when it appears, so call it only for a name that may replace an unanswered one.
+pub fn present_name() {
+  Window.focus("answer")
+
+  // The name goes last, so that it's the one that shows if there's no room for both.
+  Window.scroll_into_view("answer")
+  Window.scroll_into_view("name")
+}
+
 view AnswerForm(
   word: Word,
   source: Source,
@@ -83,13 +93,12 @@ view AnswerForm(
   on.check,
   on.give_up,
 ) {
-  <form on.submit={on.check()}>
+  <form on.mount={present_name()} on.submit={on.check()}>
     <label for="answer">"Type this name, letter for letter"</label>
     <div class="answer-row">
       <input
         id="answer"
         class="spelling"
-        autofocus
         autocomplete="off"
         autocapitalize="none"
         autocorrect="off"

@@ -1,7 +1,7 @@
 // The screen for names from real forms.
 import unicode
 import ./drill_screen { Desk, Pieces }
-import ./form_card { FormCard }
+import ./form_card { FormCard, present_name }
 import ./own_names
 import ./rules/pasting { Reason, SetAside, max_paste_size, max_syllables }
 import ./rules/pieces { dot_below, longest_cluster, virama }
@@ -45,7 +45,7 @@ pub view NamesScreen() {
 view PasteForm() {
   fn submit() {
     own_names.replace_list()
-    if own_names.refusal is none { Window.focus("answer") }
+    if own_names.refusal is none { present_name() }
   }
 
   <form class="sheet" data-never-store="" on.submit={submit()}>

@@ -1,6 +1,7 @@
 // All that the page knows about one piece.
 import icons { Icon }
 import widgets/dialog
+import ./form_card { present_name }
 import ./meter { Meter }
 import ./navigation
 import ./note_list { NoteList }
@@ -18,9 +19,7 @@ pub view PieceDialog(piece: Piece) {
   fn practise() {
     session.practise(piece)
     navigation.go_to(:drill)
-
-    // The box only takes the focus by itself when it appears, and it may be there already.
-    Window.focus("answer")
+    present_name()
   }
 
   <dialog.Dialog
