@@ -143,6 +143,15 @@ test "a highlight keeps each sign and dot with its whole cluster, in both kinds 
   expect tab.texts(css(".printed .lit")) == [syllable]
 }
 
+test "f will do for ph, and is shown as f, but ph won't do for f" {
+  tab = open_with("फल फ़रीद")
+  answer_with(tab, "fal")
+  expect tab.is_visible("Read correctly") and tab.texts(css(".typed"))[0] == "✓ f"
+  tab.click("Next name")
+  answer_with(tab, "phariid")
+  expect only_lit(tab) == "फ़" and tab.texts(css(".wrong .typed")) == ["✗ ph"]
+}
+
 test "a cluster that isn't taught is one column, with no standing" {
   tab = open_with("गुप्ता")
   expect tab.texts(css(".new-pieces b")) == ["g", "u", "aa"]

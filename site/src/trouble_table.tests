@@ -48,6 +48,20 @@ test "each row shows the name with only its own slip highlighted, after a reload
   }
 }
 
+test "the note, the pieces and the table all say f if f was typed, and ph if ph was" {
+  tab = open_at_naakalaal()
+  typed = each("f", "ph")
+  answer_with(tab, "naa{typed}alaal")
+  expect tab.texts(css(".notes h4")) == ["Lookalike letters"]
+  expect tab.texts(css(".notes p"))[0].starts_with("The name has “k” where you typed “{typed}”.")
+  expect tab.texts(css(".wrong .typed")) == ["✗ {typed}"]
+  for _ in 0..2 {
+    expect row_for(tab, "consonant k") == "{typed} | ना[क]लाल naakalaal | 1"
+    expect tab.texts(css("tbody .piece")) == ["consonant k"]
+    tab.reload()
+  }
+}
+
 test "a name is replaced by the next misreading, and by no other answer" {
   set_time_limit(120s)
   tab = open_after([("कमल", "vamal"), ("नकल", "naphal")])
