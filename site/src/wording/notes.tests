@@ -1,5 +1,7 @@
 import ../rules/helpers { FewLetters, ShortWord, marked }
 import ../rules/marking { mark }
+import ../rules/progress { Progress }
+import ../rules/words { Word }
 
 fn only_note(word: Str, answer: Str) -> Note {
   [note] = notes_for(marked(word, answer)) else panic("there should be one note")
@@ -102,4 +104,54 @@ test "an answer that's nearly right is told why" {
 test "every answer that isn't right has a note" (word: ShortWord, answer: FewLetters) {
   marking = mark(word, answer)
   expect notes_for(marking).is_empty() == (marking.outcome() == :right)
+}
+
+// Whether `text` has the characters of `part` in order, perhaps with others between them.
+fn is_within(part: Str, text: Str) -> Bool {
+  var found = 0
+  for key in text.bytes {
+    if part.bytes.get(found) == key { found += 1 }
+  }
+
+  found == part.size
+}
+
+// Checks all that's said to have been typed: under the pieces, in the notes and in Progress.
+fn expect_quoted_truly(word: Word, answer: Str) {
+  // These may be shown as "ii" and "uu".
+  if answer.contains("ee") or answer.contains("oo") { return }
+
+  var progress = Progress {}
+  marking = progress.record_answer(word, answer).marking catch _ { return }
+  shown =
+    spell(marking.marks.flat_map(mark => mark.fill.strays + mark.fill.typed) + marking.left_over)
+  expect shown.trim_suffix("a") == answer.trim_suffix("a")
+
+  var quotes = progress.last_taken_for.values()
+  for note in notes_for(marking) {
+    for opening in ["you typed “", "Nothing in the name spells “"] {
+      if note.text.cut_text(opening).1 is some(rest) { quotes.push(rest.cut_text("”").0) }
+    }
+  }
+
+  expect (answer, quotes.filter(quote => not is_within(quote, answer))) == (answer, [])
+}
+
+test "whichever letter is typed, added or in the place of another, it's quoted as it was typed" {
+  set_time_limit(120s)
+  word = Word.of(each("नाकलाल", "फल", "फ़कीर", "प्रकाश", "अफ्सर", "मुजफ्फ़र", "फ्क", "क्ष्प", "विष्णु"))
+  own = word.syllables.map(syllable => syllable.spelling()).join("")
+  for spelling in [own, own.replace("ph", "f").replace(".", "")] {
+    for start in 0..=spelling.size {
+      for end in start..=min(start + 2, spelling.size) {
+        for letter in Letter.all {
+          expect_quoted_truly(word, "{spelling[..start]}{letter.spelling}{spelling[end..]}")
+        }
+      }
+    }
+  }
+}
+
+test "so is any other answer to any name" (word: ShortWord, answer: FewLetters) {
+  expect_quoted_truly(word, spell(answer))
 }
