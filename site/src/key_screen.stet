@@ -39,7 +39,9 @@ view Rules() {
 
   <section class="sheet">
     <h2>"How to spell a name"</h2>
-    <p class="muted">"Capitals and spaces don't matter. You may also type {@others.join(", ")}."</p>
+    <p class="muted">
+      "Capitals and spaces don't matter. You may also type {@others.join(", ")}, “f” for “ph”."
+    </p>
     <ul class="rules">
       <Rule example="कमल">"Type each built-in “a”. The last isn't spoken, so it's optional."</Rule>
       <Rule example="किरन">"A vowel sign is typed after its consonant, wherever it's drawn."</Rule>

@@ -111,7 +111,6 @@ fn read_letter(edit rest: Str) -> Reading fails Refusal {
 
 // What else the same keys spell. The key's own long vowels are left to run_together.stet.
 fn Reading.other_letters(self) -> List<Letter>? {
-  if @spelling == "f" { return [:f] }
   if @spelling == "ee" { return [:e, :e] }
   if @spelling == "oo" { return [:o, :o] }
   before_h = try @spelling.strip_suffix("h")

@@ -1,5 +1,6 @@
 import ./helpers { blamed, marked }
 import ./pieces { Piece, all_pieces, spell }
+import ./slips { Slip }
 import ./words { Base, Syllable }
 
 // How an answer is read where the name has no say in it.
@@ -17,7 +18,7 @@ test "the longest spelling is read first" {
 
 test "capitals, spaces, hyphens and the common other spellings are all accepted" {
   expect letters_in(" Dee-pa K ") == [:d, :ii, :p, :a, :k]
-  expect letters_in("Foolwa") == [:ph, :uu, :l, :v, :a]
+  expect letters_in("Foolwa") == [:f, :uu, :l, :v, :a]
 }
 
 test "a space or a hyphen inside a letter's spelling doesn't split the letter" {
@@ -127,4 +128,15 @@ test "f is accepted for ph, but not the other way round, even in a name that has
   expect blamed("फ़ाफल", each("phaafal", "phaaphal")) == [Piece.letter(:f)]
   expect blamed("वाफुंफ़", "vaafa") == [Piece.letter(:ph), :sign(:u), :nasal_dot]
   expect marked("पल", "fal").marks[0].slip == :lookalike(:p, :ph)
+}
+
+test "a slip in a cluster is named by what its f stands for" {
+  (name, answer, slip): (Str, Str, Slip) = each(
+    ("अफ्सर", "afasar", :cluster_split),
+    ("मुज़फ़्फर", "muzafafar", :cluster_split),
+    ("मुजफ्फ़र", "mujakfar", :lookalike(:ph, :k)),
+    ("क्रम", "fram", :lookalike(:k, :ph)),
+    ("फ़िक्र", "fifr", :other_letters),
+  )
+  expect marked(name, answer).marks.filter_map(mark => mark.slip) == [slip]
 }

@@ -74,6 +74,11 @@ pub fn Letter.is_vowel(self) -> Bool {
   self is :a | :aa | :i | :ii | :u | :uu | :e | :ai | :o | :au | :ri
 }
 
+// An answer keeps its "f" as it was typed, but "f" will do for "ph".
+pub fn f_as_ph(letter: Letter) -> Letter {
+  if letter == :f { :ph } else { letter }
+}
+
 // The vowel "ri" takes the same keys as "r" and then "i", so an answer holds it as those two.
 pub fn Letter.as_typed(self) -> List<Letter> {
   if self == :ri { [:r, :i] } else { [self] }
@@ -268,18 +273,25 @@ pub fn without_dot(letters: [Letter], at: Size) -> Letter {
   }
 }
 
-// Puts back the dots that may be left off this cluster.
-pub fn Piece.with_dots(self, typed: [Letter]) -> List<Letter> {
+// What `typed` stands for in this cluster. The dots that may be left off are put back, and an "f"
+// is its "ph", unless it has an "f" that's still to be typed.
+pub fn Piece.as_meant(self, typed: [Letter]) -> List<Letter> {
   own = @letters()
-  var dotted: List<Letter> = typed
+  var meant: List<Letter> = typed
   for at, letter in own {
     plain = without_dot(own, at)
     if not own.has(plain) {
-      dotted = dotted.map(other => if other == plain { letter } else { other })
+      meant = meant.map(other => if other == plain { letter } else { other })
     }
   }
 
-  dotted
+  for at, letter in typed {
+    if letter == :f and own.has(:ph) and not left_after(own, typed[..at]).has(:f) {
+      meant[at] = :ph
+    }
+  }
+
+  meant
 }
 
 pub fn Piece.spelling(self) -> Text { spell(@letters()) }

@@ -1,7 +1,7 @@
 // Works out what kind of slip put the wrong letters in a slot.
 import ./alignment { Alignment, Fill }
 import ./lookalikes { Lookalike, is_kh_in_halves }
-import ./pieces { Letter, Piece, left_after }
+import ./pieces { Letter, Piece, f_as_ph, left_after }
 
 pub type Slip =
   | left_out
@@ -47,12 +47,16 @@ pub fn diagnose(alignment: Alignment, index: Int) -> Slip {
     :piece(_) if is_early_i(fills, index) => :drawn_before
     :piece(:sign(_)) if typed is [] | [:a] => :left_out
     :piece(_) if typed.is_empty() => :left_out
-    :piece(:letter(shown)) => letter_slip(shown, typed)
-    :piece(cluster) if cluster.is_cluster() => cluster_slip(
-      cluster,
-      cluster.with_dots(typed),
-      cluster.with_dots(alignment.strays_before(index + 2)),
-    )
+    :piece(:letter(shown)) => letter_slip(shown, typed.map(f_as_ph))
+    :piece(cluster) if cluster.is_cluster() => {
+      // In a cluster, a wrong "f" is only taken for "ph" if the name has no "f" of its own.
+      has_f = fills.any(fill => fill.slot.part.letters().has(:f))
+      cluster_slip(
+        cluster,
+        cluster.as_meant(if has_f { typed } else { typed.map(f_as_ph) }),
+        cluster.as_meant(alignment.strays_before(index + 2)),
+      )
+    }
     :piece(_) => :other_letters
     _ if typed.is_empty() => :a_dropped
     _ if takes_next_sign(fills, index) => :took_next_sign

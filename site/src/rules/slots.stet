@@ -42,8 +42,9 @@ pub fn Part.accepts(self, typed: [Letter]) -> Bool {
   }
 
   claim if result and self is :piece(:other_cluster(_)) {
-    typed.size == @letters().size
-      and every at in 0..typed.size { undotted(typed[at]) == undotted(@letters()[at]) }
+    typed.size == @letters().size and every at in 0..typed.size {
+      undotted(typed[at]) == undotted(@letters()[at]) or (@letters()[at] == :ph and typed[at] == :f)
+    }
   }
 
   typed == @letters() or @has_other_spelling(typed)
@@ -60,8 +61,11 @@ fn Part.has_other_spelling(self, typed: [Letter]) -> Bool {
     :piece(:cluster(:shn)) => typed is [:dot_sh | :sh, :dot_n | :n]
     :piece(:other_cluster(_)) => {
       own = @letters()
-      typed.size == own.size
-        and every at in 0..own.size { typed[at] == own[at] or typed[at] == without_dot(own, at) }
+      typed.size == own.size and every at in 0..own.size {
+        typed[at] == own[at]
+          or typed[at] == without_dot(own, at)
+          or (own[at] == :ph and typed[at] == :f)
+      }
     }
     else => false
   }

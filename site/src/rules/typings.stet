@@ -4,9 +4,8 @@ import ./pieces { Letter }
 import ./slots { Part, Slot, spells }
 
 // These spellings are common in names, and whoever types one has read the letter correctly.
-pub const other_spellings: List<(Text, Letter)> = [("ee", :ii), ("oo", :uu), ("w", :v), ("f", :ph)]
+pub const other_spellings: List<(Text, Letter)> = [("ee", :ii), ("oo", :uu), ("w", :v)]
 
-// The other spellings come first, so that "f" is read as "ph" unless the name has a use for it.
 pub const spellings: List<(Text, Letter)> = other_spellings
   + Letter.all
     .filter(letter => letter.as_typed() == [letter])
@@ -62,5 +61,6 @@ table stand_in_for(own: Letter) -> Letter? {
   :n      => :m
   :dot_n  => :n
   :dot_sh => :sh
+  :ph     => :f
   else    => none
 }

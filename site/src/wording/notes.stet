@@ -57,11 +57,8 @@ fn piece_note(slip: Slip, piece: Piece, syllable: Syllable, typed: [Letter]) -> 
   what = "{kind_of(piece)} “{piece.spelling()}”"
   (text, figures): (Text, List<Figure>) = match slip {
     :lookalike(shown, taken_for) => {
-      pair = Lookalike.between(shown, taken_for) else panic("these letters aren't lookalikes")
-      (
-        "The name has “{shown.spelling}” where you typed “{taken_for.spelling}”. {pair.tell}",
-        [ringed_figure(shown, pair), ringed_figure(taken_for, pair)],
-      )
+      at = piece.letters().common_prefix(piece.as_meant(typed)).size
+      compare_lookalikes(shown, taken_for, typed[at])
     }
     :kh_in_halves => (
       "This is the one letter “kh”, and not “r” and “v”. Its tail sweeps across to join its stem.",
@@ -74,7 +71,7 @@ fn piece_note(slip: Slip, piece: Piece, syllable: Syllable, typed: [Letter]) -> 
     :cluster_split | :cluster_reversed =>
       ("This is the {what}. {tip_for(piece)}", [in_place] + member_figures(piece))
     :cluster_halved(missed) => (
-      "You missed {if missed is [only] and typed.has(only) { "one" } else { "the" }} {listed(missed.map(letter => Piece.letter(letter)))} in the {what}. {tip_for(piece)}",
+      "You missed {if missed is [only] and piece.as_meant(typed).has(only) { "one" } else { "the" }} {listed(missed.map(letter => Piece.letter(letter)))} in the {what}. {tip_for(piece)}",
       [in_place] + member_figures(piece),
     )
     :left_out => ("You passed over the {what}. {tip_for(piece)}", [in_place])
@@ -85,6 +82,17 @@ fn piece_note(slip: Slip, piece: Piece, syllable: Syllable, typed: [Letter]) -> 
   }
 
   Note { title: title_for(slip.kind()), text, figures }
+}
+
+// `typed` differs from `taken_for` if it's another way to type that letter, as "f" is for "ph".
+fn compare_lookalikes(shown: Letter, taken_for: Letter, typed: Letter) -> (Text, List<Figure>) {
+  pair = Lookalike.between(shown, taken_for) else panic("these letters aren't lookalikes")
+  var other = ringed_figure(taken_for, pair)
+  if typed != taken_for { other.caption = "{typed.spelling} or {taken_for.spelling}" }
+  (
+    "The name has “{shown.spelling}” where you typed “{typed.spelling}”. {pair.tell}",
+    [ringed_figure(shown, pair), other],
+  )
 }
 
 fn imagined_note(imagined: Imagined, syllable: Syllable, typed: [Letter]) -> Note {

@@ -44,6 +44,10 @@ test "it says so too in a cluster that has both lookalikes" {
   expect figures_in(only_note("शान्ता", "shaannaa")) == ["त t", "न n"]
 }
 
+test "a lookalike that was typed as f is captioned both ways" {
+  expect figures_in(only_note("कमल", "famal")) == ["क k", "फ f or ph"]
+}
+
 test "an early i is shown on its cluster" {
   note = only_note("कप्रिया", "kiprayaa")
   expect note.title == "Drawn before, read after" and figures_in(note) == ["प्रि pri"]
