@@ -1,6 +1,6 @@
 import test_tabs { BrowserTab, css, open_tab, role }
-import ./helpers { answer_with, open_at_naakalaal, paste, saved_progress, shown_word }
-import ./rules/pieces { Piece }
+import ./helpers { answer_with, open_at_naakalaal, open_knowing, paste, saved_progress, shown_word }
+import ./rules/pieces { Piece, all_pieces }
 
 with test_tabs
 
@@ -150,6 +150,22 @@ test "f will do for ph, and is shown as f, but ph won't do for f" {
   tab.click("Next name")
   answer_with(tab, "phariid")
   expect only_lit(tab) == "फ़" and tab.texts(css(".wrong .typed")) == ["✗ ph"]
+}
+
+// Answers a pasted name as a reader who stands at 3 in every piece. The result has the syllables
+// that are then highlighted, and the standing of each of the name's pieces in turn.
+fn lit_and_levels(name: Str, answer: Str) -> (Text, List<Int>) {
+  tab = open_knowing(all_pieces)
+  paste(tab, name)
+  pieces = shown_word(tab).pieces()
+  answer_with(tab, answer)
+  expect tab.texts(css(".notes h4")).all(title => title == "Left out")
+  tab.click("Device font")
+  (tab.texts(css(".printed .lit")).join(" "), levels(tab, pieces))
+}
+
+test "stopping early costs only the pieces that weren't reached" {
+  expect lit_and_levels("चंद्रशेखर", each("chandra", "chandr")) == ("शे ख र", [4, 4, 4, 1, 1, 1, 1])
 }
 
 test "a cluster that isn't taught is one column, with no standing" {

@@ -114,6 +114,20 @@ test "a syllable that's skipped is blamed alone, even beside one like it" {
   expect misread("वुक्रिया", "kriyaa") == [("v", :left_out), ("u", :left_out)]
 }
 
+// Each misread piece after the number of its syllable, if all of them were left out.
+fn left_out(word: Str, answer: Str) -> Text {
+  marks = marked(word, answer).marks.filter(mark => mark.is_misread_piece())
+  expect marks.all(mark => mark.slip_kinds() == [:left_out])
+  marks.map(mark => "{mark.fill.slot.syllable + 1}:{mark.piece()?.spelling() else ""}").join(" ")
+}
+
+test "an answer that stops early is blamed for just the later syllables" {
+  expect left_out("चंद्रशेखर", each("chandra", "chandr")) == "3:sh 3:e 4:kh 5:r"
+  expect left_out("सत्यनारायण", "satya") == "3:n 3:aa 4:r 4:aa 5:y 6:.n"
+  expect left_out("ऋषिकेश", "ri") == "2:.sh 2:i 3:k 3:e 4:sh"
+  expect left_out("मुज़फ़्फ़रपुर", "muzaffar") == "5:p 5:u 6:r"
+}
+
 test "an answer that another single slip gives isn't taken for a skipped syllable" {
   marking = marked("कंन", "kan")
   expect marking.is_misread(:nasal_dot) and not marking.is_misread(:letter(:n))
