@@ -155,6 +155,34 @@ test "a syllable that's skipped is blamed alone, whatever stands beside it" {
   expect_noticed(:left_out, syllables_skipped)
 }
 
+// Whether the pieces of the syllables from `start` up to `end` are misread as left out, and no
+// others are. A piece that's in the name twice has to be blamed in the right place.
+fn blames_just(word: Word, typed: Str, start: Int, end: Int) -> Bool {
+  marked(word.text(), typed).marks.filter(mark => mark.piece() is not none).all(mark => {
+    is_left_out = start <= mark.fill.slot.syllable < end
+    mark.slip_kinds() == if is_left_out { [SlipKind.left_out] } else { [] }
+  })
+}
+
+test "an answer that stops early is blamed for just the later syllables, wherever it stops" {
+  set_time_limit(120s)
+  var tried = 0, missed = List<Text>()
+  for word in dealt_names() + real_names.words().list().map(name => Word.of(name)) {
+    for reached in 1..word.syllables.size - 1 {
+      start = Word { syllables: word.syllables[..reached] }
+      for typed in [typed_with(start, []), start.spelling()] {
+        tried += 1
+        if not blames_just(word, typed, reached, word.syllables.size) {
+          missed.push("{word.text()} typed {typed}")
+        }
+      }
+    }
+  }
+
+  expect missed == []
+  expect tried > 10_000
+}
+
 // Whether skipping the base at `at` could as well be a slip at a neighbour or a nasal dot that has
 // the same letter, or its lookalike.
 fn is_like_a_neighbour(word: Word, at: Size) -> Bool {
