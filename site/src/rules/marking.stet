@@ -154,7 +154,7 @@ fn mark_letters(word: Word, letters: [Letter]) -> Marking {
     == (result.left_over.is_empty()
       and every mark in result.marks { mark.fill.is_exact() and mark.imagined is none })
 
-  // Where one slip already explains the answer, a skipped syllable would be no better a guess.
+  // Where one slip already explains the answer, skipped syllables would be no better a guess.
   slots = slots_of(word)
   guess = align_answer(slots, letters)
   alignment = if guess.slip_count() <= 1 { guess } else { align_skip(slots, letters) else guess }

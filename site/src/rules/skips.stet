@@ -1,45 +1,62 @@
-// Notices an answer that's the name with one syllable left out. The cheapest alignment may not: it
-// takes "mbaa" for "gambaa" as a "g" read as "m", and then half a cluster.
+// Notices an answer that's the name with one syllable left out, or that stops early. The cheapest
+// alignment may not: it takes "mbaa" for "gambaa" as a "g" read as "m", and then half a cluster.
 import ./alignment { Alignment, Fill, align }
 import ./costs { fill_cost }
 import ./pieces { Letter }
 import ./slots { Slot }
 
-// The result is none unless `letters` spell all but one syllable of `slots`. Of two syllables that
-// are the same, the later is taken to be the one left out.
+// The slots that were left out are those from `start` up to `end`.
+data Gap { start: Size, end: Size } where start < end
+
+// The likeliest come first: one syllable, and then all the syllables from some point on. Of two
+// syllables that are the same, the later is taken to be the one left out.
+fn gaps_in(slots: [Slot]) -> List<Gap> {
+  claim every gap in result { gap.end <= slots.size }
+
+  var skips = List<Gap>(), stops = List<Gap>(), end = slots.size
+  for start in reverse 0..slots.size {
+    if not slots[start].part.is_base() { continue }
+
+    skips.push(Gap { start, end })
+    if end < slots.size { stops.push(Gap { start, end: slots.size }) }
+    end = start
+  }
+
+  // Without the name's end, the built-in "a" before the gap is the one that may be left off.
+  var gaps = List<Gap>()
+  for gap in skips + stops {
+    gaps.push(gap)
+    if gap.end == slots.size and slots.get(gap.start - 1)?.part == :built_in_a {
+      gaps.push(Gap { ..gap, start: gap.start - 1 })
+    }
+  }
+
+  gaps
+}
+
+// The result is none unless `letters` spell all of `slots` but for a gap.
 pub fn align_skip(slots: [Slot], letters: [Letter]) -> Alignment? {
   claim if result is some(skip) {
     skip.fills.map(fill => fill.slot) == slots and skip.letters() == letters and not skip.is_exact()
   }
 
-  var end = slots.size
-  for start in reverse 0..slots.size {
-    invariant start <= end <= slots.size
+  for gap in gaps_in(slots) {
+    (start, end) = (gap.start, gap.end)
+    kept = slots[..start] + slots[end..]
 
-    if not slots[start].part.is_base() { continue }
+    // Aligning is slow, and most gaps leave too many letters or too few.
+    if kept.sum(slot => slot.part.letters().size) - letters.size is not 0 | 1 { continue }
 
-    rest = align(slots[..start] + slots[end..], letters)
-    if is_read_correctly(rest) {
+    rest = align(kept, letters)
+    if rest.is_exact() {
       skipped = slots[start..end].map(slot => Fill { slot, strays: [], typed: [] })
       cost = skipped.sum(fill => fill_cost(fill.slot.part, []) else panic("any slot can be empty"))
       prove rest.fills == rest.fills[..start] + rest.fills[start..]
       prove skipped.flat_map(fill => fill.strays + fill.typed).is_empty()
       fills = rest.fills[..start] + skipped + rest.fills[start..]
-      prove rest.left_over.is_empty()
-      return Alignment { fills, left_over: [], cost: rest.cost + cost }
+      return Alignment { fills, left_over: [], cost }
     }
-
-    end = start
   }
 
   none
-}
-
-// Without a name's last syllable, the built-in "a" before it is the one that may be left off.
-fn is_read_correctly(rest: Alignment) -> Bool {
-  if rest.fills is [.., last] and last.slot.part == :built_in_a and last.is_empty() {
-    return rest.slip_count() == 1
-  }
-
-  rest.is_exact()
 }
