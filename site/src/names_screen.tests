@@ -168,6 +168,15 @@ test "stopping early costs only the pieces that weren't reached" {
   expect lit_and_levels("चंद्रशेखर", each("chandra", "chandr")) == ("शे ख र", [4, 4, 4, 1, 1, 1, 1])
 }
 
+test "skipping a syllable costs only its own pieces, where spellings run together" {
+  (name, answer, lit, after): (Str, Str, Text, List<Int>) = each(
+    ("रामआसरे", "maaasare", "रा", [1, 1, 4, 4, 4, 1, 4]),
+    ("रामआसरे", "raamaaas", "रे", [1, 4, 4, 4, 4, 1, 1]),
+    ("नईदिल्ली", "naiillii", "दि", [4, 4, 1, 1, 4, 4]),
+  )
+  expect lit_and_levels(name, answer) == (lit, after)
+}
+
 test "a cluster that isn't taught is one column, with no standing" {
   tab = open_with("गुप्ता")
   expect tab.texts(css(".new-pieces b")) == ["g", "u", "aa"]

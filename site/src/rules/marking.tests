@@ -128,6 +128,14 @@ test "an answer that stops early is blamed for just the later syllables" {
   expect left_out("मुज़फ़्फ़रपुर", "muzaffar") == "5:p 5:u 6:r"
 }
 
+test "a syllable that's skipped is blamed alone, even where the name's spellings run together" {
+  expect left_out("रामआसरे", "maaasare") == "1:r 1:aa"
+  expect left_out("रामआसरे", each("raamaaas", "raamaaasa")) == "5:r 5:e"
+  expect marked("रामआसरे", "raamaaasare").outcome() == :right
+  expect left_out("रामऔतार", "maautaar") == "1:r 1:aa"
+  expect left_out("नईदिल्ली", "naiillii") == "3:d 3:i"
+}
+
 test "an answer that another single slip gives isn't taken for a skipped syllable" {
   marking = marked("कंन", "kan")
   expect marking.is_misread(:nasal_dot) and not marking.is_misread(:letter(:n))
