@@ -1,7 +1,9 @@
 // Reads what someone typed as a list of the key's letters.
 import unicode
 import ./alignment { align }
+import ./marking { is_one_slip }
 import ./pieces { Letter }
+import ./skips { cut_around_gap }
 import ./slots { Slot, slots_of, spells }
 import ./typings { can_be_cut, cut_to_fit, spellings }
 import ./words { Word }
@@ -73,7 +75,11 @@ fn read_text(word: Word, text: Str) -> List<Letter> fails Refusal {
   slots = slots_of(word)
   if cut_to_fit(slots, text) is some(letters) { return letters }
   if text.char_count() > longest_answer(word) { fail Refusal.too_long }
-  read_wrong_answer(slots, text)
+  letters = read_wrong_answer(slots, text)
+
+  // If syllables were left out, it's the remaining ones that say where the letters part.
+  cut = cut_around_gap(slots, text) else return letters
+  if cut == letters or is_one_slip(word, letters) { letters } else { cut }
 }
 
 // A letter, and the spelling that it was read from.

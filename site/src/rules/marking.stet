@@ -95,6 +95,11 @@ pub proof fn final_vowel_is_optional(word: Word, answer: List<Letter>, with_vowe
   }
 }
 
+// Whether `mark` finds that the answer differs from the word in one place at most.
+pub fn is_one_slip(word: Word, answer: [Letter]) -> Bool {
+  align_answer(slots_of(word), without_unspoken_a(word, answer)).slip_count() <= 1
+}
+
 fn without_unspoken_a(word: Word, answer: [Letter]) -> [Letter] {
   if word.ends_in_unspoken_a() and answer is [.., before, :a] and not before.is_vowel() {
     return answer[..answer.size - 1]

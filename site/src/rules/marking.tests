@@ -134,11 +134,18 @@ test "a syllable that's skipped is blamed alone, even where the name's spellings
   expect marked("रामआसरे", "raamaaasare").outcome() == :right
   expect left_out("रामऔतार", "maautaar") == "1:r 1:aa"
   expect left_out("नईदिल्ली", "naiillii") == "3:d 3:i"
+  expect left_out("देवएल", "deel") == "2:v"
+}
+
+test "a last a changes nothing after a nasal dot either, though it may be the letter a" {
+  expect left_out("कुंअर", each("kun", "kuna")) == "2:a 3:r"
 }
 
 test "an answer that another single slip gives isn't taken for a skipped syllable" {
   marking = marked("कंन", "kan")
   expect marking.is_misread(:nasal_dot) and not marking.is_misread(:letter(:n))
+  expect blamed("सऐइ", "saai") == [Piece.letter(:ai)]
+  expect marked("मआअल", "maaal").outcome() == :nearly
 }
 
 test "two slips in one word are told apart" {

@@ -4,6 +4,7 @@ import ./alignment { Alignment, Fill, align }
 import ./costs { fill_cost }
 import ./pieces { Letter }
 import ./slots { Slot }
+import ./typings { cut_to_fit }
 
 // The slots that were left out are those from `start` up to `end`.
 data Gap { start: Size, end: Size } where start < end
@@ -34,6 +35,17 @@ fn gaps_in(slots: [Slot]) -> List<Gap> {
   gaps
 }
 
+fn Gap.kept(self, slots: [Slot]) -> List<Slot> { slots[..@start] + slots[@end..] }
+
+// Cuts `text` into the spellings of all of `slots` but for a gap, if it can be.
+pub fn cut_around_gap(slots: [Slot], text: Str) -> List<Letter>? {
+  for gap in gaps_in(slots) {
+    if cut_to_fit(gap.kept(slots), text) is some(letters) { return letters }
+  }
+
+  none
+}
+
 // The result is none unless `letters` spell all of `slots` but for a gap.
 pub fn align_skip(slots: [Slot], letters: [Letter]) -> Alignment? {
   claim if result is some(skip) {
@@ -42,7 +54,7 @@ pub fn align_skip(slots: [Slot], letters: [Letter]) -> Alignment? {
 
   for gap in gaps_in(slots) {
     (start, end) = (gap.start, gap.end)
-    kept = slots[..start] + slots[end..]
+    kept = gap.kept(slots)
 
     // Aligning is slow, and most gaps leave too many letters or too few.
     if kept.sum(slot => slot.part.letters().size) - letters.size is not 0 | 1 { continue }
