@@ -11,3 +11,10 @@ i {
 .full { background: var(--marigold); }
 .familiar .full { background: var(--right); }
 .lost { border: 1.5px solid var(--misread); background: none; }
+
+/* High contrast replaces every colour but the system's own, so a pip is a ring or a disc. */
+@media (forced-colors: active) {
+  i { border: 1px solid CanvasText; }
+  .meter .full { background: CanvasText; }
+  .lost { border-style: dotted; }
+}

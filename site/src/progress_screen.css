@@ -20,3 +20,8 @@ h2 { margin: 0 0 0.75rem; }
 .slips b { text-align: end; }
 
 footer { display: flex; flex-wrap: wrap; align-items: center; justify-content: space-between; gap: 0.5rem; }
+
+@media (forced-colors: active) {
+  .track { border: 1px solid CanvasText; }
+  .bar { background: CanvasText; }
+}

@@ -27,3 +27,7 @@
 /* A long name wraps between syllables, and a selection that's made by hand takes whole ones too. */
 .printed .syllable { display: inline-block; -webkit-user-select: all; user-select: all; }
 .printed .lit { border-radius: 0.1em; background: var(--misread-wash); color: var(--misread); }
+
+@media (forced-colors: active) {
+  .printed .lit { outline: 3px solid Highlight; outline-offset: -3px; }
+}

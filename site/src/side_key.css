@@ -17,3 +17,9 @@ p { margin: 0; font-size: 0.85rem; }
   /* The padding leaves room for a tile's focus ring. */
   .scroller { margin: -4px; padding: 4px; overflow-y: auto; }
 }
+
+@media (forced-colors: active) {
+  progress { border: 1px solid CanvasText; }
+  progress::-webkit-progress-value { background: CanvasText; }
+  progress::-moz-progress-bar { background: CanvasText; }
+}
