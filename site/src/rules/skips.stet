@@ -12,7 +12,9 @@ data Gap { start: Size, end: Size } where start < end
 // The likeliest come first: one syllable, and then all the syllables from some point on. Of two
 // syllables that are the same, the later is taken to be the one left out.
 fn gaps_in(slots: [Slot]) -> List<Gap> {
-  claim every gap in result { gap.end <= slots.size }
+  claim every gap in result {
+    gap.end <= slots.size and slots[gap.start].part != :unspoken_a
+  }
 
   var skips = List<Gap>(), stops = List<Gap>(), end = slots.size
   for start in reverse 0..slots.size {
@@ -66,6 +68,7 @@ pub fn align_skip(slots: [Slot], letters: [Letter]) -> Alignment? {
       prove rest.fills == rest.fills[..start] + rest.fills[start..]
       prove skipped.flat_map(fill => fill.strays + fill.typed).is_empty()
       fills = rest.fills[..start] + skipped + rest.fills[start..]
+      prove not fills[start].is_exact()
       return Alignment { fills, left_over: [], cost }
     }
   }
