@@ -1,5 +1,8 @@
 import test_tabs { css, open_tab, role }
-import ./helpers { answer_with, open_at_naakalaal, save_progress_after, saved_progress, shown_word }
+import ./helpers {
+  answer_with, open_after_answers, open_at_naakalaal, open_with_saved, ask_to_practise,
+  saved_progress, shown_word, skip_name,
+}
 import ./rules/pieces { Piece }
 import ./rules/words { Word }
 
@@ -21,8 +24,7 @@ test "a name can be answered, and the next one reached, with Enter alone" {
 
 test "a name that's asked for from the side key can be typed at once" {
   tab = open_tab("/")
-  tab.click("About the consonant k")
-  tab.click("Read a name with it")
+  ask_to_practise(tab, :letter(:k))
   expect tab.is_focused(css("#answer"))
 }
 
@@ -121,13 +123,11 @@ test "in the device's font, a misread vowel sign is highlighted with its consona
 }
 
 test "a cluster and the i that's drawn before it are lit together, whichever was misread" {
-  tab = open_tab("/")
   lessons: List<(Text, Text)> = [("स्ति", "sti")]
-  save_progress_after(tab, lessons + lessons + lessons + [("मनरला", "papapapuu")])
+  tab = open_after_answers(lessons + lessons + lessons + [("मनरला", "papapapuu")])
   for _ in 0..40 {
     if syllables_with(shown_word(tab), :sign(:i)) == ["स्ति"] { break }
-    tab.click("Show me")
-    tab.click("Next name")
+    skip_name(tab)
   }
 
   word = shown_word(tab)
@@ -155,9 +155,7 @@ test "every screen fits a phone, even with a long wrong answer" {
 }
 
 test "saved progress that's damaged gives a fresh start" {
-  tab = open_tab("/")
-  tab.store(:local, "progress", `{"names_read": -3}`)
-  tab.reload()
+  tab = open_with_saved(`{"names_read": -3}`)
   answer_with(tab, shown_word(tab).spelling())
   expect saved_progress(tab).names_read == 1
 }

@@ -1,5 +1,8 @@
 import test_tabs { BrowserTab, css, open_tab, wait }
-import ./helpers { answer_with, open_knowing, paste, save_progress_after, shown_word }
+import ./helpers {
+  answer_with, erase, open_at_three_in, paste, ask_to_practise, save_progress_after, shown_word,
+  skip_name,
+}
 import ./rules/course { teaching_order }
 
 with test_tabs
@@ -20,12 +23,11 @@ fn scroll_page(tab: BrowserTab, down: F64) { tab.scroll_by(css("main"), 0.0, dow
 
 test "on a tablet, a name from the end of the key is in view, and so are the next three" {
   set_time_limit(120s)
-  tab = open_knowing(teaching_order)
+  tab = open_at_three_in(teaching_order)
   tab.resize(820, 1100)
   tab.click("Spelling key")
   scroll_page(tab, 5000.0)
-  tab.click("About the cluster rm")
-  tab.click("Read a name with it")
+  ask_to_practise(tab, :cluster(:rm))
   expect_ready_to_read(tab, 1100)
   for _ in 0..3 {
     answer_with(tab, shown_word(tab).spelling())
@@ -41,20 +43,18 @@ test "on a laptop, a name from partway down the key is in view, whichever is dea
   for _ in 0..8 {
     tab.click("Spelling key")
     scroll_page(tab, 600.0)
-    tab.click("About the vowel sign e")
-    tab.click("Read a name with it")
+    ask_to_practise(tab, :sign(:e))
     expect_ready_to_read(tab, 650)
   }
 }
 
 test "on a phone on its side, the first name is in view, and the next, and each that's pasted" {
   set_time_limit(120s)
-  tab = open_knowing(teaching_order[..37])
+  tab = open_at_three_in(teaching_order[..37])
   tab.resize(740, 340)
   tab.visit("/")
   expect_ready_to_read(tab, 340)
-  tab.click("Show me")
-  tab.click("Next name")
+  skip_name(tab)
   expect_ready_to_read(tab, 340)
 
   paste(tab, "कसकोट किशोर सुरेंद्र")
@@ -99,21 +99,13 @@ fn ask_for_name(tab: BrowserTab, way: Way, down: F64) {
     :next_name | :next_pasted_name => tab.click("Next name")
     :next_name_by_enter => tab.press("enter")
     :reload => tab.reload()
-    :from_side_key | :from_key => practise(tab, "About the cluster dv")
-    :from_progress => practise(tab, "About the consonant m")
+    :from_side_key | :from_key => ask_to_practise(tab, :cluster(:dv))
+    :from_progress => ask_to_practise(tab, :letter(:m))
     :paste | :same_paste_again => tab.click("Read these names")
     :back_to_drill => tab.click("Read names")
     :back_to_list => tab.click("Your names")
-    :start_over => {
-      tab.click("Start over")
-      tab.click("Erase my progress")
-    }
+    :start_over => erase(tab)
   }
-}
-
-fn practise(tab: BrowserTab, opener: Str) {
-  tab.click(opener)
-  tab.click("Read a name with it")
 }
 
 // The last two windows are too short for the name and the box together.
@@ -121,7 +113,7 @@ test "however a name is asked for, from wherever the page was scrolled, all of i
   set_time_limit(120s)
   (width, height) = each((340, 560), (740, 340), (820, 1100), (1366, 650), (740, 200), (740, 130))
   (down, uses_device_font) = each((9000.0, false), (-9000.0, true))
-  tab = open_knowing(teaching_order)
+  tab = open_at_three_in(teaching_order)
   save_progress_after(tab, [("म", "bh")])
   if uses_device_font { tab.click("Device font") }
   tab.resize(width, height)
@@ -133,7 +125,7 @@ test "however a name is asked for, from wherever the page was scrolled, all of i
 }
 
 test "the reader can scroll away from a name, and the page leaves them there" {
-  tab = open_knowing(teaching_order)
+  tab = open_at_three_in(teaching_order)
   tab.resize(740, 340)
   scroll_page(tab, 9000.0)
   tab.click("About the cluster dv")

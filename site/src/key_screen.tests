@@ -1,5 +1,5 @@
 import test_tabs { css, open_tab, role }
-import ./helpers { answer_with, open_at_naakalaal, save_progress_after, shown_word }
+import ./helpers { answer_with, open_after_answers, open_at_naakalaal, ask_to_practise, shown_word }
 
 with test_tabs
 
@@ -38,21 +38,18 @@ test "any piece can be practised at once" {
   tab = open_tab("/")
   tab.type(css("#answer"), "naa")
   tab.click("Spelling key")
-  tab.click("About the cluster k.sh")
-  tab.click("Read a name with it")
+  ask_to_practise(tab, :cluster(:ksh))
   expect shown_word(tab).has(:cluster(:ksh)) and tab.count(role(:dialog)) == 0
   expect tab.value(css("#answer")) == "" and tab.is_focused(css("#answer"))
 }
 
 test "a sign can't be practised until some consonant is familiar" {
-  tab = open_tab("/")
-  save_progress_after(tab, [("मनरल", "kakakak")])
+  tab = open_after_answers([("मनरल", "kakakak")])
   expect shown_word(tab).syllables
     .all(syllable => syllable.base == shown_word(tab).syllables[0].base)
   tab.click("About the vowel sign aa")
   expect tab.is_disabled("Read a name with it")
   tab.click("Close")
-  tab.click("About the consonant r")
-  tab.click("Read a name with it")
+  ask_to_practise(tab, :letter(:r))
   expect shown_word(tab).has(:letter(:r))
 }

@@ -1,5 +1,5 @@
-import test_tabs { css, open_tab }
-import ./helpers { answer_with, save_progress_after, shown_word }
+import test_tabs { css }
+import ./helpers { answer_with, open_after_answers, shown_word }
 import ./rules/drills { plainest_syllable }
 import ./rules/pieces { all_pieces }
 
@@ -9,8 +9,7 @@ test "reading the last weak piece for the third time finishes the course" {
   syllables =
     all_pieces.filter(piece => piece != :letter(:jh)).map(piece => plainest_syllable(piece, :m))
   once = syllables.map(syllable => (syllable.text(), syllable.spelling()))
-  tab = open_tab("/")
-  save_progress_after(tab, once + once + once)
+  tab = open_after_answers(once + once + once)
 
   for _ in 0..2 {
     answer_with(tab, shown_word(tab).spelling())

@@ -1,14 +1,11 @@
 import test_tabs { BrowserTab, css, open_tab, role }
-import ./helpers { answer_with, open_at_naakalaal, open_knowing, paste, saved_progress, shown_word }
+import ./helpers {
+  answer_with, erase, open_at_naakalaal, open_at_three_in, open_with_pasted, paste, saved_progress,
+  shown_word, skip_name,
+}
 import ./rules/pieces { Piece, all_pieces }
 
 with test_tabs
-
-fn open_with(text: Str) -> BrowserTab {
-  tab = open_at_naakalaal()
-  paste(tab, text)
-  tab
-}
 
 fn showing(tab: BrowserTab) -> Text {
   "{tab.texts(css(".form-card h2")).join("")}: {shown_word(tab).text()}"
@@ -29,7 +26,7 @@ fn is_list_empty(tab: BrowserTab) -> Bool {
 }
 
 test "a new reader's names move only the pieces that were lent, and are never saved" {
-  tab = open_with("कमला वर्मा, कमला")
+  tab = open_with_pasted("कमला वर्मा, कमला")
   expect showing(tab) == "1 of 2: कमला" and tab.is_focused(css("#answer"))
   answer_with(tab, "kamalaa")
   expect tab.is_visible("Read correctly") and tab.texts(css(".unmoved")) == ["not met yet"]
@@ -60,7 +57,7 @@ test "a new reader's names move only the pieces that were lent, and are never sa
 }
 
 test "the list says when it's finished, and Show me changes no standing" {
-  tab = open_with("राम लक्ष्मी")
+  tab = open_with_pasted("राम लक्ष्मी")
   for spelling in ["raam", "lak.shmii"] {
     tab.click("Show me")
     expect tab.texts(css(".reading")) == [spelling] and tab.count(css(".expected")) == 4
@@ -74,7 +71,7 @@ test "the list says when it's finished, and Show me changes no standing" {
 }
 
 test "changing screens keeps the place, and each screen's own answer" {
-  tab = open_with("राम सीता")
+  tab = open_with_pasted("राम सीता")
   answer_with(tab, "raam")
   tab.click("Next name")
   tab.type(css("#answer"), "sii")
@@ -98,7 +95,7 @@ test "the drill's name stays if it's been answered, or none of its pieces was we
 
 test "each word that's set aside is listed with its reason" {
   too_long = "क्ष्मी".repeat(13)
-  tab = open_with("राम Ram दुःख िक श्रीमान् कॉलोनी १२ सीता। र्त्स्न्य स़ा {too_long}")
+  tab = open_with_pasted("राम Ram दुःख िक श्रीमान् कॉलोनी १२ सीता। र्त्स्न्य स़ा {too_long}")
   expect showing(tab) == "1 of 2: राम" and tab.is_visible("9 words were set aside. See why below.")
   expect tab.texts(css(".set-aside li")) == [
     "Ram has “R”, which the key lacks.",
@@ -114,9 +111,8 @@ test "each word that's set aside is listed with its reason" {
 }
 
 test "a paste that's refused leaves the list, and the place in it" {
-  tab = open_with("राम सीता १२")
-  tab.click("Show me")
-  tab.click("Next name")
+  tab = open_with_pasted("राम सीता १२")
+  skip_name(tab)
   (text, reason): (Text, Str) = each(
     ("Ram", "There's no name there that the key can read"),
     ("", "There's no name there that the key can read"),
@@ -136,7 +132,7 @@ test "a highlight keeps each sign and dot with its whole cluster, in both kinds 
     ("शक्ति", "shikta", "क्ति", "Drawn before, read after"),
     ("झाँसी", "jhaasii", "झाँ", "Left out"),
   )
-  tab = open_with(name)
+  tab = open_with_pasted(name)
   answer_with(tab, answer)
   expect only_lit(tab) == syllable and tab.texts(css(".notes h4")) == [note]
   tab.click("Device font")
@@ -144,7 +140,7 @@ test "a highlight keeps each sign and dot with its whole cluster, in both kinds 
 }
 
 test "f will do for ph, and is shown as f, but ph won't do for f" {
-  tab = open_with("फल फ़रीद")
+  tab = open_with_pasted("फल फ़रीद")
   answer_with(tab, "fal")
   expect tab.is_visible("Read correctly") and tab.texts(css(".typed"))[0] == "✓ f"
   tab.click("Next name")
@@ -155,7 +151,7 @@ test "f will do for ph, and is shown as f, but ph won't do for f" {
 // Answers a pasted name as a reader who stands at 3 in every piece. The result has the syllables
 // that are then highlighted, and the standing of each of the name's pieces in turn.
 fn lit_and_levels(name: Str, answer: Str) -> (Text, List<Int>) {
-  tab = open_knowing(all_pieces)
+  tab = open_at_three_in(all_pieces)
   paste(tab, name)
   pieces = shown_word(tab).pieces()
   answer_with(tab, answer)
@@ -178,7 +174,7 @@ test "skipping a syllable costs only its own pieces, where spellings run togethe
 }
 
 test "a cluster that isn't taught is one column, with no standing" {
-  tab = open_with("गुप्ता")
+  tab = open_with_pasted("गुप्ता")
   expect tab.texts(css(".new-pieces b")) == ["g", "u", "aa"]
   answer_with(tab, "guptaa")
   expect tab.texts(css(".expected")) == ["g", "u", "pt", "aa"]
@@ -186,19 +182,18 @@ test "a cluster that isn't taught is one column, with no standing" {
 }
 
 test "starting over empties the list, even before any answer, but only after a yes" {
-  tab = open_with("राम Ram")
+  tab = open_with_pasted("राम Ram")
   tab.click("Progress")
   tab.click("Start over")
   tab.press("escape")
   expect not is_list_empty(tab)
   tab.click("Progress")
-  tab.click("Start over")
-  tab.click("Erase my progress")
+  erase(tab)
   expect is_list_empty(tab)
 }
 
 test "a list stays in its own tab, while answers in both are counted" {
-  (one, other) = (open_with("राम"), open_tab("/"))
+  (one, other) = (open_with_pasted("राम"), open_tab("/"))
   expect is_list_empty(other)
   paste(other, "लाल")
   answer_with(one, "saam")
@@ -210,7 +205,7 @@ test "the longest name fits a phone, and its spelling isn't too long" {
   set_time_limit(120s)
   (syllable, spelling, slip) =
     each(("क्ष्मी", "k.shmii", "kashamii"), ("छ्छ्छ्छौँ", "chhchhchhchhaun", "khkhkhkhaun"))
-  tab = open_with("{syllable.repeat(12)} {syllable.repeat(11)} {"W".repeat(200)}")
+  tab = open_with_pasted("{syllable.repeat(12)} {syllable.repeat(11)} {"W".repeat(200)}")
   tab.resize(340, 700)
   answer_with(tab, spelling.repeat(24))
   expect tab.texts(role(:alert)) == ["This name takes fewer than {18 * spelling.size} letters."]

@@ -1,11 +1,12 @@
 import test_tabs { BrowserTab, css, open_tab }
-import ./helpers { answer_with, open_at_naakalaal, save_progress_after, saved_progress }
+import ./helpers {
+  answer_with, erase, open_after_answers, open_at_naakalaal, open_with_saved, saved_progress,
+}
 
 with test_tabs
 
 fn open_after_five_names() -> BrowserTab {
-  tab = open_tab("/")
-  save_progress_after(tab, [
+  tab = open_after_answers([
     ("धाधा", "ghaaghaa"),
     ("धन", "jan"),
     ("धनिक", "ghainak"),
@@ -35,8 +36,7 @@ test "the misread pieces are listed, with the worst first" {
 }
 
 test "seeing what isn't there is counted once for a name, and listed as it was typed" {
-  tab = open_tab("/")
-  save_progress_after(tab, [("कमल", "komul")])
+  tab = open_after_answers([("कमल", "komul")])
   tab.click("Progress")
   expect tab.texts(css(".slips li > span:first-child")).last() == "Seeing what isn't there"
   expect tab.texts(css(".slips b")) == List.filled(6, Text("0 names")) + ["1 name"]
@@ -44,17 +44,13 @@ test "seeing what isn't there is counted once for a name, and listed as it was t
 }
 
 test "progress that was saved with six kinds of slip still opens" {
-  tab = open_tab("/")
-  tab.store(
-    :local,
-    "progress",
+  tab = open_with_saved(
     [
       `{"standings":{"met":[[{"letter":"dh"},{"level":2,"times_right":4,"times_misread":1}]]},`,
       `"names_read":6,"names_right":3,"names_by_slip":[["lookalike",1],["built_in_a",2]],`,
       `"last_taken_for":[[{"letter":"dh"},"gh"]]}`,
-    ].join(""),
+    ].join("")
   )
-  tab.reload()
   tab.click("Progress")
   expect tab.texts(css(".stats dd")) == ["6", "3", "5 of 87"]
   expect tab.texts(css(".slips b"))
@@ -78,8 +74,7 @@ test "starting over asks first, and then erases everything" {
   tab.press("escape")
   expect saved_progress(tab).names_read == 1
 
-  tab.click("Start over")
-  tab.click("Erase my progress")
+  erase(tab)
   expect saved_progress(tab).names_read == 0 and tab.is_visible("5 of 87 pieces are familiar")
   expect tab.value(css("#answer")) == ""
 }

@@ -1,9 +1,11 @@
 import random
 import test_tabs { BrowserTab, css, open_tab }
-import ./helpers { answer_with, save_progress_after, saved_progress, shown_word }
+import ./helpers {
+  answer_with, erase, open_after_answers, open_with_saved, ask_to_practise, saved_progress,
+  shown_word, skip_name,
+}
 import ./rules/pieces { all_pieces }
 import ./rules/words { Base }
-import ./wording/tips { title_of }
 
 with test_tabs
 
@@ -13,10 +15,8 @@ const lent: List<Piece> = [:letter(:m), :letter(:n), :letter(:r), :letter(:l), :
 const learned: List<Piece> = [:letter(:k), :letter(:s), :letter(:t), :sign(:ii), :sign(:e)]
 
 fn open_as_changed_reader() -> BrowserTab {
-  tab = open_tab("/")
   lessons: List<(Text, Text)> = [("कीसेत", "kiiset"), ("मनरला", "papapapuu")]
-  save_progress_after(tab, lessons + lessons + lessons)
-  tab
+  open_after_answers(lessons + lessons + lessons)
 }
 
 // The pieces of the name that's showing, other than those in `familiar`.
@@ -29,42 +29,33 @@ fn others_shown(tab: BrowserTab, familiar: [Piece]) -> List<Piece> {
   others
 }
 
-fn ask_to_practise(tab: BrowserTab, piece: Piece) {
-  tab.click("Spelling key")
-  tab.click("About the {title_of(piece)}")
-  tab.click("Read a name with it")
-}
-
-fn erase(tab: BrowserTab) {
-  tab.click("Progress")
-  tab.click("Start over")
-  tab.click("Erase my progress")
-}
-
 test "the first name, and each one after it, has one piece that this reader doesn't know" {
   tab = open_as_changed_reader()
   for _ in 0..5 {
     expect others_shown(tab, learned).size == 1
-    tab.click("Show me")
-    tab.click("Next name")
+    skip_name(tab)
   }
 }
 
 test "a piece that's practised is the only one in its name that this reader doesn't know" {
   tab = open_as_changed_reader()
   for piece in [Piece.letter(:m), :cluster(:ksh), :sign(:i), :letter(:u), :nasal_dot] {
+    tab.click("Spelling key")
     ask_to_practise(tab, piece)
     expect others_shown(tab, learned) == [piece]
   }
 
+  tab.click("Spelling key")
   ask_to_practise(tab, :letter(:s))
   expect shown_word(tab).has(:letter(:s)) and others_shown(tab, learned).is_empty()
 }
 
 test "starting over deals a new reader's name, whether or not the last was answered" {
   tab = open_as_changed_reader()
+  tab.click("Spelling key")
   ask_to_practise(tab, :cluster(:ksh))
   if each(false, true) { answer_with(tab, shown_word(tab).spelling()) }
+  tab.click("Progress")
   erase(tab)
   expect others_shown(tab, lent) == [:letter(:k)] and tab.value(css("#answer")) == ""
 }
@@ -81,9 +72,9 @@ test "however a name is dealt, and whatever became of the last, the answer box h
   screen = each("Read names", "Spelling key", "Progress", none)
   if screen is some(name) {
     tab.click(name)
-    tab.click("About the consonant m")
-    tab.click("Read a name with it")
+    ask_to_practise(tab, :letter(:m))
   } else {
+    tab.click("Progress")
     erase(tab)
   }
 
@@ -92,18 +83,17 @@ test "however a name is dealt, and whatever became of the last, the answer box h
 
 const unreadable_message = "Your saved progress couldn't be read, so you're starting afresh."
 
-fn open_with_saved(text: Str) -> BrowserTab {
-  tab = open_tab("/")
-  tab.store(:local, "progress", text)
-  tab.reload()
-  tab
-}
-
 test "a reader whose progress can't be read is told, until they check an answer or start over" {
   tab = open_with_saved(`{oops`)
   expect tab.is_visible(unreadable_message) and tab.is_visible("5 of 87 pieces are familiar")
 
-  if each(false, true) { erase(tab) } else { answer_with(tab, shown_word(tab).spelling()) }
+  if each(false, true) {
+    tab.click("Progress")
+    erase(tab)
+  } else {
+    answer_with(tab, shown_word(tab).spelling())
+  }
+
   expect not tab.is_visible(unreadable_message)
   tab.reload()
   expect not tab.is_visible(unreadable_message)
@@ -114,8 +104,7 @@ test "a refused answer, a skipped name and a reload leave the message, and the u
   text = each(`{oops`, `{"names_read": -3}`)
   tab = open_with_saved(text)
   answer_with(tab, "laxmi")
-  tab.click("Show me")
-  tab.click("Next name")
+  skip_name(tab)
   expect tab.is_visible(unreadable_message)
   tab.reload()
   expect tab.is_visible(unreadable_message) and tab.stored(:local, "progress") == text
@@ -155,8 +144,7 @@ test "a reader who had finished the course goes on to the first of the newer pie
 test "the next name follows what was saved in another tab" {
   tab = open_tab("/")
   _ = open_as_changed_reader()
-  tab.click("Show me")
-  tab.click("Next name")
+  skip_name(tab)
   expect others_shown(tab, learned).size == 1
 }
 
@@ -175,13 +163,7 @@ test "a name isn't dealt again until thirty have gone by" {
   for _ in 0..35 {
     expect not seen[max(seen.size - 30, 0)..].has(shown_word(tab))
     seen.push(shown_word(tab))
-    if is_practising {
-      tab.click("About the consonant k")
-      tab.click("Read a name with it")
-    } else {
-      tab.click("Show me")
-      tab.click("Next name")
-    }
+    if is_practising { ask_to_practise(tab, :letter(:k)) } else { skip_name(tab) }
   }
 }
 
@@ -189,8 +171,7 @@ test "two names running aren't for the same weak piece, when there are several" 
   tab = open_as_changed_reader()
   for _ in 0..15 {
     weak = others_shown(tab, learned)
-    tab.click("Show me")
-    tab.click("Next name")
+    skip_name(tab)
     expect others_shown(tab, learned) != weak
   }
 }
@@ -260,11 +241,13 @@ test "whatever the reader does, the names and the saved standings agree with a m
           continue
         }
 
+        tab.click("Spelling key")
         ask_to_practise(tab, piece)
         chosen = piece
       }
       :start_over => {
         if model.names_read == 0 { continue }
+        tab.click("Progress")
         erase(tab)
         model = Model {}
       }

@@ -1,13 +1,10 @@
 import test_tabs { BrowserTab, css, open_tab }
-import ./helpers { answer_with, open_at_naakalaal, save_progress_after, saved_progress, shown_word }
+import ./helpers {
+  answer_with, erase, load_saved, open_after_answers, open_at_naakalaal, paste, ask_to_practise,
+  save_progress_after, saved_progress, shown_word,
+}
 
 with test_tabs
-
-fn open_after(answers: [(Text, Text)]) -> BrowserTab {
-  tab = open_tab("/")
-  save_progress_after(tab, answers)
-  tab
-}
 
 // A piece's "Last taken for", "Last misread in" and "Misread". The name is read back from its
 // drawing, with brackets around each syllable that's highlighted.
@@ -26,13 +23,6 @@ fn row_for(tab: BrowserTab, piece: Str) -> Text {
 }
 
 fn names_in_order(tab: BrowserTab) -> List<Text> { tab.texts(css("tbody td:nth-child(3)")) }
-
-fn answer_pasted(tab: BrowserTab, name: Str, answer: Str?) {
-  tab.click("Your names")
-  tab.type(css("#pasted"), name)
-  tab.click("Read these names")
-  if answer is some(text) { answer_with(tab, text) } else { tab.click("Show me") }
-}
 
 test "each row shows the name with only its own slip highlighted, after a reload too" {
   tab = open_at_naakalaal()
@@ -64,7 +54,7 @@ test "the note, the pieces and the table all say f if f was typed, and ph if ph 
 
 test "a name is replaced by the next misreading, and by no other answer" {
   set_time_limit(120s)
-  tab = open_after([("कमल", "vamal"), ("नकल", "naphal")])
+  tab = open_after_answers([("कमल", "vamal"), ("नकल", "naphal")])
   kept = "ph | न[क]ल nakal | 2"
   expect row_for(tab, "consonant k") == kept
   for answer in ["kamal", "kmal"] {
@@ -72,12 +62,12 @@ test "a name is replaced by the next misreading, and by no other answer" {
     expect row_for(tab, "consonant k") == kept
   }
 
-  tab.click("About the consonant k")
-  tab.click("Read a name with it")
+  ask_to_practise(tab, :letter(:k))
   expect shown_word(tab).has(:letter(:k))
   answer_with(tab, "xamal")
   tab.click("Show me")
-  answer_pasted(tab, "किरन", none)
+  paste(tab, "किरन")
+  tab.click("Show me")
   expect row_for(tab, "consonant k") == kept and saved_progress(tab).names_read == 4
 }
 
@@ -86,7 +76,7 @@ const three_slips: List<(Text, Text)> = [
 ]
 
 test "a sign, a cluster or a dot is highlighted with its whole syllable" {
-  tab = open_after(three_slips)
+  tab = open_after_answers(three_slips)
   expect row_for(tab, "vowel sign i") == "a | [कि]रन kiran | 1"
   expect row_for(tab, "cluster pr") == "p | [प्रि]या priyaa | 1"
   expect row_for(tab, "nasal dot n") == "nothing | राम[गं]ज raamaganj | 1"
@@ -94,13 +84,15 @@ test "a sign, a cluster or a dot is highlighted with its whole syllable" {
 
 test "a piece that comes up twice is highlighted each time that it was misread" {
   (answer, drawn) = each(("mabhataa", "म[म]ता"), ("bhabhataa", "[म][म]ता"))
-  expect row_for(open_after([("ममता", answer)]), "consonant m") == "bh | {drawn} mamataa | 1"
+  expect row_for(open_after_answers([("ममता", answer)]), "consonant m")
+    == "bh | {drawn} mamataa | 1"
 }
 
 test "the column sorts by spelling, with the dashes last" {
   // In Devanagari's own order, धन would come after किरन.
-  tab = open_after(three_slips + [("धन", "ghan")])
-  answer_pasted(tab, "लाल", "taal")
+  tab = open_after_answers(three_slips + [("धन", "ghan")])
+  paste(tab, "लाल")
+  answer_with(tab, "taal")
   tab.click("Progress")
   tab.click("Last misread in")
   expect names_in_order(tab) == ["dhan", "kiran", "priyaa", "raamaganj", "—"]
@@ -119,10 +111,9 @@ const saved_without_names = [
 ].join("")
 
 test "progress that was saved without names opens with dashes, until a piece is misread again" {
-  tab = open_after([("नाकलाल", "naavalil")])
+  tab = open_after_answers([("नाकलाल", "naavalil")])
   with_names = saved_progress(tab)
-  tab.store(:local, "progress", saved_without_names)
-  tab.reload()
+  load_saved(tab, saved_without_names)
   expect saved_progress(tab) == Progress { ..with_names, last_misread_in: Map() }
   expect row_for(tab, "consonant k") == "v | — | 1" and row_for(tab, "vowel sign aa") == "i | — | 1"
   expect tab.texts(css(".stats dd")) == ["1", "0", "4 of 87"]
@@ -137,8 +128,7 @@ test "starting over erases the names" {
   answer_with(tab, "naavalil")
   tab.click("Progress")
   expect names_in_order(tab) == ["naakalaal", "naakalaal"]
-  tab.click("Start over")
-  tab.click("Erase my progress")
+  erase(tab)
   for _ in 0..2 {
     tab.click("Progress")
     expect tab.is_visible("None so far. Any piece that trips you up will be listed here.")
@@ -151,7 +141,8 @@ test "a misreading in a pasted name leaves a dash, whichever tab has the table o
   (one, other) = (open_at_naakalaal(), open_tab("/"))
   answer_with(one, "naavalil")
   one.click("Progress")
-  answer_pasted(other, "कमला", "phamalaa")
+  paste(other, "कमला")
+  answer_with(other, "phamalaa")
   for tab in [one, other] {
     expect row_for(tab, "consonant k") == "ph | — | 2"
     expect row_for(tab, "vowel sign aa") == "i | नाक[ला]ल naakalaal | 1"
@@ -162,7 +153,7 @@ test "at any width the names are large, and nothing overlaps, is cut off or scro
   set_time_limit(120s)
 
   // The drill's names have at most five syllables, and few are as wide as these.
-  tab = open_after(
+  tab = open_after_answers(
     three_slips
       + [("स्वौंच्छौष्णाबाद", "svaunchchhaunaabaad"), ("ध्यौंख़ौंच्छनगर", "ghyaun.khaunchchhanagar")]
   )
