@@ -51,7 +51,7 @@ test "an answer that's blank or outside the key isn't marked, and can be mended"
   expect tab.is_visible("Read correctly")
 }
 
-test "each other kind of refusal is explained, and saves nothing" {
+test "a stray dot, a lone c and too long an answer are each refused with a reason, and save nothing" {
   tab = open_tab("/")
   (typed, alert) = each(
     (

@@ -46,18 +46,18 @@ test "a syllable's width has room for a sign that stands beside it" {
   }
 }
 
-test "so has the width of r, for the signs at its waist" {
+test "the width of r has room for the signs at its waist" {
   expect ["र", "रु", "रू"].map(text => drawing_of(text).width) == [68, 92, 122]
 }
 
-test "the sign for i is drawn before the whole of any other cluster too" {
+test "the sign for i is drawn before the whole of a cluster that isn't taught" {
   expect drawing_of("क्ति").strokes.map(stroke => stroke.x) == [34, 128, 0]
   expect drawing_of("क्ति").strokes[2].path.contains("M16 100 V0")
 }
 
 fn paths_of(text: Str) -> List<Text> { drawing_of(text).strokes.map(stroke => stroke.path) }
 
-test "another cluster is drawn with half letters and the forms of r" {
+test "a cluster that isn't taught is drawn with half letters and the forms of r" {
   expect paths_of("न्द्र") == [paths_of("न्द")[0], paths_of("द्र")[0]]
   expect paths_of("र्स्त") == paths_of("स्त") + [top_hook(76 + 66)]
   expect paths_of("क्ष्म").size == 2 and paths_of("ष्ट्र").size == 2

@@ -80,7 +80,7 @@ test "an answer is right even where the name's spellings run together" {
   expect marked(name, answer).outcome() == :right
 }
 
-test "a slip in such a name blames only its own piece" {
+test "a slip in a name whose spellings run together blames only its own piece" {
   expect blamed("मुंबई", "mumbai") == [Piece.letter(:ii)]
   expect blamed("मुंबई", "munvaii") == [Piece.letter(:b)]
   expect blamed("देएल", "deet") == [Piece.letter(:l)]

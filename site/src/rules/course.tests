@@ -1,6 +1,6 @@
 import random
 import ./drills { plainest_syllable }
-import ./helpers { TaughtPiece, knowing, marked }
+import ./helpers { TaughtPiece, after_learning, marked }
 import ./pieces { Cluster, all_pieces }
 
 test "every piece is taught once" (piece: TaughtPiece) {
@@ -48,7 +48,7 @@ test "the same piece isn't drilled twice running if there's another to choose" (
 }
 
 test "once every piece is familiar, the lowest is reviewed" {
-  var standings = knowing(all_pieces), rng = random.new(1)
+  var standings = after_learning(all_pieces), rng = random.new(1)
   for piece in all_pieces.filter(piece => piece != :letter(:gh)) {
     syllable = plainest_syllable(piece, :m)
     standings.record(marked(syllable.text(), syllable.spelling()))

@@ -43,16 +43,14 @@ test "a consonant that's taken for the vowel i is noticed, though that runs into
 }
 
 test "a consonant that's taken for a vowel isn't a sign on the one before" {
-  blamed = marked("रमधर", each("ramadhai", "ramadhau")).marks_to_explain()
-  expect blamed.map(mark => mark.piece()) == [Piece.letter(:r)]
+  expect blamed("रमधर", each("ramadhai", "ramadhau")) == [Piece.letter(:r)]
   expect not marked("मझधर", "maiiadhar").is_misread(:letter(:m))
   expect marked("डरना", "iiranaa").marks_to_explain().flat_map(mark => mark.slip_kinds())
     == [:lookalike]
 }
 
 test "an a that's left by skipping one of two like consonants isn't a sign on the one before" {
-  expect marked("चरराज", "chaaraaj").marks_to_explain().map(mark => mark.piece())
-    == [Piece.letter(:r)]
+  expect blamed("चरराज", "chaaraaj") == [Piece.letter(:r)]
 }
 
 test "of two cuts that are as likely as each other, the one that blames fewer pieces is taken" {
@@ -137,7 +135,7 @@ test "a syllable that's skipped is blamed alone, even where the name's spellings
   expect left_out("देवएल", "deel") == "2:v"
 }
 
-test "a last a changes nothing after a nasal dot either, though it may be the letter a" {
+test "a last a changes nothing even after a nasal dot, though it may be the letter a" {
   expect left_out("कुंअर", each("kun", "kuna")) == "2:a 3:r"
 }
 
@@ -168,7 +166,7 @@ test "the three clusters that are taught last are typed by the key" {
   expect misread("ज्ञान", each("jyaan", "myaan")) == [("gy", :other_letters)]
 }
 
-test "any other cluster is typed as its consonants, with ksh, shn and gy inside it" {
+test "a cluster that isn't taught is typed as its consonants, with ksh, shn and gy inside it" {
   (name, answer) = each(
     ("मुज़फ़्फ़रपुर", "muzaffarapur"),
     ("अर्जुन", "arjun"),
@@ -185,7 +183,7 @@ test "any other cluster is typed as its consonants, with ksh, shn and gy inside 
   expect marked(name, answer).outcome() == :right
 }
 
-test "any other cluster is missed as one piece" {
+test "a cluster that isn't taught is missed as one piece" {
   expect misread("गुप्ता", "gupataa") == [("pt", :cluster_split)]
   expect misread("लक्ष्मी", each("lakshamii", "lakashamii")) == [("k.shm", :cluster_split)]
   expect misread("लक्ष्मी", "lamii") == [("k.shm", :cluster_halved([:k, :dot_sh]))]

@@ -2,11 +2,11 @@
 // text, since the letters on either side of a slip can run together when they're read back.
 import random
 import ./drills { make_drill }
-import ./helpers { knowing, marked }
+import ./helpers { Tally, TaughtPiece, after_learning, blamed, drill_for, marked }
 import ./lookalikes { lookalikes_of }
-import ./pieces { Piece, Sign, all_pieces, spell }
+import ./pieces { Letter, Piece, Sign, all_pieces, spell }
 import ./slips { SlipKind }
-import ./words { Syllable, Word }
+import ./words { Base, Syllable, Word }
 
 // What a reader typed, and the pieces that they really misread.
 data Misreading { typed: Text, pieces: List<Piece> }
@@ -33,7 +33,7 @@ fn typed_with(word: Word, changes: [(Int, Typing)]) -> Text {
 fn dealt_names() -> List<Word> {
   var rng = random.new(5), names = List<Word>()
   for reader in 0..50 {
-    standings = knowing(all_pieces.filter(_ => rng.chance(F64(reader % 10 + 1) / 10.0)))
+    standings = after_learning(all_pieces.filter(_ => rng.chance(F64(reader % 10 + 1) / 10.0)))
     for piece in all_pieces {
       names.push(make_drill(piece, standings, [], edit rng).name.word)
     }
@@ -58,20 +58,16 @@ fn is_noticed(word: Word, misreading: Misreading, kind: SlipKind) -> Bool {
 
 // `misread` gives the ways to slip at one syllable of a word.
 fn expect_noticed(kind: SlipKind, misread: fn(Word, Size) -> List<Misreading>) {
-  var tried = 0, missed = List<Text>()
+  var tally = Tally {}
   for word in dealt_names() + real_names.words().list().map(name => Word.of(name)) {
     for at in 0..word.syllables.size {
       for misreading in misread(word, at) {
-        tried += 1
-        if not is_noticed(word, misreading, kind) {
-          missed.push("{word.text()} typed {misreading.typed}")
-        }
+        tally.add(word, misreading.typed, is_noticed(word, misreading, kind))
       }
     }
   }
 
-  expect missed == []
-  expect tried > 1000
+  tally.expect_none_missed_in_over(1000)
 }
 
 fn signs_left_out(word: Word, at: Size) -> List<Misreading> {
@@ -166,21 +162,17 @@ fn blames_just(word: Word, typed: Str, start: Int, end: Int) -> Bool {
 
 test "an answer that stops early is blamed for just the later syllables, wherever it stops" {
   set_time_limit(120s)
-  var tried = 0, missed = List<Text>()
+  var tally = Tally {}
   for word in dealt_names() + real_names.words().list().map(name => Word.of(name)) {
     for reached in 1..word.syllables.size - 1 {
       start = Word { syllables: word.syllables[..reached] }
       for typed in [typed_with(start, []), start.spelling()] {
-        tried += 1
-        if not blames_just(word, typed, reached, word.syllables.size) {
-          missed.push("{word.text()} typed {typed}")
-        }
+        tally.add(word, typed, blames_just(word, typed, reached, word.syllables.size))
       }
     }
   }
 
-  expect missed == []
-  expect tried > 10_000
+  tally.expect_none_missed_in_over(10_000)
 }
 
 // Whether skipping the base at `at` could as well be a slip at a neighbour or a nasal dot that has
@@ -242,25 +234,21 @@ test "a cluster that's missed is blamed alone, and is called that, with its dots
   expect_noticed(:missed_cluster, (word, at) => clusters_missed(word, at, dot))
 }
 
-test "so is a cluster that isn't taught, wherever it's split and whichever part is missed" {
-  var tried = 0, missed = List<Text>()
+test "a cluster that isn't taught is blamed alone, wherever it's split and whichever part is missed" {
+  var tally = Tally {}
   for name in real_names.words() {
     word = Word.of(name)
     for at, syllable in word.syllables {
       if syllable.base.is_taught() { continue }
 
       for typing in ways_to_miss(syllable) {
-        tried += 1
-        typed = typed_with(word, [(at, typing)])
-        if not is_noticed(word, Misreading { typed, pieces: [syllable.base] }, :missed_cluster) {
-          missed.push("{name} typed {typed}")
-        }
+        misreading = Misreading { typed: typed_with(word, [(at, typing)]), pieces: [syllable.base] }
+        tally.add(word, misreading.typed, is_noticed(word, misreading, :missed_cluster))
       }
     }
   }
 
-  expect missed == []
-  expect tried > 150
+  tally.expect_none_missed_in_over(150)
 }
 
 fn ways_to_miss(syllable: Syllable) -> List<Typing> {
@@ -329,4 +317,111 @@ test "a syllable that isn't there blames nothing, wherever it's typed" {
     if at == 0 { answers.push("{extra}{word.spelling()}") }
     answers.map(typed => Misreading { typed, pieces: [] })
   })
+}
+
+// The name and the answer are on both sides, so that a failure shows them.
+fn expect_blamed_alone(word: Word, read_as: Word, lost: Piece) {
+  (name, answer) = (word.text(), read_as.spelling())
+  expect (name, answer, blamed(name, answer)) == (name, answer, [lost])
+}
+
+// Every word that differs from `word` in one consonant or one vowel sign, with the piece it lost.
+fn one_piece_off(word: Word, letter: Letter, sign: Sign?) -> List<(Word, Piece)> {
+  var variants = List<(Word, Piece)>()
+  for at, syllable in word.syllables {
+    if syllable.base.is_vowel_letter() { continue }
+    is_accepted = syllable.base == :letter(letter) or (syllable.base, letter) == (:letter(:ph), :f)
+    if not letter.is_vowel() and not is_accepted {
+      var changed = copy word
+      changed.syllables[at].base = :letter(letter)
+      variants.push((changed, syllable.base))
+    }
+
+    // "kri" for "ki" is taken for an imagined "r", as in `consonants_imagined`.
+    if syllable.sign is some(shown) and sign != shown and not (shown == :i and sign == :ri) {
+      var changed = copy word
+      changed.syllables[at].sign = sign
+      variants.push((changed, :sign(shown)))
+    }
+  }
+
+  variants
+}
+
+test "misreading one piece of a name blames that piece and no other" (
+  wanted: TaughtPiece,
+  known: List<Piece>,
+  seed: u32,
+  letter: Letter,
+  sign: Sign?,
+) {
+  word = drill_for(wanted, known, seed).name.word
+  for (read_as, lost) in one_piece_off(word, letter, sign) {
+    expect_blamed_alone(word, read_as, lost)
+  }
+}
+
+// Every word that differs from `word` in a vowel letter, a cluster or a nasal dot, with the piece
+// it lost.
+fn other_piece_off(word: Word, other: Base) -> List<(Word, Piece)> {
+  var variants = List<(Word, Piece)>()
+  for at, syllable in word.syllables {
+    is_same_kind = syllable.base.is_vowel_letter() == other.is_vowel_letter()
+    if is_same_kind and not syllable.base.is_consonant() and syllable.base != other {
+      var changed = copy word
+      changed.syllables[at].base = other
+      variants.push((changed, syllable.base))
+    }
+
+    if syllable.nasal is some(nasal) {
+      var changed = copy word
+      changed.syllables[at].nasal = none
+      variants.push((changed, nasal))
+    }
+  }
+
+  variants
+}
+
+test "misreading a vowel letter or a cluster, or missing the dot, blames that piece and no other" {
+  wanted = each(all_pieces.filter(piece => not piece.is_consonant() and piece is not :sign(_)))
+  word =
+    drill_for(wanted, [:letter(:k), :letter(:t), :sign(:i), :nasal_dot], each(1, 2, 3)).name.word
+  for other in all_pieces.filter_map(piece => Base.of(piece)) {
+    for (read_as, lost) in other_piece_off(word, other) { expect_blamed_alone(word, read_as, lost) }
+  }
+}
+
+// The spelling of `word` by someone who reads the sign for "i" at `at` where it's drawn.
+fn spelled_with_early_i(word: Word, at: Int) -> Text {
+  var spelled = word.syllables.map(syllable => syllable.spelling())
+  spelled[at] = "i{Syllable { ..word.syllables[at], sign: none }.spelling()}"
+  spelled.join("")
+}
+
+test "in any name, an i that's read where it's drawn is the only piece blamed" (
+  known: List<Piece>,
+  seed: u32,
+) {
+  word = drill_for(:sign(:i), known, seed).name.word
+  for at, syllable in word.syllables {
+    if syllable.sign != :i { continue }
+    answer = spelled_with_early_i(word, at)
+    slips = marked(word.text(), answer).marks_to_explain().map(mark => mark.slip)
+    expect (word.spelling(), answer, slips) == (word.spelling(), answer, [:drawn_before])
+  }
+}
+
+test "in any name, dropping a built-in a blames no piece" (
+  wanted: TaughtPiece,
+  known: List<Piece>,
+  seed: u32,
+) {
+  word = drill_for(wanted, known, seed).name.word
+  for at, syllable in word.syllables {
+    if not syllable.has_built_in_a() or syllable.nasal is not none { continue }
+    var spelled = word.syllables.map(other => other.spelling())
+    spelled[at] = syllable.base.spelling()
+    expect marked(word.text(), spelled.join("")).outcome() != :misread
+  }
 }

@@ -20,11 +20,9 @@ test "an answer moves the standings of its word, and is counted" {
   expect progress.last_taken_for.get(:letter(:m)) == "bh"
 }
 
-fn knowing_all() -> Progress { Progress { standings: all_at_three(all_pieces) } }
-
 // The standing of each of a word's pieces after an answer, if they all stood at 3.
 fn levels_after(text: Str, answer: Str) -> List<Int> {
-  var progress = knowing_all()
+  var progress = Progress { standings: all_at_three(all_pieces) }
   word = progress.record_answer(Word.of(text), answer).marking.word
   word.pieces().map(piece => progress.standings.level(piece))
 }
@@ -67,7 +65,7 @@ test "a skipped syllable costs only its own pieces" {
 }
 
 test "a dotted letter has a standing of its own" {
-  var progress = knowing_all()
+  var progress = Progress { standings: all_at_three(all_pieces) }
   word = progress.record_answer(Word.of("चोपड़ा"), "chopa.daa").marking.word
   expect word.pieces().map(piece => progress.standings.level(piece)) == [4, 4, 4, 1, 4]
   expect progress.standings.level(:letter(:dot_d)) == 3
@@ -103,7 +101,7 @@ test "once a piece has been met in the drill, a pasted name moves it too" {
 }
 
 test "a cluster that isn't taught moves none of the letters or clusters within it" {
-  var progress = knowing_all()
+  var progress = Progress { standings: all_at_three(all_pieces) }
   expect moved_by(edit progress, "गुप्ता", "gupataa") == "g=4 aa=4 u=4"
   expect progress.times_slipped(:missed_cluster) == 1 and progress.names_right == 0
   expect moved_by(edit progress, "नरेन्द्र", "narendra") == "n=4 r=4 e=4"

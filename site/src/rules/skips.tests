@@ -1,6 +1,6 @@
 // Leaves syllables out of names whose spellings run together in every way that they can.
 import random
-import ./helpers { marked }
+import ./helpers { Tally, marked }
 import ./slots { slots_of }
 import ./typings { cut_to_fit }
 import ./words { Word }
@@ -84,7 +84,7 @@ fn ends_like_unspoken_a(word: Word, rest: Word) -> Bool {
 
 test "in any name, skipping a syllable or stopping early is blamed on just what was left out" {
   set_time_limit(120s)
-  var tried = 0, missed = List<Text>()
+  var tally = Tally {}
   for word in awkward_names() {
     for start in 0..word.syllables.size {
       for end in Set.of([start + 1, word.syllables.size]) {
@@ -92,15 +92,11 @@ test "in any name, skipping a syllable or stopping early is blamed on just what 
         if rest.syllables.is_empty() or ends_like_unspoken_a(word, rest) { continue }
 
         for typed in Set.of(ways_to_type(rest)) {
-          tried += 1
-          if not is_fairly_blamed(word, typed, start, end) {
-            missed.push("{word.text()} typed {typed}")
-          }
+          tally.add(word, typed, is_fairly_blamed(word, typed, start, end))
         }
       }
     }
   }
 
-  expect missed == []
-  expect tried > 20_000
+  tally.expect_none_missed_in_over(20_000)
 }

@@ -19,7 +19,7 @@ test "a taught piece may be typed in every spelling that it accepts" {
   expect ways_to_type(part).size == found.size and ways_to_type(part).all(way => found.has(way))
 }
 
-test "so may any other cluster" {
+test "a cluster that isn't taught may be typed in every spelling that it accepts" {
   (cluster, ways) = each(
     ("क्ष्ण", "k.sh.n k.shn ksh.n kshn"),
     ("ष्ट्र", ".sh.tr"),

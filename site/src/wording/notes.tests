@@ -39,7 +39,7 @@ test "a dotted letter that's taken for its plain one has its dot pointed out" {
   expect note.text.ends_with("In .r the same shape has a dot under it.")
 }
 
-test "it says so too in a cluster that has both lookalikes" {
+test "in a cluster that has both lookalikes, the one that was misread is shown first" {
   expect figures_in(only_note("शान्ता", "shaattaa")) == ["न n", "त t"]
   expect figures_in(only_note("शान्ता", "shaannaa")) == ["त t", "न n"]
 }
@@ -61,7 +61,7 @@ test "a missed cluster is shown beside its letters" {
   expect only_note("दिल्ली", "dilii").text.starts_with("You missed one “l” in the cluster “ll”.")
 }
 
-test "any other cluster is explained as one, by the way that it's drawn" {
+test "a cluster that isn't taught is explained as one, by the way that it's drawn" {
   note = only_note("राष्ट्र", "raa.t")
   expect note.title == "A missed cluster"
     and figures_in(note) == ["ष्ट्र .sh.tr", "ष .sh", "ट .t", "र r"]
@@ -156,6 +156,6 @@ test "whichever letter is typed, added or in the place of another, it's quoted a
   }
 }
 
-test "so is any other answer to any name" (word: ShortWord, answer: FewLetters) {
+test "any answer to any name is quoted as it was typed" (word: ShortWord, answer: FewLetters) {
   expect_quoted_truly(word, spell(answer))
 }
