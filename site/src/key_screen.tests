@@ -15,6 +15,22 @@ test "the key lists every piece in its group" {
   expect tab.texts(css(".rules b")) == ["kamal", "kiran", "prabhaa", "pa.tel"]
 }
 
+test "the key says which other spellings may be typed" {
+  tab = open_tab("/")
+  tab.click("Spelling key")
+  expect tab.is_visible(
+    "Capitals and spaces don't matter. You may also type “ee” for “ii”, “oo” for “uu”, “w” for “v”, “f” for “ph”."
+  )
+}
+
+test "the page of a piece that hasn't been met says whether it was lent" {
+  (piece, record) = each(("m", "One of the pieces that you start with."), ("k", "Not met yet."))
+  tab = open_tab("/")
+  tab.click("Spelling key")
+  tab.click("About the consonant {piece}")
+  expect tab.texts(css(".record")) == [record]
+}
+
 test "a half-typed answer outlasts a look at the key" {
   tab = open_at_naakalaal()
   tab.type(css("#answer"), "naa")

@@ -110,6 +110,18 @@ test "each word that's set aside is listed with its reason" {
   ]
 }
 
+test "only the first name says that a word was set aside, and a refused paste lists its own" {
+  tab = open_with_pasted("राम Ram सीता")
+  warning = "1 word was set aside. See why below."
+  expect tab.is_visible(warning)
+  skip_name(tab)
+  expect not tab.is_visible(warning) and tab.texts(css("section .set-aside bdi")) == ["Ram"]
+
+  paste(tab, "१२")
+  expect tab.texts(css(".refusal + .set-aside li")) == ["१२ has “१”, which the key lacks."]
+  expect showing(tab) == "2 of 2: सीता" and tab.texts(css("section .set-aside bdi")) == ["Ram"]
+}
+
 test "a paste that's refused leaves the list, and the place in it" {
   tab = open_with_pasted("राम सीता १२")
   skip_name(tab)
@@ -146,6 +158,63 @@ test "f will do for ph, and is shown as f, but ph won't do for f" {
   tab.click("Next name")
   answer_with(tab, "phariid")
   expect only_lit(tab) == "फ़" and tab.texts(css(".wrong .typed")) == ["✗ ph"]
+}
+
+fn open_answered(name: Str, answer: Str) -> BrowserTab {
+  tab = open_with_pasted(name)
+  answer_with(tab, answer)
+  tab
+}
+
+// The title and the text of the one note.
+fn only_note(tab: BrowserTab) -> Text {
+  expect tab.count(css(".notes li")) == 1
+  tab.texts(css(".notes h4, .notes p")).join(": ")
+}
+
+test "an f for a lookalike of ph in a cluster is called that lookalike, and is shown as f" {
+  tab = open_answered("प्रभा", "frabhaa")
+  expect only_lit(tab) == "प्र" and tab.texts(css(".wrong .typed")) == ["✗ fr"]
+  expect only_note(tab).starts_with("Lookalike letters: The name has “p” where you typed “f”.")
+  expect tab.texts(css(".notes figcaption")) == ["p", "f or ph"]
+}
+
+test "an f for the ph of a cluster is read, when the rest of the cluster is missed" {
+  tab = open_answered("अफ्सर", "afar")
+  expect only_lit(tab) == "फ्स"
+  expect only_note(tab).starts_with("A missed cluster: You missed the “s” in the cluster “phs”.")
+}
+
+test "the other spellings are ticked in an answer that stops early" {
+  (name, answer, ticked): (Str, Str, Str) =
+    each(("फूलपुर", "fool", "✓ f ✓ uu ✓ l ✓ a"), ("विष्णुपुर", "vishnu", "✓ v ✓ i ✓ shn ✓ u"))
+  tab = open_answered(name, answer)
+  expect tab.texts(css(".typed")).join(" ") == "{ticked} ✗ – ✗ – ✗ – ✓"
+  expect tab.texts(css(".notes h4")) == ["Left out", "Left out", "Left out"]
+  tab.click("Device font")
+  expect tab.texts(css(".printed .lit")) == ["पु", "र"]
+}
+
+test "a w is shown as v, whether it's right or wrong, except in the verdict" {
+  tab = open_answered("पवन", "wawan")
+  expect only_lit(tab) == "प" and tab.texts(css(".typed"))[..3] == ["✗ v", "✓ a", "✓ v"]
+  expect only_note(tab)
+    .starts_with("Read as something else: This is the consonant “p”, and you typed “v”.")
+  expect tab.texts(css("#verdict p")) == ["It reads pavan, and you typed wawan."]
+}
+
+test "an imagined nasal dot costs the next letter" {
+  tab = open_answered("कमल", "kanmal")
+  expect only_lit(tab) == "म" and levels(tab, [:letter(:m)]) == [1]
+  expect only_note(tab)
+    .starts_with("Seeing what isn't there: The name has “m” where you typed “nm”.")
+}
+
+test "an imagined nasal dot at the end of a name costs nothing" {
+  tab = open_answered("शर्मा", "sharmaan")
+  expect tab.is_visible("Nearly, and no piece was misread") and tab.count(css(".highlight")) == 0
+  expect only_note(tab) == "Extra letters: Nothing in the name spells “n” where you typed it."
+  expect levels(tab, [:sign(:aa)]) == [4]
 }
 
 // Answers a pasted name as a reader who stands at 3 in every piece. The result has the syllables
@@ -199,6 +268,15 @@ test "a list stays in its own tab, while answers in both are counted" {
   answer_with(one, "saam")
   answer_with(other, "laal")
   expect levels(one, [:letter(:r), :letter(:l)]) == [1, 4] and saved_progress(one).names_read == 2
+}
+
+test "an answer in another tab moves the standings, but leaves the name and a half-typed answer" {
+  (one, other) = (open_at_naakalaal(), open_tab("/"))
+  one.type(css("#answer"), "naa")
+  paste(other, "लाल")
+  answer_with(other, "taal")
+  expect one.is_visible("4 of 87 pieces are familiar")
+  expect shown_word(one).text() == "नाकलाल" and one.value(css("#answer")) == "naa"
 }
 
 test "the longest name fits a phone, and its spelling isn't too long" {

@@ -78,3 +78,17 @@ test "starting over asks first, and then erases everything" {
   expect saved_progress(tab).names_read == 0 and tab.is_visible("5 of 87 pieces are familiar")
   expect tab.value(css("#answer")) == ""
 }
+
+test "starting over leaves both switches as they were, after a reload too" {
+  tab = open_at_naakalaal()
+  tab.click("Device font")
+  tab.click("Hide spellings")
+  answer_with(tab, "taakalaal")
+  tab.click("Progress")
+  erase(tab)
+  for _ in 0..2 {
+    expect tab.is_checked("Device font") and tab.is_checked("Hide spellings")
+    expect tab.is_visible("5 of 87 pieces are familiar")
+    tab.reload()
+  }
+}
