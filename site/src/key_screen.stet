@@ -1,7 +1,7 @@
 // The whole spelling key, with the reader's standing in each piece.
 import ./rules/highlights { unlit }
 import ./rules/pieces { Piece, all_pieces }
-import ./rules/typings { other_spellings }
+import ./rules/spellings { accepted_anywhere }
 import ./rules/words { Word }
 import ./script { DrawnWord }
 import ./tiles { Tiles }
@@ -35,13 +35,11 @@ pub view KeyScreen() {
 }
 
 view Rules() {
-  live others = other_spellings.map(((other, letter)) => "“{other}” for “{letter.spelling}”")
+  live others = accepted_anywhere.map(other => "“{other.text}” for “{other.letter.spelling}”")
 
   <section class="sheet">
     <h2>"How to spell a name"</h2>
-    <p class="muted">
-      "Capitals and spaces don't matter. You may also type {@others.join(", ")}, “f” for “ph”."
-    </p>
+    <p class="muted">"Capitals and spaces don't matter. You may also type {@others.join(", ")}."</p>
     <ul class="rules">
       <Rule example="कमल">"Type each built-in “a”. The last isn't spoken, so it's optional."</Rule>
       <Rule example="किरन">"A vowel sign is typed after its consonant, wherever it's drawn."</Rule>

@@ -5,7 +5,8 @@ import ./marking { is_one_slip }
 import ./pieces { Letter }
 import ./skips { cut_around_gap }
 import ./slots { Slot, slots_of, spells }
-import ./typings { can_be_cut, cut_to_fit, spellings }
+import ./spellings { Spelling, spellings }
+import ./typings { can_be_cut, cut_to_fit }
 import ./words { Word }
 
 pub const max_answer_size = 40
@@ -82,19 +83,16 @@ fn read_text(word: Word, text: Str) -> List<Letter> fails Refusal {
   if cut == letters or is_one_slip(word, letters) { letters } else { cut }
 }
 
-// A letter, and the spelling that it was read from.
-data Reading { spelling: Text, letter: Letter }
-
 // A slip in one place shouldn't cost the letters that run together in another. So each letter is
 // read in its other way too, and that's kept if the name has it and the answer fits as well.
 fn read_wrong_answer(slots: [Slot], text: Str) -> List<Letter> fails Refusal {
-  var rest = text, readings = List<Reading>()
+  var rest = text, readings = List<Spelling>()
   while not rest.is_empty() { readings.push(read_letter(edit rest)) }
 
   // A change only moves the letters after it, so this works from the end.
   var best = readings.map(reading => reading.letter), best_cost: Int? = none
   for at, reading in reverse readings {
-    other = reading.other_letters() else continue
+    other = as_two_letters(reading) else continue
     if not has_run(slots, other) { continue }
 
     rival = best[..at] + other + best[at + 1..]
@@ -107,20 +105,24 @@ fn read_wrong_answer(slots: [Slot], text: Str) -> List<Letter> fails Refusal {
 }
 
 // The longest spelling wins, so "kh" is one letter and not two.
-fn read_letter(edit rest: Str) -> Reading fails Refusal {
-  fitting = spellings.filter(((spelling, _)) => rest.starts_with(spelling))
-  (longest, letter) = fitting.max_by(((spelling, _)) => spelling.size)
+fn read_letter(edit rest: Str) -> Spelling fails Refusal {
+  fitting = spellings.filter(spelling => rest.starts_with(spelling.text))
+  longest = fitting.max_by(spelling => spelling.text.size)
     else fail Refusal.not_in_key(rest.next_char() else panic("there's text left to read"))
-  rest = rest.trim_prefix(longest)
-  Reading { spelling: longest, letter }
+  rest = rest.trim_prefix(longest.text)
+  longest
 }
 
-// What else the same keys spell. The key's own long vowels are left to run_together.stet.
-fn Reading.other_letters(self) -> List<Letter>? {
-  if @spelling == "ee" { return [:e, :e] }
-  if @spelling == "oo" { return [:o, :o] }
-  before_h = try @spelling.strip_suffix("h")
-  [try Letter.all.first_where(letter => letter.spelling == before_h), :h]
+// What the same keys spell if the last is a letter by itself, as in "sh" and "ee". The key's own
+// long vowels are left to run_together.stet.
+fn as_two_letters(spelling: Spelling) -> List<Letter>? {
+  (text, letter) = (spelling.text, spelling.letter)
+  if text.size == 1 or (letter.is_vowel() and text == letter.spelling) { return none }
+  [try letter_spelled(text[..text.size - 1]), try letter_spelled(text[text.size - 1..])]
+}
+
+fn letter_spelled(text: Str) -> Letter? {
+  Letter.all.first_where(letter => letter.spelling == text)
 }
 
 // Whether the name has these letters in a row, or would if the vowel between them were missed.

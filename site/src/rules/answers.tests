@@ -35,7 +35,7 @@ test "spaces don't count toward the longest answer" {
 }
 
 test "every capital reads as its small letter" {
-  spelling = each(spellings).0
+  spelling = each(spellings).text
   expect letters_in(spelling.upper_ascii()) == letters_in(spelling)
 }
 
@@ -127,15 +127,15 @@ test "f is accepted for ph, but not the other way round, even in a name that has
   expect blamed("फ़ाफल", each("faafat", "faaphat")) == [Piece.letter(:l)]
   expect blamed("फ़ाफल", each("phaafal", "phaaphal")) == [Piece.letter(:f)]
   expect blamed("वाफुंफ़", "vaafa") == [Piece.letter(:ph), :sign(:u), :nasal_dot]
-  expect marked("पल", "fal").marks[0].slip == :lookalike(:p, :ph)
+  expect marked("पल", "fal").marks[0].slip == :lookalike(:p, :ph, :f)
 }
 
 test "a slip in a cluster is named by what its f stands for" {
   (name, answer, slip): (Str, Str, Slip) = each(
     ("अफ्सर", "afasar", :cluster_split),
     ("मुज़फ़्फर", "muzafafar", :cluster_split),
-    ("मुजफ्फ़र", "mujakfar", :lookalike(:ph, :k)),
-    ("क्रम", "fram", :lookalike(:k, :ph)),
+    ("मुजफ्फ़र", "mujakfar", :lookalike(:ph, :k, :k)),
+    ("क्रम", "fram", :lookalike(:k, :ph, :f)),
     ("फ़िक्र", "fifr", :other_letters),
   )
   expect marked(name, answer).marks.filter_map(mark => mark.slip) == [slip]

@@ -1,9 +1,10 @@
 // How unlikely each slip is. Alignment looks for the cheapest account of an answer, so a slip that
 // learners often make costs less than one that they seldom do. Consonants cost more to drop or add
 // than vowels, which makes them the anchors that the vowels fall between.
-import ./lookalikes { Lookalike, is_kh_in_halves }
-import ./pieces { Letter, Piece, f_as_ph, left_after }
+import ./lookalikes { is_kh_in_halves, lookalike_seen }
+import ./pieces { Letter, Piece, left_after }
 import ./slots { Part }
+import ./spellings { as_meant }
 
 const built_in_a_gap = 2
 const likely_slip = 3
@@ -59,7 +60,7 @@ pub fn fill_cost(part: Part, typed: [Letter]) -> Int? {
 fn letter_cost(shown: Letter, typed: [Letter]) -> Int? {
   if is_kh_in_halves(shown, typed) { return likely_slip }
   [letter] = typed else return none
-  if Lookalike.between(shown, f_as_ph(letter)) is not none { return likely_slip }
+  if lookalike_seen(shown, letter) is not none { return likely_slip }
   if shown.is_vowel() != letter.is_vowel() { return none }
   if shown.is_vowel() { likely_slip } else { wrong_consonant }
 }
@@ -84,7 +85,7 @@ fn cluster_cost(cluster: Piece, typed: [Letter]) -> Int? {
   }
 
   own = cluster.letters()
-  consonants = cluster.as_meant(typed.filter(letter => letter != :a))
+  consonants = as_meant(cluster, typed.filter(letter => letter != :a))
   if consonants.size > own.size { return none }
   if typed.has(:a) and not left_after(consonants, own).is_empty() { return none }
   likely_slip + 2 * consonants.count(letter => not own.has(letter))

@@ -1,5 +1,6 @@
 // The pairs of letters that learners take for each other, and how to tell each pair apart.
 import ./pieces { Letter }
+import ./spellings { stands_for }
 
 pub table Lookalike | one: Letter | other: Letter | tell: Str {
   gh_dh             | :gh         | :dh           | "The top bar runs right across gh. In dh it breaks for a small curl."
@@ -42,6 +43,12 @@ pub fn Lookalike.partner_of(self, letter: Letter) -> Letter? {
 
 pub fn lookalikes_of(letter: Letter) -> List<Letter> {
   Lookalike.all.filter_map(pair => pair.partner_of(letter))
+}
+
+// The lookalike that `shown` was taken for, by a reader who typed `typed` in its place.
+pub fn lookalike_seen(shown: Letter, typed: Letter) -> Letter? {
+  meant = stands_for(typed) else typed
+  if Lookalike.between(shown, meant) is none { none } else { meant }
 }
 
 // The letter kh is drawn almost exactly as r followed by v.

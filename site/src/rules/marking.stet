@@ -6,6 +6,7 @@ import ./run_together { align_answer, keys_for }
 import ./skips { align_skip }
 import ./slips { Slip, SlipKind, diagnose }
 import ./slots { slots_of, spells, unspoken_a_changes_no_verdict }
+import ./spellings { is_missing_from }
 import ./words { Word }
 
 // A letter or cluster is misread if it has a slip, or if something was imagined on it.
@@ -43,7 +44,7 @@ pub fn mark(word: Word, answer: [Letter]) -> Marking {
 
   // However the answer is aligned, a consonant that's nowhere in it doesn't pass as read.
   claim every letter: Letter {
-    if word.has(:letter(letter)) and letter.is_missing_from(answer) {
+    if word.has(:letter(letter)) and is_missing_from(letter, answer) {
       result.is_misread(:letter(letter))
     }
   }
@@ -140,7 +141,7 @@ fn mark_letters(word: Word, letters: [Letter]) -> Marking {
   claim every piece: Piece { result.has_piece(piece) == word.has(piece) }
   claim is_record_of(result.letters(), letters, word)
   claim every letter: Letter {
-    if word.has(:letter(letter)) and letter.is_missing_from(letters) {
+    if word.has(:letter(letter)) and is_missing_from(letter, letters) {
       result.is_misread(:letter(letter))
     }
   }

@@ -26,20 +26,20 @@ test "a dropped built-in a, or an extra vowel or syllable, blames no piece" {
 }
 
 test "a lookalike consonant is noticed, in a cluster too" {
-  expect misread("धनराज", "ghanaraaj") == [("dh", :lookalike(:dh, :gh))]
-  expect misread("भीम", "miim") == [("bh", :lookalike(:bh, :m))]
-  expect misread("स्वाती", "sbaatii") == [("sv", :lookalike(:v, :b))]
-  expect misread("डोली", "iolii") == [(".d", :lookalike(:dot_d, :i))]
+  expect misread("धनराज", "ghanaraaj") == [("dh", :lookalike(:dh, :gh, :gh))]
+  expect misread("भीम", "miim") == [("bh", :lookalike(:bh, :m, :m))]
+  expect misread("स्वाती", "sbaatii") == [("sv", :lookalike(:v, :b, :b))]
+  expect misread("डोली", "iolii") == [(".d", :lookalike(:dot_d, :i, :i))]
   expect misread("खान", each("ravaan", "rvaan")) == [("kh", :kh_in_halves)]
   expect misread("धन", "jan") == [("dh", :other_letters)]
 }
 
 test "a consonant that's taken for the vowel i is noticed, though that runs into other vowels" {
-  expect misread("बिडगंज", "biiganj") == [(".d", :lookalike(:dot_d, :i))]
-  expect misread("देडिका", "deiikaa") == [(".d", :lookalike(:dot_d, :i))]
-  expect misread("अडनगर", "ainagar") == [(".d", :lookalike(:dot_d, :i))]
-  expect misread("मझीरा", "maiiiraa") == [("jh", :lookalike(:jh, :i))]
-  expect misread("डीना", "iiinaa") == [(".d", :lookalike(:dot_d, :i))]
+  expect misread("बिडगंज", "biiganj") == [(".d", :lookalike(:dot_d, :i, :i))]
+  expect misread("देडिका", "deiikaa") == [(".d", :lookalike(:dot_d, :i, :i))]
+  expect misread("अडनगर", "ainagar") == [(".d", :lookalike(:dot_d, :i, :i))]
+  expect misread("मझीरा", "maiiiraa") == [("jh", :lookalike(:jh, :i, :i))]
+  expect misread("डीना", "iiinaa") == [(".d", :lookalike(:dot_d, :i, :i))]
 }
 
 test "a consonant that's taken for a vowel isn't a sign on the one before" {
@@ -147,7 +147,7 @@ test "an answer that another single slip gives isn't taken for a skipped syllabl
 }
 
 test "two slips in one word are told apart" {
-  expect misread("भिला", "imalaa") == [("bh", :lookalike(:bh, :m)), ("i", :drawn_before)]
+  expect misread("भिला", "imalaa") == [("bh", :lookalike(:bh, :m, :m)), ("i", :drawn_before)]
 }
 
 test "the nasal dot may be typed as n or m, but not left out" {
@@ -188,9 +188,9 @@ test "a cluster that isn't taught is missed as one piece" {
   expect misread("लक्ष्मी", each("lakshamii", "lakashamii")) == [("k.shm", :cluster_split)]
   expect misread("लक्ष्मी", "lamii") == [("k.shm", :cluster_halved([:k, :dot_sh]))]
   expect misread("अर्जुन", each("ajrun", "ajurn")) == [("rj", :cluster_reversed)]
-  expect misread("लक्ष्मी", "lakshbhii") == [("k.shm", :lookalike(:m, :bh))]
+  expect misread("लक्ष्मी", "lakshbhii") == [("k.shm", :lookalike(:m, :bh, :bh))]
   expect misread("महाराष्ट्र", "mahaaraash.tr") == [(".sh.tr", :other_letters)]
-  expect misread("मुज़फ़्फ़र", "muzaphfar") == [("ff", :lookalike(:f, :ph))]
+  expect misread("मुज़फ़्फ़र", "muzaphfar") == [("ff", :lookalike(:f, :ph, :ph))]
   expect blamed("शक्ति", "shikta") == [Piece.sign(:i)]
   expect blamed("इस्हाक़", "ishaak") == [Piece.letter(:q)]
 }

@@ -56,11 +56,6 @@ pub table Letter | char: Char | spelling: Str = name {
   dot_g          | 'ग'        | ".g"
 }
 
-// Whether this is a consonant that's nowhere in `answer`, which may have "f" for "ph".
-pub spec fn Letter.is_missing_from(self, answer: [Letter]) -> Bool {
-  not @is_vowel() and not answer.has(self) and not (self == :ph and answer.has(:f))
-}
-
 // These are written as a plain letter, which is their `char`, with a dot under it.
 pub fn Letter.has_dot_below(self) -> Bool {
   self is :dot_r | :dot_rh | :z | :f | :q | :dot_kh | :dot_g
@@ -72,11 +67,6 @@ pub fn Letter.chars(self) -> List<Char> {
 
 pub fn Letter.is_vowel(self) -> Bool {
   self is :a | :aa | :i | :ii | :u | :uu | :e | :ai | :o | :au | :ri
-}
-
-// An answer keeps its "f" as it was typed, but "f" will do for "ph".
-pub fn f_as_ph(letter: Letter) -> Letter {
-  if letter == :f { :ph } else { letter }
 }
 
 // The vowel "ri" takes the same keys as "r" and then "i", so an answer holds it as those two.
@@ -260,38 +250,6 @@ pub fn Piece.letters(self) -> List<Letter> {
     :sign(sign) => sign.vowel.as_typed()
     :nasal_dot | :chandrabindu => [:n]
   }
-}
-
-// Nothing that's taught is spelled like "ksh" or "shn", so their dots may be left off, inside a
-// longer cluster too. This is what may then be typed for the cluster's letter at `at`.
-pub fn without_dot(letters: [Letter], at: Size) -> Letter {
-  (before, after) = (letters.get(at - 1), letters.get(at + 1))
-  match letters[at] {
-    :dot_sh if before == :k or after == :dot_n => :sh
-    :dot_n if before == :dot_sh => :n
-    else => letters[at]
-  }
-}
-
-// What `typed` stands for in this cluster. The dots that may be left off are put back, and an "f"
-// is its "ph", unless it has an "f" that's still to be typed.
-pub fn Piece.as_meant(self, typed: [Letter]) -> List<Letter> {
-  own = @letters()
-  var meant: List<Letter> = typed
-  for at, letter in own {
-    plain = without_dot(own, at)
-    if not own.has(plain) {
-      meant = meant.map(other => if other == plain { letter } else { other })
-    }
-  }
-
-  for at, letter in typed {
-    if letter == :f and own.has(:ph) and not left_after(own, typed[..at]).has(:f) {
-      meant[at] = :ph
-    }
-  }
-
-  meant
 }
 
 pub fn Piece.spelling(self) -> Text { spell(@letters()) }

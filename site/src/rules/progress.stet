@@ -6,6 +6,7 @@ import ./marking { Marking, mark }
 import ./pieces { Letter, Piece, all_pieces, spell }
 import ./slips { SlipKind }
 import ./slots { slots_of, spells }
+import ./spellings { is_missing_from }
 import ./standings { Source, Standings }
 import ./words { Word }
 
@@ -76,7 +77,7 @@ pub fn Progress.record_answer(edit self, word: Word, typed: Str, source: Source 
   // Nobody comes to be thought familiar with a consonant that they didn't type.
   claim if succeeds {
     every letter: Letter {
-      if word.has(:letter(letter)) and letter.is_missing_from(read_answer(word, typed)) {
+      if word.has(:letter(letter)) and is_missing_from(letter, read_answer(word, typed)) {
         not @standings.is_familiar(:letter(letter))
       }
     }

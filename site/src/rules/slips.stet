@@ -1,12 +1,14 @@
 // Works out what kind of slip put the wrong letters in a slot.
 import ./alignment { Alignment, Fill }
-import ./lookalikes { Lookalike, is_kh_in_halves }
-import ./pieces { Letter, Piece, f_as_ph, left_after }
+import ./lookalikes { is_kh_in_halves, lookalike_seen }
+import ./pieces { Letter, Piece, left_after }
+import ./spellings { as_meant, stands_for }
 
 pub type Slip =
   | left_out
   | other_letters
-  | lookalike(shown: Letter, typed: Letter)
+  // `typed` is `taken_for`, or else a stand-in for it.
+  | lookalike(shown: Letter, taken_for: Letter, typed: Letter)
   | kh_in_halves
   | drawn_before
   | cluster_split
@@ -29,7 +31,7 @@ pub type SlipKind =
 
 pub fn Slip.kind(self) -> SlipKind {
   match self {
-    :lookalike(_, _) | :kh_in_halves => :lookalike
+    :lookalike(_, _, _) | :kh_in_halves => :lookalike
     :drawn_before => :drawn_before
     :cluster_split | :cluster_halved(_) | :cluster_reversed => :missed_cluster
     :left_out => :left_out
@@ -47,16 +49,8 @@ pub fn diagnose(alignment: Alignment, index: Int) -> Slip {
     :piece(_) if is_early_i(fills, index) => :drawn_before
     :piece(:sign(_)) if typed is [] | [:a] => :left_out
     :piece(_) if typed.is_empty() => :left_out
-    :piece(:letter(shown)) => letter_slip(shown, typed.map(f_as_ph))
-    :piece(cluster) if cluster.is_cluster() => {
-      // In a cluster, a wrong "f" is only taken for "ph" if the name has no "f" of its own.
-      has_f = fills.any(fill => fill.slot.part.letters().has(:f))
-      cluster_slip(
-        cluster,
-        cluster.as_meant(if has_f { typed } else { typed.map(f_as_ph) }),
-        cluster.as_meant(alignment.strays_before(index + 2)),
-      )
-    }
+    :piece(:letter(shown)) => letter_slip(shown, typed)
+    :piece(cluster) if cluster.is_cluster() => cluster_slip(cluster, alignment, index)
     :piece(_) => :other_letters
     _ if typed.is_empty() => :a_dropped
     _ if takes_next_sign(fills, index) => :took_next_sign
@@ -95,32 +89,45 @@ fn next_vowel_at(fills: [Fill], index: Int) -> Int {
 
 fn letter_slip(shown: Letter, typed: [Letter]) -> Slip {
   if is_kh_in_halves(shown, typed) { return :kh_in_halves }
-  if typed is [letter] and Lookalike.between(shown, letter) is not none {
-    return :lookalike(shown, letter)
+  if typed is [letter] and lookalike_seen(shown, letter) is some(taken_for) {
+    return :lookalike(shown, taken_for, letter)
   }
 
   :other_letters
 }
 
-// Half of a cluster may have been typed after the vowel, so `later` has the strays from there.
-fn cluster_slip(cluster: Piece, typed: [Letter], later: [Letter]) -> Slip {
+fn cluster_slip(cluster: Piece, alignment: Alignment, index: Int) -> Slip {
   own = cluster.letters()
-  consonants = typed.filter(letter => not letter.is_vowel())
-  if consonants == own { return :cluster_split }
+  typed = alignment.fills[index].typed.filter(letter => not letter.is_vowel())
+  meant = as_meant(cluster, typed)
+  if meant == own { return :cluster_split }
 
-  missed = left_after(own, consonants)
+  missed = left_after(own, meant)
   if missed.is_empty() { return :cluster_reversed }
-  if left_after(consonants, own).is_empty() {
+  if left_after(meant, own).is_empty() {
+    // The rest of the cluster may have been typed after its vowel.
+    later = as_meant(cluster, alignment.strays_before(index + 2))
     if not left_after(missed, later).is_empty() { return :cluster_halved(missed) }
-    return if own.starts_with(consonants) { :cluster_split } else { :cluster_reversed }
+    return if own.starts_with(meant) { :cluster_split } else { :cluster_reversed }
   }
 
   // The letters of "gy" aren't drawn, so they can't be taken for their lookalikes.
-  at = own.common_prefix(consonants).size
-  is_one_off = consonants.size == own.size and consonants[at + 1..] == own[at + 1..]
-  if is_one_off and cluster.members().any(member => member.piece() == :letter(own[at])) {
-    return letter_slip(own[at], [consonants[at]])
+  at = own.common_prefix(meant).size
+  is_one_off = meant.size == own.size and meant[at + 1..] == own[at + 1..]
+  if not is_one_off or not cluster.members().any(member => member.piece() == :letter(own[at])) {
+    return :other_letters
   }
 
-  :other_letters
+  // A stand-in that the name has as a letter of its own may have been carried over from there, as
+  // in "fifr" for फ़िक्र, so it doesn't show that the reader saw the letter that it stands for.
+  if stands_for(meant[at]) is not none and has_letter(alignment.fills, meant[at]) {
+    return :other_letters
+  }
+
+  taken_for = lookalike_seen(own[at], meant[at]) else return :other_letters
+  :lookalike(own[at], taken_for, typed[at])
+}
+
+fn has_letter(fills: [Fill], letter: Letter) -> Bool {
+  fills.any(fill => fill.slot.part.letters().has(letter))
 }

@@ -1,6 +1,7 @@
 // A slot is a place in a word that an answer has to fill. Every piece has one, and so does each
 // built-in "a", which is typed although nothing is drawn for it.
-import ./pieces { Letter, Piece, without_dot }
+import ./pieces { Letter, Piece }
+import ./spellings { spells_piece }
 import ./words { Syllable, Word }
 
 pub type Part = piece(Piece) | built_in_a | unspoken_a
@@ -47,27 +48,10 @@ pub fn Part.accepts(self, typed: [Letter]) -> Bool {
     }
   }
 
-  typed == @letters() or @has_other_spelling(typed)
-}
-
-fn Part.has_other_spelling(self, typed: [Letter]) -> Bool {
   match self {
-    :unspoken_a => typed.is_empty()
-    :piece(:letter(:ph)) => typed is [:f]
-    // The dot takes its sound from the consonant after it, so names spell it both ways.
-    :piece(:nasal_dot | :chandrabindu) => typed is [:m]
-    // No other taught cluster is spelled like these two, so their dots tell us nothing.
-    :piece(:cluster(:ksh)) => typed is [:k, :sh]
-    :piece(:cluster(:shn)) => typed is [:dot_sh | :sh, :dot_n | :n]
-    :piece(:other_cluster(_)) => {
-      own = @letters()
-      typed.size == own.size and every at in 0..own.size {
-        typed[at] == own[at]
-          or typed[at] == without_dot(own, at)
-          or (own[at] == :ph and typed[at] == :f)
-      }
-    }
-    else => false
+    :piece(piece) => spells_piece(piece, typed)
+    :built_in_a => typed is [:a]
+    :unspoken_a => typed is [:a] | []
   }
 }
 

@@ -2,14 +2,7 @@
 // "aii" is "a" and "ii" in one name, and "ai" and "i" in another.
 import ./pieces { Letter }
 import ./slots { Part, Slot, spells }
-
-// These spellings are common in names, and whoever types one has read the letter correctly.
-pub const other_spellings: List<(Text, Letter)> = [("ee", :ii), ("oo", :uu), ("w", :v)]
-
-pub const spellings: List<(Text, Letter)> = other_spellings
-  + Letter.all
-    .filter(letter => letter.as_typed() == [letter])
-    .map(letter => (Text(letter.spelling), letter))
+import ./spellings { spellings_for }
 
 // Some letters, and one way to type them.
 data Typing { text: Text = "", letters: List<Letter> = [] }
@@ -47,20 +40,11 @@ fn right_typings(part: Part) -> List<Typing> {
 
   var typings: List<Typing> = [Typing {}]
   for own in part.letters() {
-    choices = spellings.filter(((_, letter)) => letter == own or letter == stand_in_for(own))
-    typings = typings.flat_map(start => choices.map(((spelling, letter)) => {
-      Typing { text: start.text + spelling, letters: start.letters + [letter] }
+    choices = spellings_for(own)
+    typings = typings.flat_map(start => choices.map(choice => {
+      Typing { text: start.text + choice.text, letters: start.letters + [choice.letter] }
     }))
   }
 
   (typings + [Typing {}]).filter(typing => part.accepts(typing.letters))
-}
-
-// The letter that some parts accept in the place of `own`.
-table stand_in_for(own: Letter) -> Letter? {
-  :n      => :m
-  :dot_n  => :n
-  :dot_sh => :sh
-  :ph     => :f
-  else    => none
 }

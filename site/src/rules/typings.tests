@@ -1,5 +1,6 @@
 // The claims take the ways to type each part on trust, so here they're found in another way.
 import ./pieces { all_pieces }
+import ./spellings { spellings }
 import ./words { Word }
 
 fn ways_to_type(part: Part) -> List<Text> {
@@ -9,10 +10,10 @@ fn ways_to_type(part: Part) -> List<Text> {
 test "a taught piece may be typed in every spelling that it accepts" {
   part = Part.piece(each(all_pieces))
   var found = Set<Text>()
-  for (first_text, first) in spellings {
-    if part.accepts([first]) { _ = found.add(first_text) }
-    for (second_text, second) in spellings {
-      if part.accepts([first, second]) { _ = found.add(first_text + second_text) }
+  for first in spellings {
+    if part.accepts([first.letter]) { _ = found.add(first.text) }
+    for second in spellings {
+      if part.accepts([first.letter, second.letter]) { _ = found.add(first.text + second.text) }
     }
   }
 

@@ -56,10 +56,7 @@ fn piece_note(slip: Slip, piece: Piece, syllable: Syllable, typed: [Letter]) -> 
   in_place = Figure { syllable, caption: piece.spelling(), piece }
   what = "{kind_of(piece)} “{piece.spelling()}”"
   (text, figures): (Text, List<Figure>) = match slip {
-    :lookalike(shown, taken_for) => {
-      at = piece.letters().common_prefix(piece.as_meant(typed)).size
-      compare_lookalikes(shown, taken_for, typed[at])
-    }
+    :lookalike(shown, taken_for, letter) => compare_lookalikes(shown, taken_for, letter)
     :kh_in_halves => (
       "This is the one letter “kh”, and not “r” and “v”. Its tail sweeps across to join its stem.",
       [in_place, letter_figure(:r), letter_figure(:v)],
@@ -71,7 +68,7 @@ fn piece_note(slip: Slip, piece: Piece, syllable: Syllable, typed: [Letter]) -> 
     :cluster_split | :cluster_reversed =>
       ("This is the {what}. {tip_for(piece)}", [in_place] + member_figures(piece))
     :cluster_halved(missed) => (
-      "You missed {if missed is [only] and piece.as_meant(typed).has(only) { "one" } else { "the" }} {listed(missed.map(letter => Piece.letter(letter)))} in the {what}. {tip_for(piece)}",
+      "You missed {list_missed(piece, missed)} in the {what}. {tip_for(piece)}",
       [in_place] + member_figures(piece),
     )
     :left_out => ("You passed over the {what}. {tip_for(piece)}", [in_place])
@@ -84,7 +81,12 @@ fn piece_note(slip: Slip, piece: Piece, syllable: Syllable, typed: [Letter]) -> 
   Note { title: title_for(slip.kind()), text, figures }
 }
 
-// `typed` differs from `taken_for` if it's another way to type that letter, as "f" is for "ph".
+// As in "the “r”", or "one “l”" if the cluster has another.
+fn list_missed(cluster: Piece, missed: [Letter]) -> Text {
+  has_another = missed is [only] and cluster.letters().count(letter => letter == only) > 1
+  "{if has_another { "one" } else { "the" }} {listed(missed.map(letter => Piece.letter(letter)))}"
+}
+
 fn compare_lookalikes(shown: Letter, taken_for: Letter, typed: Letter) -> (Text, List<Figure>) {
   pair = Lookalike.between(shown, taken_for) else panic("these letters aren't lookalikes")
   var other = ringed_figure(taken_for, pair)

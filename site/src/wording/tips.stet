@@ -1,6 +1,9 @@
 // What the page says about each piece.
 import ../lettering/clusters { links_of }
 import ../rules/pieces { Cluster, Letter, Piece, Sign }
+import ../rules/spellings { StandIn }
+
+const other_nasal = StandIn.m_for_nasal.typed.spelling
 
 pub fn kind_of(piece: Piece) -> Str {
   match piece {
@@ -27,8 +30,10 @@ pub fn tip_for(piece: Piece) -> Text {
     :cluster(cluster) => cluster_tip(cluster)
     :other_cluster(_) => other_cluster_tip(piece)
     :sign(sign) => "{sign_tip(sign)} It sounds like {sound_of(sign.vowel)}."
-    :nasal_dot => "A dot above the bar adds “n” after the vowel. You may type “m” for it too."
-    :chandrabindu => "A dot in a crescent makes the vowel nasal. Type “n” after the vowel, or “m”."
+    :nasal_dot =>
+      "A dot above the bar adds “n” after the vowel. You may type “{other_nasal}” for it too."
+    :chandrabindu =>
+      "A dot in a crescent makes the vowel nasal. Type “n” after the vowel, or “{other_nasal}”."
   }
 }
 
