@@ -3,7 +3,7 @@ import unicode
 import ./alignment { align }
 import ./marking { is_one_slip }
 import ./pieces { Letter }
-import ./skips { cut_around_gap }
+import ./gaps { cut_around_gap }
 import ./slots { Slot, slots_of, spells }
 import ./spellings { Spelling, spellings }
 import ./typings { can_be_cut, cut_to_fit }

@@ -1,11 +1,12 @@
 // Marks an answer piece by piece.
 import ./alignment { Alignment, Fill }
+import ./gaps { align_around_gap }
 import ./imagined { Imagined, adds_to_base, imagined_at, shows_something_extra }
+import ./last_a { with_last_a, without_last_a }
 import ./pieces { Letter, Piece }
 import ./run_together { align_answer, keys_for }
-import ./skips { align_skip }
 import ./slips { Slip, SlipKind, diagnose }
-import ./slots { slots_of, spells, unspoken_a_changes_no_verdict }
+import ./slots { slots_of, spells }
 import ./spellings { is_missing_from }
 import ./words { Word }
 
@@ -59,26 +60,12 @@ pub fn mark(word: Word, answer: [Letter]) -> Marking {
     mark.imagined is none or shows_something_extra(result.fills(), result.left_over)
   }
 
-  proof if word.ends_in_unspoken_a() and answer is [.., before, :a] and not before.is_vowel() {
-    unspoken_a_changes_no_verdict(slots_of(word), answer)
-  }
-
-  var marking = mark_letters(word, without_unspoken_a(word, answer))
-  spec first = marking
-  spec shortened = without_unspoken_a(word, answer)
-  prove spells(slots_of(word), shortened) == spells(slots_of(word), answer)
-  prove answer == shortened
-    or (answer == shortened + [:a] and keys_for(answer) == keys_for(shortened) + [:a])
-  prove keys_for(first.letters() + [:a]) == keys_for(shortened) + [:a]
-  if word.ends_in_unspoken_a() { marking.put_back_last_a() }
-  prove identical(marking, first)
-    or (not spells(slots_of(word), answer)
-      and keys_for(marking.letters()) == keys_for(shortened) + [:a])
-  prove every index in 0..marking.marks.size {
-    marking.marks[index].imagined is none or first.marks[index].imagined is not none
-  }
-
-  marking
+  // Where one slip already explains the answer, a gap would be no better a guess.
+  (slots, letters) = (slots_of(word), without_last_a(word, answer))
+  guess = align_answer(slots, letters)
+  best = if guess.slip_count() <= 1 { guess } else { align_around_gap(slots, letters) else guess }
+  alignment = with_last_a(word, best)
+  Marking { word, marks: marks_for(alignment), left_over: alignment.left_over }
 }
 
 // The letters are the same, except that a wrong answer may have its vowels cut in other places.
@@ -98,82 +85,7 @@ pub proof fn final_vowel_is_optional(word: Word, answer: List<Letter>, with_vowe
 
 // Whether `mark` finds that the answer differs from the word in one place at most.
 pub fn is_one_slip(word: Word, answer: [Letter]) -> Bool {
-  align_answer(slots_of(word), without_unspoken_a(word, answer)).slip_count() <= 1
-}
-
-fn without_unspoken_a(word: Word, answer: [Letter]) -> [Letter] {
-  if word.ends_in_unspoken_a() and answer is [.., before, :a] and not before.is_vowel() {
-    return answer[..answer.size - 1]
-  }
-
-  answer
-}
-
-// If an answer stops early, at a consonant, the "a" that may be left off its end is that one's.
-fn Marking.put_back_last_a(edit self) {
-  claim @word == old @word and @left_over == old @left_over and @marks.size == old @marks.size
-  claim every index in 0..@marks.size {
-    identical(@marks[index], old @marks[index])
-      or (@marks[index].fill.slot == old @marks[index].fill.slot
-        and @marks[index].fill.slot.part == :built_in_a
-        and (old @marks[index]).fill.is_empty()
-        and every later in index + 1..@marks.size { @marks[later].fill.is_empty() })
-  }
-
-  claim identical(self, old self) or @letters() == old @letters() + [:a]
-  claim every piece: Piece { @has_piece(piece) == old @has_piece(piece) }
-  claim identical(self, old self) or any mark in old @marks { not mark.fill.is_exact() }
-  claim if shows_something_extra(old @fills(), @left_over) {
-    shows_something_extra(@fills(), @left_over)
-  }
-
-  last = @marks.find_last_where(mark => not mark.fill.is_empty()) else return
-  ends_in_consonant = @left_over.is_empty() and @marks[last].fill.typed.last()?.is_vowel() == false
-  if ends_in_consonant and @marks.get(last + 1)?.fill.slot.part == :built_in_a {
-    fill = Fill { slot: @marks[last + 1].fill.slot, strays: [], typed: [:a] }
-    @marks[last + 1] = Mark { fill, slip: none, imagined: none }
-  }
-}
-
-fn mark_letters(word: Word, letters: [Letter]) -> Marking {
-  claim result.word == word
-  claim result.marks.map(mark => mark.fill.slot) == slots_of(word)
-  claim every piece: Piece { result.has_piece(piece) == word.has(piece) }
-  claim is_record_of(result.letters(), letters, word)
-  claim every letter: Letter {
-    if word.has(:letter(letter)) and is_missing_from(letter, letters) {
-      result.is_misread(:letter(letter))
-    }
-  }
-
-  claim every index in 0..result.marks.size {
-    if adds_to_base(result.fills(), result.left_over, index) {
-      any mark in result.marks { mark.is_misread_piece() }
-    }
-  }
-
-  claim every mark in result.marks {
-    mark.imagined is none or shows_something_extra(result.fills(), result.left_over)
-  }
-
-  claim spells(slots_of(word), letters)
-    == (result.left_over.is_empty()
-      and every mark in result.marks { mark.fill.is_exact() and mark.imagined is none })
-
-  // Where one slip already explains the answer, skipped syllables would be no better a guess.
-  slots = slots_of(word)
-  guess = align_answer(slots, letters)
-  alignment = if guess.slip_count() <= 1 { guess } else { align_skip(slots, letters) else guess }
-  prove every fill in alignment.fills {
-    every letter in fill.typed { letter.is_vowel() or letters.has(letter) }
-  }
-
-  prove alignment.is_exact() == spells(slots, letters)
-  prove if alignment.is_exact() {
-    not shows_something_extra(alignment.fills, alignment.left_over)
-  }
-
-  Marking { word, marks: marks_for(alignment), left_over: alignment.left_over }
+  align_answer(slots_of(word), without_last_a(word, answer)).slip_count() <= 1
 }
 
 fn marks_for(alignment: Alignment) -> List<Mark> {

@@ -1,7 +1,9 @@
-// Notices an answer that's the name with one syllable left out, or that stops early. The cheapest
-// alignment may not: it takes "mbaa" for "gambaa" as a "g" read as "m", and then half a cluster.
+// Finds the gap in an answer that's the name with one syllable left out, or that stops early. The
+// cheapest alignment may not: it takes "mbaa" for "gambaa" as a "g" read as "m", and half a
+// cluster.
 import ./alignment { Alignment, Fill, align }
 import ./costs { fill_cost }
+import ./last_a { ends_in_last_a }
 import ./pieces { Letter }
 import ./slots { Slot }
 import ./typings { cut_to_fit }
@@ -25,11 +27,10 @@ fn gaps_in(slots: [Slot]) -> List<Gap> {
     end = start
   }
 
-  // Without the name's end, the built-in "a" before the gap is the one that may be left off.
   var gaps = List<Gap>()
   for gap in skips + stops {
     gaps.push(gap)
-    if gap.end == slots.size and slots.get(gap.start - 1)?.part == :built_in_a {
+    if gap.end == slots.size and ends_in_last_a(slots[..gap.start]) {
       gaps.push(Gap { ..gap, start: gap.start - 1 })
     }
   }
@@ -49,17 +50,17 @@ pub fn cut_around_gap(slots: [Slot], text: Str) -> List<Letter>? {
 }
 
 // The result is none unless `letters` spell all of `slots` but for a gap.
-pub fn align_skip(slots: [Slot], letters: [Letter]) -> Alignment? {
-  claim if result is some(skip) {
-    skip.fills.map(fill => fill.slot) == slots and skip.letters() == letters and not skip.is_exact()
+pub fn align_around_gap(slots: [Slot], letters: [Letter]) -> Alignment? {
+  claim if result is some(found) {
+    found.fills.map(fill => fill.slot) == slots
+      and found.letters() == letters
+      and not found.is_exact()
   }
 
   for gap in gaps_in(slots) {
     (start, end) = (gap.start, gap.end)
     kept = gap.kept(slots)
-
-    // Aligning is slow, and most gaps leave too many letters or too few.
-    if kept.sum(slot => slot.part.letters().size) - letters.size is not 0 | 1 { continue }
+    if not is_right_size(kept, letters) { continue }
 
     rest = align(kept, letters)
     if rest.is_exact() {
@@ -74,4 +75,10 @@ pub fn align_skip(slots: [Slot], letters: [Letter]) -> Alignment? {
   }
 
   none
+}
+
+// Aligning is slow, and most gaps leave too many letters or too few for it to be worth trying.
+fn is_right_size(kept: [Slot], letters: [Letter]) -> Bool {
+  full_size = kept.sum(slot => slot.part.letters().size)
+  letters.size == full_size or (letters.size == full_size - 1 and ends_in_last_a(kept))
 }
