@@ -1,10 +1,10 @@
 // Reads what someone typed as a list of the key's letters.
 import unicode
-import ./alignment { align }
+import ./gaps { cut_around_gap }
 import ./marking { is_one_slip }
 import ./pieces { Letter }
-import ./gaps { cut_around_gap }
-import ./slots { Slot, slots_of, spells }
+import ./run_together { part_spellings }
+import ./slots { slots_of, spells }
 import ./spellings { Spelling, spellings }
 import ./typings { can_be_cut, cut_to_fit }
 import ./words { Word }
@@ -76,59 +76,23 @@ fn read_text(word: Word, text: Str) -> List<Letter> fails Refusal {
   slots = slots_of(word)
   if cut_to_fit(slots, text) is some(letters) { return letters }
   if text.char_count() > longest_answer(word) { fail Refusal.too_long }
-  letters = read_wrong_answer(slots, text)
+  letters = part_spellings(slots, longest_spellings(text))
 
   // If syllables were left out, it's the remaining ones that say where the letters part.
   cut = cut_around_gap(slots, text) else return letters
   if cut == letters or is_one_slip(word, letters) { letters } else { cut }
 }
 
-// A slip in one place shouldn't cost the letters that run together in another. So each letter is
-// read in its other way too, and that's kept if the name has it and the answer fits as well.
-fn read_wrong_answer(slots: [Slot], text: Str) -> List<Letter> fails Refusal {
-  var rest = text, readings = List<Spelling>()
-  while not rest.is_empty() { readings.push(read_letter(edit rest)) }
-
-  // A change only moves the letters after it, so this works from the end.
-  var best = readings.map(reading => reading.letter), best_cost: Int? = none
-  for at, reading in reverse readings {
-    other = as_two_letters(reading) else continue
-    if not has_run(slots, other) { continue }
-
-    rival = best[..at] + other + best[at + 1..]
-    (cost, rival_cost) = (best_cost else align(slots, best).cost, align(slots, rival).cost)
-    if rival_cost <= cost { best = rival }
-    best_cost = min(cost, rival_cost)
+// The longest spelling wins, so "kh" is one letter and not two.
+fn longest_spellings(text: Str) -> List<Spelling> fails Refusal {
+  var rest = text, found = List<Spelling>()
+  while not rest.is_empty() {
+    fitting = spellings.filter(spelling => rest.starts_with(spelling.text))
+    longest = fitting.max_by(spelling => spelling.text.size)
+      else fail Refusal.not_in_key(rest.next_char() else panic("there's text left to read"))
+    rest = rest.trim_prefix(longest.text)
+    found.push(longest)
   }
 
-  best
-}
-
-// The longest spelling wins, so "kh" is one letter and not two.
-fn read_letter(edit rest: Str) -> Spelling fails Refusal {
-  fitting = spellings.filter(spelling => rest.starts_with(spelling.text))
-  longest = fitting.max_by(spelling => spelling.text.size)
-    else fail Refusal.not_in_key(rest.next_char() else panic("there's text left to read"))
-  rest = rest.trim_prefix(longest.text)
-  longest
-}
-
-// What the same keys spell if the last is a letter by itself, as in "sh" and "ee". The key's own
-// long vowels are left to run_together.stet.
-fn as_two_letters(spelling: Spelling) -> List<Letter>? {
-  (text, letter) = (spelling.text, spelling.letter)
-  if text.size == 1 or (letter.is_vowel() and text == letter.spelling) { return none }
-  [try letter_spelled(text[..text.size - 1]), try letter_spelled(text[text.size - 1..])]
-}
-
-fn letter_spelled(text: Str) -> Letter? {
-  Letter.all.first_where(letter => letter.spelling == text)
-}
-
-// Whether the name has these letters in a row, or would if the vowel between them were missed.
-fn has_run(slots: [Slot], run: [Letter]) -> Bool {
-  own = slots.flat_map(slot => slot.part.letters())
-  [own, own.filter(letter => not letter.is_vowel())].any(letters => {
-    any at in 0..letters.size { letters[at..].starts_with(run) }
-  })
+  found
 }

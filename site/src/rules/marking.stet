@@ -4,7 +4,7 @@ import ./gaps { align_around_gap }
 import ./imagined { Imagined, adds_to_base, imagined_at, shows_something_extra }
 import ./last_a { with_last_a, without_last_a }
 import ./pieces { Letter, Piece }
-import ./run_together { align_answer, keys_for }
+import ./run_together { align_cutting_vowels, keys_for }
 import ./slips { Slip, SlipKind, diagnose }
 import ./slots { slots_of, spells }
 import ./spellings { is_missing_from }
@@ -62,7 +62,7 @@ pub fn mark(word: Word, answer: [Letter]) -> Marking {
 
   // Where one slip already explains the answer, a gap would be no better a guess.
   (slots, letters) = (slots_of(word), without_last_a(word, answer))
-  guess = align_answer(slots, letters)
+  guess = align_cutting_vowels(slots, letters)
   best = if guess.slip_count() <= 1 { guess } else { align_around_gap(slots, letters) else guess }
   alignment = with_last_a(word, best)
   Marking { word, marks: marks_for(alignment), left_over: alignment.left_over }
@@ -85,7 +85,7 @@ pub proof fn final_vowel_is_optional(word: Word, answer: List<Letter>, with_vowe
 
 // Whether `mark` finds that the answer differs from the word in one place at most.
 pub fn is_one_slip(word: Word, answer: [Letter]) -> Bool {
-  align_answer(slots_of(word), without_last_a(word, answer)).slip_count() <= 1
+  align_cutting_vowels(slots_of(word), without_last_a(word, answer)).slip_count() <= 1
 }
 
 fn marks_for(alignment: Alignment) -> List<Mark> {

@@ -1,14 +1,57 @@
-// Aligns an answer in which a slip may have made two vowels run together. "anil" with its "i" typed
-// early is "ainal", and "bi.d" with its ".d" taken for "i" is "bii". The "a" of the one and the "i"
-// of the other were read correctly, though the key would make them part of "ai" and "ii".
+// Parts the letters of a wrong answer that have run together, so that a slip in one place doesn't
+// cost letters that were read correctly. A right answer never needs this, since typings.stet cuts
+// it by the name's own spellings. There are two steps, in this order.
+//
+// 1. `part_spellings` parts two letters that the name has, as "s" and "h" in "shil" for साहिल.
+// 2. `align_cutting_vowels` parts a vowel that the slip itself made. "anil" with its "i" typed
+//    early is "ainal", and "bi.d" with its ".d" taken for "i" is "bii". The "a" of the one and the
+//    "i" of the other were read correctly, though the key would make them part of "ai" and "ii".
 import ./alignment { Alignment, align }
 import ./imagined { imagined_at }
 import ./pieces { Letter }
 import ./slips { is_early_i }
 import ./slots { Slot, spells }
+import ./spellings { Spelling }
 
 // An early "i" is charged both where it was typed and where it's missing, but is only one slip.
 const early_i_refund = 2
+
+// Each spelling is tried as two letters, which are kept if the name has them and they fit as well.
+pub fn part_spellings(slots: [Slot], typed: [Spelling]) -> List<Letter> {
+  // A change only moves the letters after it, so this works from the end.
+  var best = typed.map(spelling => spelling.letter), best_cost: Int? = none
+  for at, spelling in reverse typed {
+    parted = as_two_letters(spelling) else continue
+    if not has_run(slots, parted) { continue }
+
+    rival = best[..at] + parted + best[at + 1..]
+    (cost, rival_cost) = (best_cost else align(slots, best).cost, align(slots, rival).cost)
+    if rival_cost <= cost { best = rival }
+    best_cost = min(cost, rival_cost)
+  }
+
+  best
+}
+
+// What the same keys spell if the last is a letter by itself, as in "sh" and "ee". The key's own
+// long vowels are left to `align_cutting_vowels`.
+fn as_two_letters(spelling: Spelling) -> List<Letter>? {
+  (text, letter) = (spelling.text, spelling.letter)
+  if text.size == 1 or (letter.is_vowel() and text == letter.spelling) { return none }
+  [try letter_spelled(text[..text.size - 1]), try letter_spelled(text[text.size - 1..])]
+}
+
+fn letter_spelled(text: Str) -> Letter? {
+  Letter.all.first_where(letter => letter.spelling == text)
+}
+
+// Whether the name has these letters in a row, or would if the vowel between them were missed.
+fn has_run(slots: [Slot], run: [Letter]) -> Bool {
+  own = slots.flat_map(slot => slot.part.letters())
+  [own, own.filter(letter => not letter.is_vowel())].any(letters => {
+    any at in 0..letters.size { letters[at..].starts_with(run) }
+  })
+}
 
 // The vowels that take the same keys to type as two shorter ones.
 table halves(letter: Letter) -> (Letter, Letter)? {
@@ -21,7 +64,7 @@ table halves(letter: Letter) -> (Letter, Letter)? {
 }
 
 // Tries cutting each such vowel in two, and keeps the cuts that explain the answer better.
-pub fn align_answer(slots: [Slot], letters: [Letter]) -> Alignment {
+pub fn align_cutting_vowels(slots: [Slot], letters: [Letter]) -> Alignment {
   claim result.fills.map(fill => fill.slot) == slots
   claim result.is_exact() == spells(slots, letters)
   claim keys_for(result.letters()) == keys_for(letters)
