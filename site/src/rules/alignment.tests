@@ -5,7 +5,7 @@ import ./words { Word }
 
 // Shows what each slot was given, with "_" for nothing and with strays in brackets.
 fn shared_out(word: Str, answer: Str) -> Text {
-  alignment = align(slots_of(Word.of(word)), read_answer(Word.of(word), answer))
+  alignment = align(slots_of(Word.of(word)), read_answer(Word.of(word), answer).letters)
   var shown = List<Text>()
   for fill in alignment.fills {
     if not fill.strays.is_empty() { shown.push("[{spell(fill.strays)}]") }

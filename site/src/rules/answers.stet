@@ -1,7 +1,20 @@
-// Reads what someone typed as a list of the key's letters.
+// Reads what someone typed for a name. This is the whole way from that text to a marking.
+//
+// 1. Spaces and capitals are dropped, and what's left may be refused.
+// 2. The text is read as the key's letters, by the spellings in spellings.stet. Those can run
+//    together, so the name has to say where they part.
+//    - A right answer is cut by the name's own spellings, in typings.stet.
+//    - A wrong one is read by the longest spellings, which run_together.stet may then part.
+//    - If it's the name with a gap, gaps.stet reads it a second way, by the syllables that remain.
+// 3. interpretations.stet chooses a reading, and shares out its letters among the name's slots.
+//    It takes off the last "a" (last_a.stet), cuts the vowels that a slip ran together
+//    (run_together.stet), and then tries a gap (gaps.stet). alignment.stet does each sharing out.
+// 4. marking.stet marks each slot, with its slip (slips.stet) and what was added (imagined.stet).
+//
+// `read_answer` takes the first three steps, and `mark` takes the last.
 import unicode
 import ./gaps { cut_around_gap }
-import ./marking { is_one_slip }
+import ./interpretations { Interpretation, interpret }
 import ./pieces { Letter }
 import ./run_together { part_spellings }
 import ./slots { slots_of, spells }
@@ -14,7 +27,9 @@ pub const max_answer_size = 40
 // An answer that's refused isn't marked, so a slip of the finger costs no piece anything.
 pub type Refusal = empty | too_long | not_in_key(Char)
 
-pub fn read_answer(word: Word, answer: Str) -> List<Letter> fails Refusal {
+pub fn read_answer(word: Word, answer: Str) -> Interpretation fails Refusal {
+  claim if succeeds { result.word == word }
+
   read_keys(word, keys_in(answer))
 }
 
@@ -32,7 +47,7 @@ pub proof fn spaces_do_not_matter(
 ) {
   require space.is_space()
   require spaced == "{before}{space}{after}" and plain == "{before}{after}"
-  claim if read_answer(word, plain) returns letters { read_answer(word, spaced) == letters }
+  claim if read_answer(word, plain) returns answer { read_answer(word, spaced) == answer }
   claim if read_answer(word, plain) fails refusal { read_answer(word, spaced) fails refusal }
 
   utf8_one(Int(space))
@@ -64,23 +79,22 @@ fn is_spacing(char: Char) -> Bool {
   char.is_space() or char == '-' or unicode.is_default_ignorable(char)
 }
 
-fn read_keys(word: Word, keys: [Char]) -> List<Letter> fails Refusal {
+fn read_keys(word: Word, keys: [Char]) -> Interpretation fails Refusal {
   if keys.is_empty() { fail Refusal.empty }
   read_text(word, keys.map(key => "{key}").join(""))
 }
 
-fn read_text(word: Word, text: Str) -> List<Letter> fails Refusal {
+fn read_text(word: Word, text: Str) -> Interpretation fails Refusal {
   // Text that can be cut into the name's spellings is right, however long it is.
-  claim if can_be_cut(slots_of(word), text) { succeeds and spells(slots_of(word), result) }
+  claim if can_be_cut(slots_of(word), text) { succeeds and spells(slots_of(word), result.letters) }
 
   slots = slots_of(word)
-  if cut_to_fit(slots, text) is some(letters) { return letters }
+  if cut_to_fit(slots, text) is some(letters) { return interpret(word, [letters]) }
   if text.char_count() > longest_answer(word) { fail Refusal.too_long }
-  letters = part_spellings(slots, longest_spellings(text))
 
-  // If syllables were left out, it's the remaining ones that say where the letters part.
-  cut = cut_around_gap(slots, text) else return letters
-  if cut == letters or is_one_slip(word, letters) { letters } else { cut }
+  var readings: List<List<Letter>> = [part_spellings(slots, longest_spellings(text))]
+  if cut_around_gap(slots, text) is some(cut) and cut != readings[0] { readings.push(cut) }
+  interpret(word, readings)
 }
 
 // The longest spelling wins, so "kh" is one letter and not two.

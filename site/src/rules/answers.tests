@@ -4,11 +4,11 @@ import ./slips { Slip }
 import ./words { Base, Syllable }
 
 // How an answer is read where the name has no say in it.
-fn letters_in(answer: Str) -> List<Letter> { read_answer(Word.of("मन"), answer) }
+fn letters_in(answer: Str) -> List<Letter> { read_answer(Word.of("मन"), answer).letters }
 
 // How a wrong answer is read for a name that has `base` in it.
 fn letters_for(base: Base, answer: Str) -> List<Letter> {
-  read_answer(Word { syllables: List.filled(3, Syllable { base }) }, answer)
+  read_answer(Word { syllables: List.filled(3, Syllable { base }) }, answer).letters
 }
 
 test "the longest spelling is read first" {
@@ -105,7 +105,7 @@ test "a long name's right answer isn't refused, and nor is one with a slip" {
   name = "क्षी".repeat(12)
   expect marked(name, "k.shii".repeat(12)).outcome() == :right
   expect blamed(name, "{"k.shii".repeat(11)}ka.shii") == [Piece.cluster(:ksh)]
-  expect read_answer(Word.of(name), "k".repeat(108)).size == 108
+  expect read_answer(Word.of(name), "k".repeat(108)).letters.size == 108
   expect read_answer(Word.of(name), "k".repeat(109)) fails Refusal.too_long
 }
 

@@ -1,5 +1,6 @@
 // How far the reader has got with one name.
 import ./answers { Refusal }
+import ./interpretations { interpret }
 import ./marking { mark }
 import ./progress { Review }
 import ./slots { slots_of }
@@ -27,6 +28,6 @@ pub fn Attempt.checked(self, record: fn(Str) -> Review fails Refusal) -> Attempt
 pub fn Attempt.give_up(edit self, word: Word, standings: Standings) {
   if @stage is not :asking { return }
 
-  marking = mark(word, slots_of(word).flat_map(slot => slot.part.letters()))
+  marking = mark(interpret(word, [slots_of(word).flat_map(slot => slot.part.letters())]))
   @stage = :revealed(Review { marking, before: standings, after: standings })
 }

@@ -79,6 +79,8 @@ pub fn align_around_gap(slots: [Slot], letters: [Letter]) -> Alignment? {
 
 // Aligning is slow, and most gaps leave too many letters or too few for it to be worth trying.
 fn is_right_size(kept: [Slot], letters: [Letter]) -> Bool {
-  full_size = kept.sum(slot => slot.part.letters().size)
-  letters.size == full_size or (letters.size == full_size - 1 and ends_in_last_a(kept))
+  lacking = kept.sum(slot => slot.part.letters().size) - letters.size
+
+  // Only the unspoken "a" is right with no letter.
+  lacking == 0 or (lacking == 1 and kept.last()?.part == :unspoken_a)
 }

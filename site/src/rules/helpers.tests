@@ -3,6 +3,7 @@ import json
 import random
 import ./answers { max_answer_size, read_answer }
 import ./drills { Drill, make_drill, plainest_syllable }
+import ./interpretations { interpret }
 import ./pieces { Letter, Piece }
 import ./standings { Standings }
 import ./marking { Marking, mark }
@@ -14,9 +15,11 @@ pub type TaughtPiece = Piece where it.is_taught()
 pub type ShortWord = Word where it.syllables.size <= 5
 pub type FewLetters = List<Letter> where it.size <= max_answer_size
 
-pub fn marked(text: Str, answer: Str) -> Marking {
-  word = Word.of(text)
-  mark(word, read_answer(word, answer))
+pub fn marked(text: Str, answer: Str) -> Marking { mark(read_answer(Word.of(text), answer)) }
+
+// For an answer that's given as letters, which no text need be read as.
+pub fn marked_letters(word: Word, letters: List<Letter>) -> Marking {
+  mark(interpret(word, [letters]))
 }
 
 // The pieces that lose standing by this answer, in the name's order.

@@ -1,5 +1,4 @@
-import ./helpers { FewLetters, ShortWord, marked }
-import ./marking { mark }
+import ./helpers { FewLetters, ShortWord, marked, marked_letters }
 
 fn lit(word: Str, answer: Str) -> List<Text> {
   light_misread(marked(word, answer)).filter(span => span.is_lit).map(span => span.syllable.text())
@@ -31,7 +30,7 @@ test "a piece's own highlight is only on syllables that have it" (
   word: ShortWord,
   answer: FewLetters,
 ) {
-  marking = mark(word, answer)
+  marking = marked_letters(word, answer)
   for piece in word.pieces() {
     spans = light_piece(marking, piece).filter(span => span.is_lit)
     expect spans.all(span => span.syllable.has(piece))

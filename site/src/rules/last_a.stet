@@ -17,16 +17,20 @@ pub fn without_last_a(word: Word, letters: [Letter]) -> [Letter] {
   letters
 }
 
-// Whether an answer that goes as far as the end of `slots` may leave off the last of them.
-pub fn ends_in_last_a(slots: [Slot]) -> Bool {
-  slots.last()?.part is some(:built_in_a | :unspoken_a)
-}
+// Whether an answer that stops early, after the slots that it `reached`, may lack the last of them.
+pub fn ends_in_last_a(reached: [Slot]) -> Bool { reached.last()?.part == :built_in_a }
 
 // It's put back whether or not it was typed, so that the reader isn't said to have dropped it.
 pub fn with_last_a(word: Word, take alignment: Alignment) -> Alignment {
-  proved require alignment.fills.map(fill => fill.slot) == slots_of(word)
-  claim result.fills.map(fill => fill.slot) == slots_of(word)
-  claim result.is_exact() == alignment.is_exact()
+  claim result.fills.map(fill => fill.slot) == alignment.fills.map(fill => fill.slot)
+  claim if alignment.fills.map(fill => fill.slot) == slots_of(word) {
+    result.is_exact() == alignment.is_exact()
+  }
+
+  claim every index, fill in result.fills {
+    fill.typed == alignment.fills[index].typed or fill.typed == [:a]
+  }
+
   claim identical(result, alignment)
     or (word.ends_in_unspoken_a()
       and not alignment.is_exact()
@@ -37,7 +41,12 @@ pub fn with_last_a(word: Word, take alignment: Alignment) -> Alignment {
   last = alignment.fills.find_last_where(fill => not fill.is_empty()) else return alignment
   ends_in_consonant = alignment.fills[last].typed.last()?.is_vowel() == false
   if ends_in_consonant and alignment.fills.get(last + 1)?.slot.part == :built_in_a {
+    spec before = alignment.fills
     alignment.fills[last + 1].typed = [:a]
+    prove before == before[..last + 1] + before[last + 1..]
+    prove before[last + 1..].flat_map(fill => fill.strays + fill.typed).is_empty()
+    prove before[last + 2..].flat_map(fill => fill.strays + fill.typed).is_empty()
+    prove alignment.fills == before[..last + 1] + [alignment.fills[last + 1]] + before[last + 2..]
   }
 
   alignment

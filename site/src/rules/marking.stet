@@ -1,10 +1,8 @@
 // Marks an answer piece by piece.
 import ./alignment { Alignment, Fill }
-import ./gaps { align_around_gap }
 import ./imagined { Imagined, adds_to_base, imagined_at, shows_something_extra }
-import ./last_a { with_last_a, without_last_a }
+import ./interpretations { Interpretation, keeps_letters }
 import ./pieces { Letter, Piece }
-import ./run_together { align_cutting_vowels, keys_for }
 import ./slips { Slip, SlipKind, diagnose }
 import ./slots { slots_of, spells }
 import ./spellings { is_missing_from }
@@ -26,7 +24,10 @@ pub data Marking { word: Word, marks: List<Mark>, left_over: List<Letter> }
 // built-in "a".
 pub type Outcome = right | nearly | misread
 
-pub fn mark(word: Word, answer: [Letter]) -> Marking {
+pub fn mark(read: Interpretation) -> Marking {
+  spec word = read.word
+  spec answer = read.letters
+
   // Every piece of the word gets a mark, and nothing else does.
   claim result.word == word
   claim result.marks.map(mark => mark.fill.slot) == slots_of(word)
@@ -35,13 +36,8 @@ pub fn mark(word: Word, answer: [Letter]) -> Marking {
   // An answer is marked right if it spells the word, and never otherwise.
   claim (result.outcome() == :right) == spells(slots_of(word), answer)
 
-  // The marks hold what was typed, in order, apart from an unspoken final vowel. They leave it out,
-  // or have it if the answer stops early.
-  claim is_record_of(result.letters(), answer, word)
-    or (word.ends_in_unspoken_a() and is_record_of(result.letters() + [:a], answer, word))
-    or (word.ends_in_unspoken_a()
-      and not spells(slots_of(word), answer)
-      and keys_for(result.letters()) == keys_for(answer) + [:a])
+  // The marks hold what was typed, in order, apart from an unspoken final vowel.
+  claim keeps_letters(result.letters(), answer, word)
 
   // However the answer is aligned, a consonant that's nowhere in it doesn't pass as read.
   claim every letter: Letter {
@@ -60,32 +56,17 @@ pub fn mark(word: Word, answer: [Letter]) -> Marking {
     mark.imagined is none or shows_something_extra(result.fills(), result.left_over)
   }
 
-  // Where one slip already explains the answer, a gap would be no better a guess.
-  (slots, letters) = (slots_of(word), without_last_a(word, answer))
-  guess = align_cutting_vowels(slots, letters)
-  best = if guess.slip_count() <= 1 { guess } else { align_around_gap(slots, letters) else guess }
-  alignment = with_last_a(word, best)
-  Marking { word, marks: marks_for(alignment), left_over: alignment.left_over }
-}
-
-// The letters are the same, except that a wrong answer may have its vowels cut in other places.
-spec fn is_record_of(held: [Letter], typed: [Letter], word: Word) -> Bool {
-  keys_for(held) == keys_for(typed) and (held == typed or not spells(slots_of(word), typed))
+  Marking { word: read.word, marks: marks_for(read.alignment), left_over: read.alignment.left_over }
 }
 
 // Typing the unspoken final vowel changes nothing at all, whatever else is right or wrong.
-pub proof fn final_vowel_is_optional(word: Word, answer: List<Letter>, with_vowel: List<Letter>) {
-  require word.ends_in_unspoken_a()
-  require answer.last() is some(last) and not last.is_vowel()
-  require with_vowel == answer + [:a]
-  claim if mark(word, with_vowel) returns typed {
-    if mark(word, answer) returns left_off { identical(typed, left_off) }
+pub proof fn final_vowel_is_optional(answer: Interpretation, with_vowel: Interpretation) {
+  require with_vowel.word == answer.word and answer.word.ends_in_unspoken_a()
+  require answer.letters.last() is some(last) and not last.is_vowel()
+  require with_vowel.letters == answer.letters + [:a]
+  claim if mark(with_vowel) returns typed {
+    if mark(answer) returns left_off { identical(typed, left_off) }
   }
-}
-
-// Whether `mark` finds that the answer differs from the word in one place at most.
-pub fn is_one_slip(word: Word, answer: [Letter]) -> Bool {
-  align_cutting_vowels(slots_of(word), without_last_a(word, answer)).slip_count() <= 1
 }
 
 fn marks_for(alignment: Alignment) -> List<Mark> {

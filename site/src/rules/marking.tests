@@ -1,4 +1,4 @@
-import ./helpers { FewLetters, ShortWord, blamed, marked }
+import ./helpers { FewLetters, ShortWord, blamed, marked, marked_letters }
 
 // Each misread piece by its spelling, with the slip that was found.
 fn misread(word: Str, answer: Str) -> List<(Text, Slip)> {
@@ -233,7 +233,7 @@ test "a cluster that may be typed without its dots is still noticed when it's mi
 fn letters_of(word: Word) -> List<Letter> { slots_of(word).flat_map(slot => slot.part.letters()) }
 
 test "a word's own letters are always right" (word: Word) {
-  expect mark(word, letters_of(word)).outcome() == :right
+  expect marked_letters(word, letters_of(word)).outcome() == :right
 }
 
 test "an a that's typed last isn't crossed when the name goes on, and may be left off" {
@@ -246,7 +246,7 @@ test "whatever the name, an answer that ends in a is never said to have dropped 
   word: ShortWord,
   start: FewLetters,
 ) {
-  marks = mark(word, start + [each(Letter.k, :m, :r), :a]).marks
+  marks = marked_letters(word, start + [each(Letter.k, :m, :r), :a]).marks
   last = marks.find_last_where(mark => not mark.fill.typed.is_empty()) else return
   expect marks.get(last + 1)?.slip != :a_dropped
 }

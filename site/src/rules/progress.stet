@@ -43,7 +43,7 @@ pub fn Progress.record_answer(edit self, word: Word, typed: Str, source: Source 
 
   // The review that the reader sees is of this answer, and of the standings that are kept.
   claim if succeeds {
-    identical(result.marking, mark(word, read_answer(word, typed)))
+    identical(result.marking, mark(read_answer(word, typed)))
       and identical(result.before, old @standings)
       and identical(result.after, @standings)
   }
@@ -63,7 +63,7 @@ pub fn Progress.record_answer(edit self, word: Word, typed: Str, source: Source 
 
   // A right answer never costs anything, and a wrong one is never counted as right.
   claim if succeeds {
-    if spells(slots_of(word), read_answer(word, typed)) {
+    if spells(slots_of(word), read_answer(word, typed).letters) {
       @names_right == old @names_right + 1 and every piece: Piece {
         if word.has(piece) and old @standings.can_move(piece, source) {
           @standings.level(piece) == min(old @standings.level(piece) + 1, 4)
@@ -77,7 +77,7 @@ pub fn Progress.record_answer(edit self, word: Word, typed: Str, source: Source 
   // Nobody comes to be thought familiar with a consonant that they didn't type.
   claim if succeeds {
     every letter: Letter {
-      if word.has(:letter(letter)) and is_missing_from(letter, read_answer(word, typed)) {
+      if word.has(:letter(letter)) and is_missing_from(letter, read_answer(word, typed).letters) {
         not @standings.is_familiar(:letter(letter))
       }
     }
@@ -101,7 +101,7 @@ pub fn Progress.record_answer(edit self, word: Word, typed: Str, source: Source 
     old @last_misread_in.get(piece) == spans
       or (spans.map(span => span.syllable) == word.syllables
         and word.has(piece)
-        and not spells(slots_of(word), read_answer(word, typed)))
+        and not spells(slots_of(word), read_answer(word, typed).letters))
   }
 
   // A pasted name may be a real person's, and is never kept.
@@ -109,7 +109,7 @@ pub fn Progress.record_answer(edit self, word: Word, typed: Str, source: Source 
     every piece, spans in @last_misread_in { old @last_misread_in.get(piece) == spans }
   }
 
-  @record(mark(word, read_answer(word, typed)), source)
+  @record(mark(read_answer(word, typed)), source)
 }
 
 // Whether what's kept of `piece`'s last misreading is all from this one answer.

@@ -1,5 +1,4 @@
-import ../rules/helpers { FewLetters, ShortWord, marked }
-import ../rules/marking { mark }
+import ../rules/helpers { FewLetters, ShortWord, marked, marked_letters }
 import ../rules/progress { Progress }
 import ../rules/words { Word }
 
@@ -106,7 +105,7 @@ test "an answer that's nearly right is told why" {
 }
 
 test "every answer that isn't right has a note" (word: ShortWord, answer: FewLetters) {
-  marking = mark(word, answer)
+  marking = marked_letters(word, answer)
   expect notes_for(marking).is_empty() == (marking.outcome() == :right)
 }
 
