@@ -49,7 +49,7 @@ pub fn load_saved(tab: BrowserTab, text: Str) {
 // Adds these answers to these names to the saved progress, and loads the page again.
 pub fn save_progress_after(tab: BrowserTab, answers: [(Text, Text)]) {
   var progress = saved_progress(tab)
-  for (word, answer) in answers { _ = progress.record_answer(Word.of(word), answer) }
+  for (word, answer) in answers { _ = progress.record_answer(Word.of(word), answer, :drill) }
   load_saved(tab, json.encode(progress))
 }
 

@@ -40,7 +40,7 @@ pub fn save_pasted_answer(word: Word, typed: Str) -> Review fails Refusal {
 }
 
 fn save_answer(word: Word, typed: Str, source: Source) -> Review fails Refusal {
-  @saved.change(it => it.record_answer(word, typed, source: source))
+  @saved.change(it => it.record_answer(word, typed, source))
 }
 
 pub fn reveal_answer() { @attempt.give_up(@drill.name.word, @standings) }

@@ -22,9 +22,9 @@ test "a cluster is taught after both of its letters" {
 test "no new piece comes in while three are being learned" {
   var standings = Standings()
   expect pieces_in_play(standings) == [:letter(:k)]
-  standings.record(marked("की", "kii"))
+  standings.record(marked("की", "kii"), :drill)
   expect pieces_in_play(standings) == [:letter(:k), :sign(:ii), :letter(:s)]
-  standings.record(marked("मन", "bhan"))
+  standings.record(marked("मन", "bhan"), :drill)
   expect pieces_in_play(standings) == [:letter(:m), :letter(:k), :sign(:ii)]
 }
 
@@ -34,7 +34,7 @@ test "a reader who makes no mistakes learns each new piece in three words" {
   for _ in 0..3 * (87 - 5) {
     drill = next_drill(standings, last_focus, [], edit rng)
     expect not standings.is_familiar(drill.focus)
-    standings.record(marked(drill.name.word.text(), drill.name.word.spelling()))
+    standings.record(marked(drill.name.word.text(), drill.name.word.spelling()), :drill)
     last_focus = drill.focus
   }
 
@@ -43,7 +43,7 @@ test "a reader who makes no mistakes learns each new piece in three words" {
 
 test "the same piece isn't drilled twice running if there's another to choose" (seed: u32) {
   var standings = Standings(), rng = random.new(seed)
-  standings.record(marked("कम", "kam"))
+  standings.record(marked("कम", "kam"), :drill)
   expect next_drill(standings, :letter(:k), [], edit rng).focus == :sign(:ii)
 }
 
@@ -51,7 +51,7 @@ test "once every piece is familiar, the lowest is reviewed" {
   var standings = after_learning(all_pieces), rng = random.new(1)
   for piece in all_pieces.filter(piece => piece != :letter(:gh)) {
     syllable = plainest_syllable(piece, :m)
-    standings.record(marked(syllable.text(), syllable.spelling()))
+    standings.record(marked(syllable.text(), syllable.spelling()), :drill)
   }
 
   expect next_drill(standings, none, [], edit rng).focus == :letter(:gh)

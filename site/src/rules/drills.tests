@@ -35,7 +35,7 @@ test "no name is dealt in which one slip would run a letter into an h" {
 
 test "a reader with no familiar consonant is given a consonant by itself" {
   var standings = Standings(), rng = random.new(1)
-  standings.record(marked("मनरल", "kakakak"))
+  standings.record(marked("मनरल", "kakakak"), :drill)
   drill = make_drill(:sign(:ii), standings, [], edit rng)
   expect drill.focus == :letter(:m)
   expect drill.name.word.pieces().all(piece => piece is :letter(:m) | :sign(:aa))
@@ -55,7 +55,7 @@ test "whatever a reader knows, a name typed by the key is right" (
 test "if no name can be made from what a reader knows, they get one syllable" {
   // No name begins with the only consonant that this reader is left with.
   var standings = after_learning([:letter(:dot_n)]), rng = random.new(1)
-  for _ in 0..2 { standings.record(marked("मनरल", "kakakak")) }
+  for _ in 0..2 { standings.record(marked("मनरल", "kakakak"), :drill) }
   expect make_drill(:sign(:ii), standings, [], edit rng).name.word.text() == "णी"
   expect make_drill(:nasal_dot, standings, [], edit rng).name.word.text() == "णं"
 }

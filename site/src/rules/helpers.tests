@@ -34,7 +34,7 @@ pub fn after_learning(known: [Piece]) -> Standings {
   for piece in known {
     syllable = plainest_syllable(piece, :m)
     for _ in 0..3 {
-      standings.record(marked(syllable.text(), syllable.spelling()))
+      standings.record(marked(syllable.text(), syllable.spelling()), :drill)
     }
   }
 

@@ -70,19 +70,18 @@ pub proof fn final_vowel_is_optional(answer: Interpretation, with_vowel: Interpr
 }
 
 fn marks_for(alignment: Alignment) -> List<Mark> {
-  claim result.size == alignment.fills.size
-  claim every index in 0..result.size { result[index].fill == alignment.fills[index] }
+  claim result.map(mark => mark.fill) == alignment.fills
   claim every mark in result {
     mark.imagined is none or shows_something_extra(alignment.fills, alignment.left_over)
   }
 
-  claim result.map(mark => mark.fill) == alignment.fills
   claim every index in 0..result.size {
     if adds_to_base(alignment.fills, alignment.left_over, index) {
       any mark in result { mark.is_misread_piece() }
     }
   }
 
+  // This follows from the first claim, but without it `mark` isn't proved to keep the letters.
   claim result.flat_map(mark => mark.fill.strays + mark.fill.typed)
     == alignment.fills.flat_map(fill => fill.strays + fill.typed)
 

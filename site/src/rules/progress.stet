@@ -35,7 +35,7 @@ pub fn Review.weakens(self, word: Word) -> Bool {
 }
 
 // Reads what was typed for `word`, marks it, and moves the standings.
-pub fn Progress.record_answer(edit self, word: Word, typed: Str, source: Source = :drill) -> Review
+pub fn Progress.record_answer(edit self, word: Word, typed: Str, source: Source) -> Review
     fails Refusal {
   // Only an answer that can't be read is refused, and that changes nothing.
   claim succeeds == (read_answer(word, typed) succeeds)
@@ -60,6 +60,8 @@ pub fn Progress.record_answer(edit self, word: Word, typed: Str, source: Source 
       }
     }
   }
+
+  claim if succeeds { @names_read == old @names_read + 1 }
 
   // A right answer never costs anything, and a wrong one is never counted as right.
   claim if succeeds {
@@ -109,7 +111,14 @@ pub fn Progress.record_answer(edit self, word: Word, typed: Str, source: Source 
     every piece, spans in @last_misread_in { old @last_misread_in.get(piece) == spans }
   }
 
-  @record(mark(read_answer(word, typed)), source)
+  marking = mark(read_answer(word, typed))
+  @count_name(marking)
+  @count_slips(marking)
+  @keep_misreadings(marking, source)
+
+  before = copy @standings
+  @standings.record(marking, source)
+  Review { marking, before, after: @standings }
 }
 
 // Whether what's kept of `piece`'s last misreading is all from this one answer.
@@ -123,20 +132,26 @@ spec fn Progress.holds_slip(self, piece: Piece, marking: Marking, source: Source
     }
 }
 
-fn Progress.record(edit self, marking: Marking, source: Source) -> Review {
-  claim identical(result, Review { marking, before: old @standings, after: @standings })
-  claim every piece: Piece {
-    if not marking.has_piece(piece) or not old @standings.can_move(piece, source) {
-      @standings.of(piece) == old @standings.of(piece)
-    } else if marking.is_misread(piece) {
-      @standings.level(piece) == max(old @standings.level(piece) - 2, 0)
-    } else {
-      @standings.level(piece) == min(old @standings.level(piece) + 1, 4)
+fn Progress.count_name(edit self, marking: Marking) {
+  @names_read += 1
+  if marking.outcome() == :right { @names_right += 1 }
+}
+
+// Each kind of slip counts once for a name, however often it was made.
+fn Progress.count_slips(edit self, marking: Marking) {
+  marks = marking.marks_to_explain()
+  for kind in SlipKind.all {
+    if marks.any(slipped => slipped.slip_kinds().has(kind)) {
+      @names_by_slip.get_or_insert(kind, 0) += 1
     }
   }
+}
 
+// Keeps what each misread piece was taken for, and in which name, if its standing can move.
+fn Progress.keep_misreadings(edit self, marking: Marking, source: Source) {
+  // `record_answer` claims this too, and its proof takes a long search unless it's said here first.
   claim every piece: Piece {
-    if marking.is_misread(piece) and old @standings.can_move(piece, source) {
+    if marking.is_misread(piece) and @standings.can_move(piece, source) {
       @holds_slip(piece, marking, source)
     } else {
       @last_taken_for.get(piece) == old @last_taken_for.get(piece)
@@ -144,24 +159,10 @@ fn Progress.record(edit self, marking: Marking, source: Source) -> Review {
     }
   }
 
-  claim @names_read == old @names_read + 1
-  claim @names_right == old @names_right + if marking.outcome() == :right { 1 } else { 0 }
-
-  before = copy @standings
-  @standings.record(marking, source)
-  @names_read += 1
-  if marking.outcome() == :right { @names_right += 1 }
-
   marks = marking.marks_to_explain()
-  for kind in SlipKind.all {
-    if marks.any(slipped => slipped.slip_kinds().has(kind)) {
-      @names_by_slip.get_or_insert(kind, 0) += 1
-    }
-  }
-
   for at, slipped in marks {
     invariant every piece: Piece {
-      if before.can_move(piece, source) and any done in marks[..at] { done.piece() == piece } {
+      if @standings.can_move(piece, source) and any done in marks[..at] { done.piece() == piece } {
         @holds_slip(piece, marking, source)
       } else {
         @last_taken_for.get(piece) == old @last_taken_for.get(piece)
@@ -169,7 +170,7 @@ fn Progress.record(edit self, marking: Marking, source: Source) -> Review {
       }
     }
 
-    if slipped.piece() is some(piece) and before.can_move(piece, source) {
+    if slipped.piece() is some(piece) and @standings.can_move(piece, source) {
       @last_taken_for[piece] = spell(slipped.taken_for())
       match source {
         :drill => @last_misread_in[piece] = light_piece(marking, piece)
@@ -178,8 +179,6 @@ fn Progress.record(edit self, marking: Marking, source: Source) -> Review {
       }
     }
   }
-
-  Review { marking, before, after: @standings }
 }
 
 // The number of names that had this kind of slip.

@@ -7,13 +7,13 @@ test "progress reads back from storage as it was saved" (progress: Progress) {
 test "a refused answer changes nothing" (progress: Progress, word: Word) {
   var after = copy progress
   too_long = "k".repeat(max(40, word.spelling().size * 3 / 2) + 1)
-  expect after.record_answer(word, each("", " ", "laxmi", too_long)) fails _
+  expect after.record_answer(word, each("", " ", "laxmi", too_long), :drill) fails _
   expect after == progress
 }
 
 test "an answer moves the standings of its word, and is counted" {
   var progress = Progress {}
-  review = progress.record_answer(Word.of("मीरा"), "Bhii raa")
+  review = progress.record_answer(Word.of("मीरा"), "Bhii raa", :drill)
   expect review.marking.word.pieces().map(piece => progress.standings.level(piece)) == [1, 1, 4, 4]
   expect (progress.names_read, progress.names_right) == (1, 0)
   expect progress.times_slipped(:lookalike) == 1
@@ -23,7 +23,7 @@ test "an answer moves the standings of its word, and is counted" {
 // The standing of each of a word's pieces after an answer, if they all stood at 3.
 fn levels_after(text: Str, answer: Str) -> List<Int> {
   var progress = Progress { standings: all_at_three(all_pieces) }
-  word = progress.record_answer(Word.of(text), answer).marking.word
+  word = progress.record_answer(Word.of(text), answer, :drill).marking.word
   word.pieces().map(piece => progress.standings.level(piece))
 }
 
@@ -66,14 +66,14 @@ test "a skipped syllable costs only its own pieces" {
 
 test "a dotted letter has a standing of its own" {
   var progress = Progress { standings: all_at_three(all_pieces) }
-  word = progress.record_answer(Word.of("चोपड़ा"), "chopa.daa").marking.word
+  word = progress.record_answer(Word.of("चोपड़ा"), "chopa.daa", :drill).marking.word
   expect word.pieces().map(piece => progress.standings.level(piece)) == [4, 4, 4, 1, 4]
   expect progress.standings.level(:letter(:dot_d)) == 3
 }
 
 // Each piece whose level is changed by an answer to a pasted name, with its new level.
 fn moved_by(edit progress: Progress, name: Str, answer: Str) -> Text {
-  review = progress.record_answer(Word.of(name), answer, source: :pasted)
+  review = progress.record_answer(Word.of(name), answer, :pasted)
   moved = all_pieces.filter(piece => review.after.of(piece) != review.before.of(piece))
   moved.map(piece => "{piece.spelling()}={progress.standings.level(piece)}").join(" ")
 }
@@ -96,7 +96,7 @@ test "an unmet piece that's misread counts as a slip, but leaves no record of it
 
 test "once a piece has been met in the drill, a pasted name moves it too" {
   var progress = Progress {}
-  _ = progress.record_answer(Word.of("क"), "ph")
+  _ = progress.record_answer(Word.of("क"), "ph", :drill)
   expect moved_by(edit progress, "कवि", "kavi") == "k=1"
 }
 
@@ -121,7 +121,7 @@ fn last_slip(progress: Progress, piece: Piece) -> Text {
 
 fn progress_after(name: Str, answer: Str) -> Progress {
   var progress = Progress {}
-  _ = progress.record_answer(Word.of(name), answer)
+  _ = progress.record_answer(Word.of(name), answer, :drill)
   progress
 }
 
@@ -140,17 +140,17 @@ test "a piece that comes up twice is lit each time that it was misread" {
 
 test "only a piece's next misreading replaces its name" {
   var progress = progress_after("कमल", "vamal")
-  _ = progress.record_answer(Word.of("नकल"), "naphal")
+  _ = progress.record_answer(Word.of("नकल"), "naphal", :drill)
   _ = progress.record_answer(Word.of("कमल"), each("kamal", "kmal", "kabhal"), each(:drill, :pasted))
-  expect progress.record_answer(Word.of("कमल"), "xamal") fails _
+  expect progress.record_answer(Word.of("कमल"), "xamal", :drill) fails _
   expect last_slip(progress, :letter(:k)) == "ph in न[क]ल"
 }
 
 test "a misreading in a pasted name drops that piece's name, until the drill gives it another" {
   var progress = progress_after("नाकलाल", "naavalil")
-  _ = progress.record_answer(Word.of("कमला"), "phamalaa", source: :pasted)
+  _ = progress.record_answer(Word.of("कमला"), "phamalaa", :pasted)
   expect last_slip(progress, :letter(:k)) == "ph in no name"
   expect last_slip(progress, :sign(:aa)) == "i in नाक[ला]ल"
-  _ = progress.record_answer(Word.of("कमल"), "komal")
+  _ = progress.record_answer(Word.of("कमल"), "komal", :drill)
   expect last_slip(progress, :letter(:k)) == "ko in [क]मल"
 }

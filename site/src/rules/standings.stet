@@ -54,13 +54,8 @@ pub fn Standings.can_move(self, piece: Piece, source: Source) -> Bool {
 }
 
 // Each piece moves once. One that comes up twice, and is misread either time, counts as misread.
-pub fn Standings.record(edit self, marking: Marking, source: Source = :drill) {
-  // Only the pieces that were misread lose standing.
-  claim every piece: Piece {
-    @level(piece) >= old @level(piece) or marking.is_misread(piece)
-  }
-
-  // A misread piece always does, if it has any to lose, and is no longer familiar.
+pub fn Standings.record(edit self, marking: Marking, source: Source) {
+  // A misread piece loses standing, if it has any to lose, and is no longer familiar.
   claim every piece: Piece {
     if marking.is_misread(piece) and old @can_move(piece, source) {
       @level(piece) == max(old @level(piece) - 2, 0) and not @is_familiar(piece)

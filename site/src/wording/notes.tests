@@ -125,7 +125,7 @@ fn expect_quoted_truly(word: Word, answer: Str) {
   if answer.contains("ee") or answer.contains("oo") { return }
 
   var progress = Progress {}
-  marking = progress.record_answer(word, answer).marking catch _ { return }
+  marking = progress.record_answer(word, answer, :drill).marking catch _ { return }
   shown =
     spell(marking.marks.flat_map(mark => mark.fill.strays + mark.fill.typed) + marking.left_over)
   expect shown.trim_suffix("a") == answer.trim_suffix("a")
