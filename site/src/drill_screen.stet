@@ -1,10 +1,7 @@
-import ./breakdown { Breakdown }
+// The screen for invented names.
+import ./desk { Desk, PiecesOfName }
 import ./form_card { FormCard }
-import ./new_pieces { NewPieces }
-import ./rules/attempts { Stage }
-import ./rules/words { Word }
 import ./session
-import ./side_key { SideKey }
 
 pub view DrillScreen() {
   live word = session.drill.name.word
@@ -25,23 +22,6 @@ pub view DrillScreen() {
       on.give_up={session.reveal_answer()}
       on.next={session.next_name()}
     />
-    <Pieces word={@word} stage={session.attempt.stage}/>
+    <PiecesOfName word={@word} stage={session.attempt.stage}/>
   </Desk>
-}
-
-// The work on a name, with the key beside it.
-pub view Desk(word: Word?, children: view()) {
-  <div class="drill">
-    <div class="work">children()</div>
-    <SideKey word={word}/>
-  </div>
-}
-
-// A name's new pieces until it's answered, and all of them afterward.
-pub view Pieces(word: Word, stage: Stage) {
-  match stage {
-    :asking => <NewPieces word={word}/>
-    :marked(review) => <Breakdown review={review} is_answered={true}/>
-    :revealed(review) => <Breakdown review={review} is_answered={false}/>
-  }
 }

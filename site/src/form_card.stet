@@ -70,7 +70,7 @@ pub view FormCard(
         <Milestones review={review}/>
         <NoteList notes={notes_for(review.marking)}/>
       }
-      :revealed(_) => <Verdict word={word} on.next={on.next()}/>
+      :revealed => <Verdict word={word} on.next={on.next()}/>
     }
   </section>
 }

@@ -1,6 +1,6 @@
 // The screen for names from real forms.
 import unicode
-import ./drill_screen { Desk, Pieces }
+import ./desk { Desk, PiecesOfName }
 import ./form_card { FormCard, present_name }
 import ./own_names
 import ./rules/pasting { Reason, SetAside, max_paste_size, max_syllables }
@@ -26,7 +26,7 @@ pub view NamesScreen() {
         on.give_up={own_names.reveal_answer()}
         on.next={own_names.next_name()}
       />
-      <Pieces word={word} stage={own_names.attempt.stage}/>
+      <PiecesOfName word={word} stage={own_names.attempt.stage}/>
     } else if not @list.names.is_empty() {
       <p class="alert success" role="status">
         "You've finished your list of {@list.names.size.with_noun("name", "names")}."

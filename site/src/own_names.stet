@@ -41,10 +41,7 @@ pub fn check_answer() {
   @attempt = @attempt.checked(typed => session.save_pasted_answer(word, typed))
 }
 
-pub fn reveal_answer() {
-  word = @name else return
-  @attempt.give_up(word, session.standings)
-}
+pub fn reveal_answer() { @attempt.give_up() }
 
 pub fn next_name() { go_to(@place + 1) }
 

@@ -43,7 +43,7 @@ fn save_answer(word: Word, typed: Str, source: Source) -> Review fails Refusal {
   @saved.change(it => it.record_answer(word, typed, source))
 }
 
-pub fn reveal_answer() { @attempt.give_up(@drill.name.word, @standings) }
+pub fn reveal_answer() { @attempt.give_up() }
 
 pub fn next_name() {
   claim before begin(next) { last deal returned next }
