@@ -62,8 +62,8 @@ view PasteForm() {
       translate="no"
       aria-describedby="pasted-help"
       aria-invalid={if own_names.refusal is not none { "true" }}
-      value={own_names.pasted}
-      on.input={own_names.paste(value)}
+      value={own_names.box_text}
+      on.input={own_names.type_in_box(value)}
     ></textarea>
     match own_names.refusal {
       none => <p id="pasted-help" class="muted">

@@ -4,23 +4,25 @@ import ./rules/pasting { NameList, PasteRefusal, read_paste }
 import ./rules/words { Word }
 import ./session
 
-pub var pasted = ""
+// What's in the paste box, and why it was refused if it was.
+pub var box_text = ""
 pub var refusal: PasteRefusal? = none
+
 pub var list = NameList {}
 pub var place = 0
 pub var attempt = Attempt {}
 
 // This is none once the list is finished.
 pub live name: Word? = @list.names.get(@place)
-pub live is_empty = @pasted.is_empty() and @list.names.is_empty()
+pub live is_empty = @box_text.is_empty() and @list.names.is_empty()
 
-pub fn paste(text: Str) {
-  @pasted = text
+pub fn type_in_box(text: Str) {
+  @box_text = text
   @refusal = none
 }
 
 pub fn replace_list() {
-  @list = read_paste(@pasted) catch reason {
+  @list = read_paste(@box_text) catch reason {
     @refusal = reason
     return
   }
@@ -29,7 +31,8 @@ pub fn replace_list() {
 }
 
 pub fn forget() {
-  paste("")
+  @box_text = ""
+  @refusal = none
   @list = NameList {}
   go_to(0)
 }

@@ -3,6 +3,7 @@ import fields
 import extra/data_table
 import ./meter { Meter }
 import ./navigation
+import ./rules/highlights { Span }
 import ./rules/pieces { Piece, all_pieces }
 import ./rules/progress { Progress }
 import ./rules/standings { Level }
@@ -11,14 +12,15 @@ import ./script { DrawnPiece, DrawnWord }
 import ./session
 import ./wording/tips { title_of }
 
-// `position` is the piece's place in `all_pieces`. `misread_in` is the name's spelling, which its
-// column is sorted by, and is empty if there's no name.
+// The table sorts by a row's fields, so a row has the piece's `title` and the name's spelling, in
+// `misread_in`, beside the `piece` and the `name` that are drawn. That spelling may be empty.
 data Trouble {
-  position: Int,
-  piece: Text,
+  piece: Piece,
+  title: Text,
   misread: Int,
   right: Int,
   taken_for: Text,
+  name: List<Span>?,
   misread_in: Text,
   level: Level,
 }
@@ -27,16 +29,19 @@ Trouble is fields.Fields
 
 fn troubles_in(progress: Progress) -> List<Trouble> {
   var troubles = List<Trouble>()
-  for position, piece in all_pieces {
+  for piece in all_pieces {
     standing = progress.standings.of(piece)
     if standing.times_misread == 0 { continue }
+
+    name = copy progress.last_misread_in.get(piece)
     troubles.push(Trouble {
-      position,
-      piece: title_of(piece),
+      piece,
+      title: title_of(piece),
       misread: standing.times_misread,
       right: standing.times_right,
       taken_for: progress.last_taken_for.get(piece) else "",
-      misread_in: spelling_of_name(progress, piece),
+      name,
+      misread_in: name.map(spans => spelling_of(spans)) else "",
       level: standing.level,
     })
   }
@@ -44,14 +49,13 @@ fn troubles_in(progress: Progress) -> List<Trouble> {
   troubles
 }
 
-fn spelling_of_name(progress: Progress, piece: Piece) -> Text {
-  spans = progress.last_misread_in.get(piece) else return ""
+fn spelling_of(spans: [Span]) -> Text {
   Word { syllables: spans.map(span => span.syllable) }.spelling()
 }
 
 pub view TroubleTable() {
   live columns = [
-    data_table.column("piece", "Piece"),
+    data_table.column("title", "Piece"),
     data_table.column("taken_for", "Last taken for", cell_class: "wrap"),
     data_table.column("misread_in", "Last misread in", cell_class: "wrap"),
     data_table.column("level", "Standing"),
@@ -61,7 +65,7 @@ pub view TroubleTable() {
   live troubles = troubles_in(session.progress)
   live table = data_table.table(
     @troubles,
-    row => row.piece,
+    row => row.title,
     @columns,
     default_sort: "-misread",
     is_paged: false,
@@ -75,7 +79,7 @@ pub view TroubleTable() {
   >
     view cell(row, field) {
       match field {
-        "piece" => <PieceLink row={row}/>
+        "title" => <PieceLink row={row}/>
         "taken_for" if row.taken_for.is_empty() => <span class="muted">"nothing"</span>
         "taken_for" => <span class="spelling">{row.taken_for}</span>
         "misread_in" => <MisreadName row={row}/>
@@ -87,20 +91,18 @@ pub view TroubleTable() {
 }
 
 view PieceLink(row: Trouble) {
-  live piece = all_pieces[row.position]
-
   <button
     class="plain piece"
-    aria-label="About the {row.piece}"
-    on.click={navigation.open_piece(@piece)}
+    aria-label="About the {row.title}"
+    on.click={navigation.open_piece(row.piece)}
   >
-    <span class="drawing"><DrawnPiece piece={@piece}/></span>
-    {row.piece}
+    <span class="drawing"><DrawnPiece piece={row.piece}/></span>
+    {row.title}
   </button>
 }
 
 view MisreadName(row: Trouble) {
-  if session.progress.last_misread_in.get(all_pieces[row.position]) is some(spans) {
+  if row.name is some(spans) {
     <span class="misread-name">
       <DrawnWord spans={spans}/>
       <span class="spelling">{row.misread_in}</span>

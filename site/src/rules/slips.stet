@@ -14,7 +14,8 @@ pub type Slip =
   | cluster_split
   | cluster_halved(missed: List<Letter>)
   | cluster_reversed
-  // The last three are slips at a built-in "a", where there's no piece to misread.
+  // The last three are slips at a built-in "a", which isn't a piece and has no standing. But an
+  // imagined sign costs the letter or cluster that it was seen on, which imagined.stet works out.
   | a_dropped
   | sign_imagined
   | took_next_sign
