@@ -172,6 +172,17 @@ fn only_note(tab: BrowserTab) -> Text {
   tab.texts(css(".notes h4, .notes p")).join(": ")
 }
 
+test "the example in README.md goes as it says" {
+  tab = open_answered("कमल", "kabhal")
+  expect only_lit(tab) == "म"
+  expect tab.texts(css("#verdict p")) == ["It reads kamal, and you typed kabhal."]
+  expect only_note(tab)
+    == "Lookalike letters: The name has “m” where you typed “bh”. The top bar runs right across m. In bh it breaks for a small curl."
+  expect tab.texts(css(".typed")) == ["✓ k", "✓ a", "✗ bh", "✓ a", "✓ l", "✓"]
+  expect levels(tab, [:letter(:m), :letter(:l)]) == [1, 4]
+  expect tab.texts(css(".unmoved")) == ["not met yet"]
+}
+
 test "an f for a lookalike of ph in a cluster is called that lookalike, and is shown as f" {
   tab = open_answered("प्रभा", "frabhaa")
   expect only_lit(tab) == "प्र" and tab.texts(css(".wrong .typed")) == ["✗ fr"]

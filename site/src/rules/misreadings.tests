@@ -425,3 +425,17 @@ test "in any name, dropping a built-in a blames no piece" (
     expect marked(word.text(), spelled.join("")).outcome() != :misread
   }
 }
+
+// No rule asks for this blame, so if a guess gets better, change README.md's table and this test.
+test "the guesses that README.md lists cost the pieces that it says" {
+  (name, answer, costs): (Str, Str, Text) = each(
+    ("गम्बा", "mbii", "g mb aa"),
+    ("पार्वती", "paavantii", "rv t"),
+    ("कमल", "kanmal", "m"),
+    ("शर्मा", "sharmaan", ""),
+    ("नेरेश", "neesh", "e r e"),
+    ("राजइंदर", "raajiindar", "i"),
+    ("कुंअर", "kuna", "a r"),
+  )
+  expect blamed(name, answer).map(piece => piece.spelling()).join(" ") == costs
+}
