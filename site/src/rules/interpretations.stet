@@ -12,7 +12,7 @@ pub type Interpretation {
   pub readonly letters: List<Letter>,
   pub readonly alignment: Alignment,
 }
-  // The claims of `mark` rest on these four, which say of the alignment what they say of the marks.
+  // `mark` claims these four things of its marks, and its proof needs them of the alignment.
   claim slots_of(@word) returns _ and @alignment.fills.map(fill => fill.slot) == slots_of(@word)
   claim @alignment.is_exact() == spells(slots_of(@word), @letters)
   claim keeps_letters(@alignment.letters(), @letters, @word)
@@ -24,7 +24,7 @@ pub type Interpretation {
 
 // `readings` are the lists of letters that the text may be, with the plainest first.
 pub fn interpret(word: Word, readings: [List<Letter>]) -> Interpretation {
-  require not readings.is_empty()
+  proved require not readings.is_empty()
   claim result.word == word and readings.has(result.letters)
 
   slots = slots_of(word)
@@ -54,6 +54,7 @@ pub fn interpret(word: Word, readings: [List<Letter>]) -> Interpretation {
   panic("the last reading is always taken")
 }
 
+// What `interpret` has to find for one reading. `final_vowel_is_optional` rests on this.
 spec fn alignment_of(word: Word, letters: [Letter]) -> Alignment {
   slots = slots_of(word)
   guess = align_cutting_vowels(slots, letters)

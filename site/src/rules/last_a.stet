@@ -1,7 +1,7 @@
 // The "a" after an answer's last consonant, which may be typed or left off. It's taken off before
 // the answer is aligned, so that both ways of typing are marked alike. An answer that stops early
 // then lacks the built-in "a" of the consonant that it stops at, so that's put back afterward.
-import ./alignment { Alignment, Fill }
+import ./alignment { Alignment }
 import ./pieces { Letter }
 import ./slots { Slot, slots_of, spells, unspoken_a_changes_no_verdict }
 import ./words { Word }
@@ -20,7 +20,7 @@ pub fn without_last_a(word: Word, letters: [Letter]) -> [Letter] {
 // Whether an answer that stops early, after the slots that it `reached`, may lack the last of them.
 pub fn ends_in_last_a(reached: [Slot]) -> Bool { reached.last()?.part == :built_in_a }
 
-// It's put back whether or not it was typed, so that the reader isn't said to have dropped it.
+// Gives an answer that stops early its last "a", typed or not, so it isn't said to have dropped it.
 pub fn with_last_a(word: Word, take alignment: Alignment) -> Alignment {
   claim result.fills.map(fill => fill.slot) == alignment.fills.map(fill => fill.slot)
   claim if alignment.fills.map(fill => fill.slot) == slots_of(word) {
@@ -43,9 +43,7 @@ pub fn with_last_a(word: Word, take alignment: Alignment) -> Alignment {
   if ends_in_consonant and alignment.fills.get(last + 1)?.slot.part == :built_in_a {
     spec before = alignment.fills
     alignment.fills[last + 1].typed = [:a]
-    prove before == before[..last + 1] + before[last + 1..]
     prove before[last + 1..].flat_map(fill => fill.strays + fill.typed).is_empty()
-    prove before[last + 2..].flat_map(fill => fill.strays + fill.typed).is_empty()
     prove alignment.fills == before[..last + 1] + [alignment.fills[last + 1]] + before[last + 2..]
   }
 
